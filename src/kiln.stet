@@ -1,0 +1,61 @@
+// The kiln as kiln.json describes it, and what it asks of a pot.
+import json { Json }
+import time
+import ./pots { Percent, Positive, Pot, Weight }
+
+pub type Wait = time.Seconds where it >= 0s, "can't be negative"
+pub type Interval = time.Seconds where it > 0s, "must be more than 0"
+pub type Positions = Int where 1 <= it <= 1000
+
+// A stretch of the tunnel. `seconds` has a time for each band, which a pot of that band has to
+// spend at each of the zone's positions.
+pub data Zone { name: Text, positions: Positions, seconds: List<Wait> }
+
+// Pots are sorted into bands by their walls. `wall_bands_mm` has the thickest wall of each band.
+pub data Kiln {
+  car_weight_kg: Weight,
+  car_floor_cm2: Positive,
+  max_moisture_percent: Percent,
+  recheck_seconds: Interval,  // how long a damp pot dries before its next check
+  gather_seconds: Wait,       // how long an empty kiln waits for more pots to join the first
+  wall_bands_mm: List<Positive>,
+  zones: List<Zone>,
+}
+  where not zones.is_empty(), "there has to be a zone",
+    is_rising(wall_bands_mm), "wall_bands_mm has to list one or more walls, thinnest first",
+    zones.all(zone => zone.seconds.size == wall_bands_mm.size),
+    "each zone's seconds has to list a time for each of wall_bands_mm"
+
+pub Kiln is Json
+
+fn is_rising(walls: [Positive]) -> Bool {
+  not walls.is_empty() and every i in 1..walls.size { walls[i - 1] < walls[i] }
+}
+
+// Why a pot can never be fired in this kiln.
+pub table Misfit | text: Str {
+  too_heavy      | "it's too heavy for a car"
+  too_wide       | "it's too wide for a car"
+  too_thick      | "its wall is thicker than any band"
+}
+
+// Returns the thinnest band that covers the pot's wall.
+pub fn Kiln.band(self, pot: Pot) -> Size? {
+  @wall_bands_mm.find_where(thickest => pot.wall_mm <= thickest)
+}
+
+pub fn Kiln.misfit(self, pot: Pot) -> Misfit? {
+  if pot.weight_kg > @car_weight_kg { return :too_heavy }
+  if pot.floor_cm2 > @car_floor_cm2 { return :too_wide }
+  if @band(pot) is none { return :too_thick }
+  none
+}
+
+pub fn Kiln.passes(self, moisture: Percent) -> Bool { moisture <= @max_moisture_percent }
+
+// Returns the zone of each position, from the entrance to the exit.
+pub fn Kiln.layout(self) -> List<Zone> {
+  var layout = List<Zone>()
+  for zone in @zones { layout.grow_by(zone.positions, zone) }
+  layout
+}

@@ -1,0 +1,27 @@
+// A small kiln and its pots, for the other tests.
+import json
+import ./kiln { Kiln }
+import ./pots { Positive, Pot, PotId, Weight }
+
+// Thin pots need 10, 10, 20 and 10 seconds at the four positions, and thick ones 30, 30, 20 and 40.
+pub const small_kiln_json = `
+  {
+    "car_weight_kg": 100, "car_floor_cm2": 1000, "max_moisture_percent": 2,
+    "recheck_seconds": 60, "gather_seconds": 5, "wall_bands_mm": [15, 30],
+    "zones": [
+      {"name": "preheat", "positions": 2, "seconds": [10, 30]},
+      {"name": "firing", "positions": 1, "seconds": [20, 20]},
+      {"name": "cooling", "positions": 1, "seconds": [10, 40]}
+    ]
+  }
+  `
+
+pub fn small_kiln() -> Kiln {
+  json.try_decode<Kiln>(small_kiln_json) else panic("the sample is a valid kiln")
+}
+
+pub fn thin(id: PotId, weight_kg: Weight = 10, floor_cm2: Positive = 100) -> Pot {
+  Pot { id, weight_kg, floor_cm2, wall_mm: 15 }
+}
+
+pub fn thick(id: PotId) -> Pot { Pot { ..thin(id), wall_mm: 16 } }
