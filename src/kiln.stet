@@ -41,6 +41,13 @@ pub table Misfit | text: Str {
 
 // Returns the thinnest band that covers the pot's wall.
 pub fn Kiln.band(self, pot: Pot) -> Size? {
+  claim (result is none) == every thickest in @wall_bands_mm { pot.wall_mm > thickest }
+  claim if result is some(band) {
+    band < @wall_bands_mm.size
+      and pot.wall_mm <= @wall_bands_mm[band]
+      and every thinner in 0..band { pot.wall_mm > @wall_bands_mm[thinner] }
+  }
+
   @wall_bands_mm.find_where(thickest => pot.wall_mm <= thickest)
 }
 

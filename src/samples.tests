@@ -1,5 +1,6 @@
 // A small kiln and its pots, for the other tests.
 import json
+import ./cars { CheckedPot }
 import ./kiln { Kiln }
 import ./pots { Positive, Pot, PotId, Weight }
 
@@ -25,3 +26,6 @@ pub fn thin(id: PotId, weight_kg: Weight = 10, floor_cm2: Positive = 100) -> Pot
 }
 
 pub fn thick(id: PotId) -> Pot { Pot { ..thin(id), wall_mm: 16 } }
+
+pub fn dry(pot: Pot) -> CheckedPot { CheckedPot { pot, moisture: 2.0 } }
+pub fn damp(pot: Pot) -> CheckedPot { CheckedPot { pot, moisture: 2.1 } }

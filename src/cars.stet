@@ -1,0 +1,59 @@
+// What a car may carry, and which pots go on the next one.
+import ./kiln { Kiln }
+import ./pots { Kilograms, Percent, Pot, PotId }
+
+// A pot with its latest moisture reading, which may or may not be a pass.
+pub data CheckedPot { pot: Pot, moisture: Percent }
+
+pub data Car { load: List<CheckedPot> = [] }
+
+pub fn Car.is_empty(self) -> Bool { @load.is_empty() }
+pub fn Car.ids(self) -> List<PotId> { @load.map(item => item.pot.id) }
+
+// What has to be true of a car before it enters the kiln.
+pub spec fn is_safe(kiln: Kiln, load: [CheckedPot]) -> Bool {
+  load.sum(item => item.pot.weight_kg.units) <= kiln.car_weight_kg.units
+    and load.sum(item => item.pot.floor_cm2) <= kiln.car_floor_cm2
+    and every item in load {
+      item.moisture <= kiln.max_moisture_percent and kiln.band(item.pot) is not none
+    }
+}
+
+// Goes through the pots in order, and takes each one that's dry and still fits.
+pub fn fill(kiln: Kiln, offered: [CheckedPot]) -> Car {
+  claim is_safe(kiln, result.load)
+  claim result.is_empty() == not offered.any(item => is_ready(kiln, item))
+  claim every item in result.load { offered.has(item) }
+
+  var load = List<CheckedPot>()
+  var weight_left: Kilograms = kiln.car_weight_kg, floor_left: Int = kiln.car_floor_cm2
+  for item in offered {
+    pot = item.pot
+    has_room = pot.weight_kg <= weight_left and pot.floor_cm2 <= floor_left
+    if has_room and is_ready(kiln, item) {
+      weight_left -= pot.weight_kg
+      floor_left -= pot.floor_cm2
+      load.push(item)
+    }
+  }
+
+  Car { load }
+}
+
+pub fn is_ready(kiln: Kiln, item: CheckedPot) -> Bool {
+  kiln.passes(item.moisture) and kiln.misfit(item.pot) is none
+}
+
+// Loads the first pot that's ready, and others of its band. The pots are given oldest first, so a
+// rare kind of pot isn't passed over for a common one. The car is empty if no pot is ready.
+pub fn next_car(kiln: Kiln, waiting: [CheckedPot]) -> Car {
+  claim is_safe(kiln, result.load)
+  claim result.is_empty() == not waiting.any(item => is_ready(kiln, item))
+  claim every a in result.load {
+    every b in result.load { kiln.band(a.pot) == kiln.band(b.pot) }
+  }
+
+  oldest = waiting.first_where(item => is_ready(kiln, item)) else return Car {}
+  band = kiln.band(oldest.pot)
+  fill(kiln, waiting.filter(item => kiln.band(item.pot) == band))
+}
