@@ -62,6 +62,8 @@ pub fn Kiln.passes(self, moisture: Percent) -> Bool { moisture <= @max_moisture_
 
 // Returns the zone of each position, from the entrance to the exit.
 pub fn Kiln.layout(self) -> List<Zone> {
+  claim every zone in result { @zones.has(zone) }
+
   var layout = List<Zone>()
   for zone in @zones { layout.grow_by(zone.positions, zone) }
   layout

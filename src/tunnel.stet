@@ -1,0 +1,106 @@
+// The train of cars. A push has two steps: it's ordered, and later the pusher confirms it.
+import ./cars { Car, CheckedPot, is_safe }
+import ./kiln { Kiln, Zone }
+import ./pots { PotId }
+
+// `zones` and `train` have an item for each position, from the entrance to the exit.
+pub type Tunnel {
+  pub readonly kiln: Kiln,
+  pub readonly zones: List<Zone>,
+  pub readonly train: List<Car>,
+  pub readonly entering: Car? = none,  // the car of a push that's ordered and not yet confirmed
+  pub readonly pushes: Int = 0,        // how many have been confirmed
+}
+  claim @train.size == @zones.size
+  claim every zone in @zones { zone.seconds.size == @kiln.wall_bands_mm.size }
+  claim every car in @train { is_safe(@kiln, car.load) }
+  claim if @entering is some(car) { is_safe(@kiln, car.load) }
+
+// What the pusher is told to do. Only a Tunnel can make one, once it has allowed the push.
+pub type Order { pub readonly number: Int, pub readonly pots: List<PotId> }
+
+pub type Refusal = too_soon | unsafe_car | push_under_way | no_push_ordered | not_empty
+
+// Returns a tunnel that's full of empty cars.
+pub fn Tunnel.new(kiln: Kiln) -> Tunnel {
+  zones = kiln.layout()
+  Tunnel { kiln, train: List.filled(zones.size, Car {}), zones }
+}
+
+pub fn Tunnel.is_empty(self) -> Bool { @entering is none and @train.all(car => car.is_empty()) }
+
+pub fn Tunnel.change_kiln(edit self, kiln: Kiln) {
+  claim succeeds == (old self).is_empty()
+
+  if not @is_empty() { fail Refusal.not_empty }
+  self = Tunnel { ..Tunnel.new(kiln), pushes: @pushes }
+}
+
+// Whether a stay of this length in this zone is enough for every pot on the car.
+spec fn is_enough(kiln: Kiln, zone: Zone, car: Car, stay: Duration) -> Bool {
+  every item in car.load {
+    kiln.band(item.pot) is some(band) and band < zone.seconds.size and stay >= zone.seconds[band]
+  }
+}
+
+spec fn Tunnel.may_move_after(self, stay: Duration) -> Bool {
+  every position, car in @train { is_enough(@kiln, @zones[position], car, stay) }
+}
+
+// Returns how long the car at this position has to stay there. An empty car needs no time.
+pub fn Tunnel.required_time(self, position: Size) -> Duration {
+  require position < @train.size
+  claim result >= 0s
+  claim every stay: Duration {
+    if stay >= 0s {
+      (stay >= result) == is_enough(@kiln, @zones[position], @train[position], stay)
+    }
+  }
+
+  var longest = 0s
+  for item in @train[position].load {
+    band = @kiln.band(item.pot) else panic("a loaded pot has a band")
+    longest = max(longest, @zones[position].seconds[band])
+  }
+
+  longest
+}
+
+// Returns how long the train has to stand after a push. The most delicate load decides.
+pub fn Tunnel.pace(self) -> Duration {
+  claim every stay: Duration { (stay >= result) == (stay >= 0s and @may_move_after(stay)) }
+
+  var longest = 0s
+  for position in 0..@train.size { longest = max(longest, @required_time(position)) }
+  longest
+}
+
+// Allows a push of a car with this load, after the train has stood still for `stood`.
+pub fn Tunnel.order_push(edit self, load: [CheckedPot], stood: Duration) {
+  claim if succeeds { (old self).may_move_after(stood) and old @entering is none }
+  claim if fails { identical(self, old self) }
+
+  if @entering is not none { fail Refusal.push_under_way }
+  if stood < @pace() { fail Refusal.too_soon }
+  car = cars.fill(@kiln, load)
+  if car.load.size != load.size { fail Refusal.unsafe_car }
+  @entering = car
+}
+
+pub fn Tunnel.open_order(self) -> Order? {
+  car = try @entering
+  Order { number: @pushes + 1, pots: car.ids() }
+}
+
+// Moves every car a place forward, and returns the one that comes out.
+pub fn Tunnel.confirm_push(edit self) -> Car {
+  claim succeeds == (old @entering is not none)
+  claim if succeeds and old @entering is some(entered) {
+    identical(@train + [result], [entered] + old @train)
+  }
+
+  car = @entering.take() else fail Refusal.no_push_ordered
+  @pushes += 1
+  @train.insert(0, car)
+  @train.pop() else panic("a car has just gone in")
+}
