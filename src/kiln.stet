@@ -33,7 +33,7 @@ fn is_rising(walls: [Positive]) -> Bool {
 }
 
 // Why a pot can never be fired in this kiln.
-pub table Misfit | text: Str {
+pub table Misfit | text: LogLine {
   too_heavy      | "it's too heavy for a car"
   too_wide       | "it's too wide for a car"
   too_thick      | "its wall is thicker than any band"
