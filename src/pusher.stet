@@ -1,0 +1,26 @@
+// The controller that loads a car and pushes it in, which is an HTTP service. Pushes are numbered,
+// and it makes each one only once, so an order can be sent again when its answer was lost.
+import json { Json }
+import web
+import ./tunnel { Order }
+
+pub type Pusher { api: web.Client }
+
+// Both what's asked for, and the answer, which is the latest push that has finished.
+data Push is Json { number: Int, pots: List<Text> }
+
+// `out_of_step` means that the tunnel doesn't hold what the journal says that it does.
+pub type Progress = finished | still_moving | out_of_step(latest: Int)
+
+pub fn Pusher.new(url: Url) -> Pusher { Pusher { api: web.Client { site: web.site(url) } } }
+
+pub fn Pusher.send(self, order: Order) -> Progress {
+  wanted = Push { number: order.number, pots: order.pots.map(id => "{id}") }
+  request = web.Request { method: "PUT", body: :json(json.encode(wanted)) }
+  latest = @api.request("/push", request).parse_json<Push>()
+  if latest.number == wanted.number and latest.pots.sorted() == wanted.pots.sorted() {
+    return :finished
+  }
+
+  if latest.number == wanted.number - 1 { :still_moving } else { :out_of_step(latest.number) }
+}
