@@ -1,0 +1,99 @@
+// The tasks that wait on the meter and the pusher, so that the worker never has to. They take
+// their jobs from queues, keep trying until they have an answer, and send it back as news.
+import queue { Queue, Request, Response }
+import system
+import tasks
+import ./meter { Meter }
+import ./pots { PotId }
+import ./pusher { Pusher }
+import ./tunnel { Order }
+import ./works { Reading }
+
+const checks_at_once = 4
+const pause_after_failure = 5s
+const pause_while_moving = 1s
+
+pub type News = measured(Reading) | pushed | out_of_step(latest: Int)
+
+pub shared port Crew = Queues { handle_check, handle_order, handle_answer }
+
+pub unique type Queues { checks: Queue<PotId>, orders: Queue<Order>, answers: Queue<News> }
+
+// The queues need no limit, since a pot is in only one of them at a time. So a `put` never waits,
+// and only fails when the worker is stopping.
+pub fn Queues.new() -> Queues {
+  Queues {
+    checks: Queue<PotId>.new(system.no_limit),
+    orders: Queue<Order>.new(system.no_limit),
+    answers: Queue<News>.new(system.no_limit),
+  }
+}
+
+fn Queues.handle_check(edit self, take request: Request<PotId>) -> Response<PotId> {
+  @checks.handle(request)
+}
+
+fn Queues.handle_order(edit self, take request: Request<Order>) -> Response<Order> {
+  @orders.handle(request)
+}
+
+fn Queues.handle_answer(edit self, take request: Request<News>) -> Response<News> {
+  @answers.handle(request)
+}
+
+fn checks(take request: Request<PotId>) -> Response<PotId> { Crew.handle_check(request) }
+fn orders(take request: Request<Order>) -> Response<Order> { Crew.handle_order(request) }
+fn answers(take request: Request<News>) -> Response<News> { Crew.handle_answer(request) }
+
+pub fn request_check(pot: PotId) { _ = queue.put(checks, pot) }
+pub fn request_push(order: Order) { _ = queue.put(orders, order) }
+
+// Waits up to `patience` for news, and returns at most `max_items` of it.
+pub fn news(patience: Duration, max_items: Size) -> List<News> {
+  :ok(items) = tasks.limit_waits(patience, () => queue.pop_many(answers, max_items)) else return []
+  items
+}
+
+// Runs until it's canceled.
+pub fn run(meter: Meter, pusher: Pusher) {
+  _ = tasks.all(
+    () => tasks.each_index(checks_at_once, _ => check_pots(meter)),
+    () => {
+      while queue.pop(orders) is :ok(order) { see_through(pusher, order) }
+    },
+  )
+}
+
+fn check_pots(meter: Meter) {
+  while queue.pop(checks) is :ok(pot) {
+    moisture_percent = meter.measure(pot) catch e {
+      if tasks.is_canceled() { return }
+      Log.line("pot {pot} couldn't be checked: {e}")
+      if tasks.sleep(pause_after_failure) is not :woke { return }
+      request_check(pot)  // It goes to the back, so that it can't hold up the others for good.
+      continue
+    }
+
+    _ = queue.put(answers, :measured(Reading { pot, moisture_percent }))
+  }
+}
+
+// An order is never given up, since a call that failed may still have moved the train.
+fn see_through(pusher: Pusher, order: Order) {
+  loop {
+    progress = pusher.send(order) catch e {
+      if tasks.is_canceled() { return }
+      Log.line("push {order.number} isn't confirmed yet: {e}")
+      if tasks.sleep(pause_after_failure) is not :woke { return }
+      continue
+    }
+
+    match progress {
+      :finished => _ = queue.put(answers, :pushed)
+      :out_of_step(latest) => _ = queue.put(answers, :out_of_step(latest))
+      :still_moving => if tasks.sleep(pause_while_moving) is :woke { continue }
+    }
+
+    return
+  }
+}
