@@ -1,0 +1,73 @@
+// Moves the drying room's tickets from the inbox into the journal. Trouble with the inbox is only
+// logged, because the pots that are in the fire still have to be pushed through.
+import io
+import ./folder { Folder }
+import ./journal { Journal }
+import ./pots { Pot, PotId }
+
+const listing_interval = 1s
+const pause_after_trouble = 30s
+
+pub type Intake {
+  folder: Folder,
+  unread: Deque<Text> = Deque(),
+  next_listing: MonotonicTime = MonotonicTime.distant_past(),
+}
+
+pub fn Intake.new(folder: Folder) -> Intake { Intake { folder } }
+
+pub fn Intake.has_backlog(self) -> Bool { not @unread.is_empty() }
+
+// Deals with at most `max_tickets`, and returns the pots that have arrived.
+pub fn Intake.admit(edit self, edit journal: Journal, max_tickets: Size) -> List<PotId> {
+  if not @has_backlog() and Clock.monotonic() >= @next_listing { @list_tickets() }
+
+  var arrived = List<PotId>()
+  for _ in 0..max_tickets {
+    name = @unread.pop_front() else break
+    pot = @read(name) else continue
+
+    // A ticket is removed after its pot is recorded, so a crash may repeat one but can't lose it.
+    is_repeat = journal.works.waiting.get(pot.id)?.pot == pot
+    if not journal.works.knows(pot.id) {
+      journal.record(:arrived(pot))
+      arrived.push(pot.id)
+    } else if not is_repeat {
+      @reject(name, "there has already been a pot {pot.id}")
+      continue
+    }
+
+    @folder.remove_ticket(name) catch e { @report_trouble(e) }
+  }
+
+  arrived
+}
+
+fn Intake.list_tickets(edit self) {
+  @next_listing = Clock.monotonic() + listing_interval
+  names = @folder.tickets() catch e { return @report_trouble(e) }
+  for name in take names { @unread.push_back(name) }
+}
+
+// Returns none if the ticket can't be used, after rejecting it or saying what went wrong.
+fn Intake.read(edit self, name: Str) -> Pot? {
+  @folder.read_ticket(name) catch e {
+    if e is io.Error(failure) and failure.reason is not :too_large {
+      @report_trouble(failure)
+    } else {
+      @reject(name, "{e}")
+    }
+
+    none
+  }
+}
+
+fn Intake.reject(edit self, name: Str, why: LogLine) {
+  Log.line("ticket {name} is rejected: {why}")
+  @folder.reject_ticket(name) catch e { @report_trouble(e) }
+}
+
+fn Intake.report_trouble(edit self, failure: io.Error) {
+  Log.line("trouble with the inbox, which will be tried again: {failure}")
+  @next_listing = Clock.monotonic() + pause_after_trouble
+}

@@ -1,0 +1,44 @@
+import clock { FakeRandom }
+import system { FakeDisk, FakeLog }
+import ./samples { small_kiln, thick, thin }
+
+with Fs, Disk, FileInfo, FileControl = FakeDisk.new(),
+  Log = FakeLog.new(),
+  Random = FakeRandom.new()
+
+fn works_folder() -> Folder { Folder { top: "w" } }
+
+fn admitted(max_tickets: Size = 100) -> List<PotId> {
+  var journal = Journal.open(works_folder().journal(), small_kiln())
+  var intake = Intake(works_folder())
+  journal.record(:started(small_kiln()))
+  intake.admit(edit journal, max_tickets)
+}
+
+test "tickets are taken a batch at a time, and other files are left alone" {
+  for pot in [thin("a"), thin("b"), thin("c")] { works_folder().add_ticket(pot) }
+  io.save("w/inbox/d.part", "")
+  io.make_folders("w/inbox/e.json")
+  expect admitted(2) == ["a", "b"]
+  expect admitted(2) == ["c"]
+  expect io.list_names("w/inbox") == ["d.part", "e.json"]
+}
+
+test "a repeated ticket is dropped, and another pot with the same id is rejected" {
+  works_folder().add_ticket(thin("a"))
+  expect admitted() == ["a"]
+  works_folder().add_ticket(thin("a"))
+  expect admitted().is_empty() and not io.exists("w/rejected")
+  works_folder().add_ticket(thick("a"))
+  expect admitted().is_empty() and io.list_names("w/rejected") == ["a.json"]
+}
+
+test "a bad ticket is set aside, and doesn't stop the next" {
+  io.make_folders("w/inbox")
+  negative = `{"id":"a","weight_kg":-1,"floor_cm2":1,"wall_mm":1}`
+  bad: List<Text> = ["", `{"id":"a"}`, negative, " ".repeat(2 << 20)]
+  io.save("w/inbox/a.json", bad[each(0..4)])
+  works_folder().add_ticket(thin("b"))
+  expect admitted() == ["b"]
+  expect io.list_names("w/rejected") == ["a.json"] and io.list_names("w/inbox").is_empty()
+}
