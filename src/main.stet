@@ -2,15 +2,21 @@
 //
 // Loads pots onto kiln cars and pushes them through a tunnel kiln. README.md has the details.
 import cli
+import client
 import error
 import io
+import settings
 import ./folder { Folder }
+import ./meter { Meter }
 import ./pots { Positive, Pot, PotId, Weight }
+import ./pusher { Pusher }
+import ./worker
 
 // Feeds a tunnel kiln. FOLDER holds its kiln.json, its inbox and its journal.
 data Options { command: Command }
 
 type Command =
+  | run(folder: cli.File)  // feed the kiln, with the devices at METER_URL and PUSHER_URL
   | add(folder: cli.File, pot: PotId, Sizes)  // announce a pot from the drying room
 
 data Sizes {
@@ -21,6 +27,14 @@ data Sizes {
 
 Options is cli.Cli { command as "COMMAND" }
 Sizes is cli.Cli
+
+fn run(folder: Folder) {
+  meter = Meter(settings.url("METER_URL") else fail error.other("METER_URL isn't set"))
+  pusher = Pusher(settings.url("PUSHER_URL") else fail error.other("PUSHER_URL isn't set"))
+
+  // The crew logs a failed call itself, and says which pot or push it was for.
+  with Http = client.new_pool(quiet: true) { worker.run(folder, meter, pusher) }
+}
 
 fn add(folder: Folder, id: PotId, sizes: Sizes) {
   Sizes { weight_kg, floor_cm2, wall_mm } = sizes
@@ -34,6 +48,7 @@ fn add(folder: Folder, id: PotId, sizes: Sizes) {
 
 fn carry_out(command: Command) {
   match command {
+    :run(top) => run(Folder { top: top.path() })
     :add(top, id, sizes) => add(Folder { top: top.path() }, id, sizes)
   }
 }

@@ -1,13 +1,41 @@
 // These tests run the real main on a simulated machine.
-import server/scenarios { CommandResult, read_file, run_command, write_file }
+import json
+import server/scenarios {
+  CommandResult, Peers, peer_address, start_command, wait, set_peer, move_clock, read_file,
+  run_command, write_file,
+}
+import ./plant { Plant, RealPot }
 import ./samples { small_kiln_json }
 
+with Peers = Plant {}
+
+const thick = RealPot { is_thick: true }
+
 fn with_works(scene: fn()) {
-  scenarios.run(main, autostart: false, files: [("w/kiln.json", small_kiln_json)], scene)
+  settings: [Str] = ["METER_URL={peer_address("meter")}", "PUSHER_URL={peer_address("pusher")}"]
+  scenarios.run(
+    main,
+    autostart: false,
+    settings: settings,
+    files: [("w/kiln.json", small_kiln_json)],
+    scene,
+  )
 }
 
 fn refusal(message: Str) -> CommandResult {
   CommandResult { exit_code: 1, stderr: "kiln-feeder: {message}\n" }
+}
+
+// A pot comes out of the drying room, with its ticket.
+fn deliver(id: Str, pot: RealPot = RealPot {}) {
+  Peers.pots[id] = pot
+  wall_mm = if pot.is_thick { 16 } else { 15 }
+  ticket = json.object()
+    .put("id", id)
+    .put("weight_kg", pot.kg)
+    .put("floor_cm2", pot.cm2)
+    .put("wall_mm", wall_mm)
+  write_file("w/inbox/{id}.json", ticket.finish())
 }
 
 test "add leaves a ticket, and doesn't replace one" with scenarios {
@@ -33,5 +61,88 @@ test "a mistake in kiln.json is explained" with scenarios {
     write_file("w/kiln.json", small_kiln_json.replace("[10, 40]", "[10]"))
     expect run_command("add w a --weight-kg 1 --floor-cm2 1 --wall-mm 1")
       == refusal("kiln.json: each zone's seconds has to list a time for each of wall_bands_mm")
+  })
+}
+
+fn whole_seconds_stood() -> List<Int> { Peers.stays.map(stay => stay.seconds()) }
+
+test "similar pots share a car, thick ones set the pace, and empty cars follow" with scenarios {
+  with_works(() => {
+    _ = start_command("run w")
+    deliver("a")
+    deliver("b", thick)
+    wait(2s)
+    deliver("c")
+    wait(4m)
+    expect Peers.train() == "a+c b - - - -"
+    expect whole_seconds_stood() == [10, 30, 30, 20, 40]
+
+    // The kiln has stopped, and gathers pots again before it starts.
+    deliver("d")
+    wait(3s)
+    deliver("e")
+    wait(5s)
+    expect Peers.train() == "a+c b - - - - d+e"
+  })
+}
+
+test "a damp pot waits for a later check, and an oversized one is turned away" with scenarios {
+  with_works(() => {
+    deliver("a", RealPot { damp_checks: 2 })
+    deliver("b", RealPot { kg: 101 })
+    worker = start_command("run w")
+    wait(119s)
+    expect Peers.train() == "" and Peers.passed.is_empty()
+    wait(10s)
+    expect Peers.train() == "a"
+    expect worker.stderr().contains("pot b is turned away: it's too heavy for a car")
+  })
+}
+
+test "a meter that hangs doesn't hold up the train" with scenarios {
+  with_works(() => {
+    deliver("a")
+    _ = start_command("run w")
+    wait(2s)
+    set_peer("meter", :stall)
+    deliver("b")
+    wait(1m)
+    expect Peers.train() == "a - - - -"
+    set_peer("meter", :ok)
+    wait(5m)
+    expect Peers.entered.has("b")
+  })
+}
+
+test "a stay is timed from the end of a slow push, whatever the date does" with scenarios {
+  with_works(() => {
+    Peers.push_time = 20s
+    deliver("a")
+    _ = start_command("run w")
+    wait(30s)
+    move_clock(each(-24h, 24h))
+    wait(3m)
+    expect whole_seconds_stood() == [10, 10, 20, 10]
+  })
+}
+
+test "the worker stops if someone else has moved the train" with scenarios {
+  with_works(() => {
+    Peers.cars.push([])
+    deliver("a")
+    for _ in 0..2 {
+      ended = run_command("run w")
+      expect ended.exit_code == 1 and ended.stderr.contains("doesn't match the journal")
+    }
+
+    expect Peers.train() == "-"
+  })
+}
+
+test "a second worker is refused" with scenarios {
+  with_works(() => {
+    _ = start_command("run w")
+    wait(1s)
+    expect run_command("run w") == refusal("another worker is feeding this kiln")
   })
 }

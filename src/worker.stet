@@ -1,0 +1,130 @@
+// The loop that owns the journal and makes every decision. The crew waits on the devices beside it.
+import clock
+import error
+import system
+import tasks
+import ./crew { Crew, News }
+import ./folder { Folder }
+import ./intake { Intake }
+import ./journal { Journal }
+import ./kiln { Kiln }
+import ./meter { Meter }
+import ./pots { PotId }
+import ./pusher { Pusher }
+import ./works { PushOrdered, Reading, TurnedAway }
+
+const longest_wait = 1s
+
+// A round takes only this many tickets and answers, so that a flood of them can't delay a push.
+const batch_size = 100
+
+data Recheck { pot: PotId, due: MonotonicTime }
+
+// These times come from the steady clock, so that a change of date can't cut a stay short. That
+// clock doesn't outlast a restart, so after one the train's stay begins again.
+unique type Worker {
+  journal: Journal,
+  intake: Intake,
+  standing_since: MonotonicTime,
+  ready_since: MonotonicTime? = none,  // the first pass since the dry pots last ran out
+  rechecks: Deque<Recheck> = Deque(),
+}
+
+pub fn run(folder: Folder, meter: Meter, pusher: Pusher) {
+  kiln = folder.read_kiln()
+  journal = Journal.open(folder.journal(), kiln)
+  if kiln != journal.works.tunnel.kiln { fail error.other("kiln.json has changed") }
+
+  var worker = Worker { journal, intake: Intake(folder), standing_since: Clock.monotonic() }
+  with Crew = crew.Queues() {
+    tasks.cancel_when(() => worker.work(kiln), () => crew.run(meter, pusher))
+  }
+}
+
+fn Worker.work(edit self, kiln: Kiln) {
+  @send_open_order()
+  @journal.record(:started(kiln))
+  Log.line("feeding the kiln")
+  for id in @journal.works.waiting.keys() { @inspect(id) }
+  loop { @round() }
+}
+
+fn Worker.round(edit self) {
+  if @next_push() is some(due) and due <= Clock.monotonic() { @order_push() }
+  for id in @intake.admit(edit @journal, batch_size) { @inspect(id) }
+  @request_rechecks()
+  for news in crew.news(@patience(), batch_size) { @hear(news) }
+}
+
+// Returns how long the loop may wait for news before it has something else to do.
+fn Worker.patience(self) -> Duration {
+  if @intake.has_backlog() { return 1ms }
+  due = @next_push() else return longest_wait
+  (due - Clock.monotonic()).clamp(1ms, longest_wait)
+}
+
+// Returns when the next push is due, or none if one is under way or there's nothing to move.
+fn Worker.next_push(self) -> MonotonicTime? {
+  tunnel = @journal.works.tunnel
+  if tunnel.entering is not none { return none }
+  if tunnel.is_empty() { return (try @ready_since) + tunnel.kiln.gather_seconds }
+  @standing_since + tunnel.pace()
+}
+
+fn Worker.order_push(edit self) {
+  pots = @journal.works.next_load()
+  if pots.is_empty() { @ready_since = none }
+  @journal.record(:push_ordered(PushOrdered { pots, stood_seconds: clock.since(@standing_since) }))
+  @send_open_order()
+}
+
+fn Worker.send_open_order(self) {
+  order = @journal.works.tunnel.open_order() else return
+  if order.pots.is_empty() {
+    Log.line("push {order.number}: an empty car")
+  } else {
+    Log.line("push {order.number}: a car with {system.unquoted_line(order.pots.join(" "))}")
+  }
+
+  crew.request_push(order)
+}
+
+// Sends a waiting pot for its moisture check, unless it could never be fired.
+fn Worker.inspect(edit self, id: PotId) {
+  works = @journal.works
+  reason = works.tunnel.kiln.misfit(works.waiting[id].pot) else return crew.request_check(id)
+  @journal.record(:turned_away(TurnedAway { pot: id, reason }))
+  Log.line("pot {id} is turned away: {reason.text}")
+}
+
+fn Worker.request_rechecks(edit self) {
+  while @rechecks.first() is some(next) and next.due <= Clock.monotonic() {
+    crew.request_check(next.pot)
+    _ = @rechecks.pop_front()
+  }
+}
+
+fn Worker.hear(edit self, news: News) {
+  match news {
+    :measured(reading) => @record_reading(reading)
+    :pushed => {
+      @journal.record(:pushed)
+      @standing_since = Clock.monotonic()
+    }
+    :out_of_step(latest) => fail error.other(
+      "the pusher's latest push, number {latest}, doesn't match the journal, so check the tunnel"
+    )
+  }
+}
+
+fn Worker.record_reading(edit self, reading: Reading) {
+  @journal.record(:checked(reading))
+  kiln = @journal.works.tunnel.kiln
+  if kiln.passes(reading.moisture_percent) {
+    Log.line("pot {reading.pot} is dry, at {reading.moisture_percent}%")
+    if @ready_since is none { @ready_since = Clock.monotonic() }
+  } else {
+    Log.line("pot {reading.pot} is too damp, at {reading.moisture_percent}%")
+    @rechecks.push_back(Recheck { pot: reading.pot, due: Clock.monotonic() + kiln.recheck_seconds })
+  }
+}
