@@ -12,9 +12,11 @@ pub data Folder { top: Path }
 
 pub fn Folder.journal(self) -> Path { "{@top}/journal" }
 fn Folder.inbox(self) -> Path { "{@top}/inbox" }
+fn Folder.settings(self) -> Path { "{@top}/kiln.json" }
+fn Folder.drain_request(self) -> Path { "{@top}/drain" }
 
 pub fn Folder.read_kiln(self) -> Kiln {
-  json.decode_strict<Kiln>(io.read("{@top}/kiln.json")) catch json.Error(e) {
+  json.decode_strict<Kiln>(io.read(@settings())) catch json.Error(e) {
     fail error.other("kiln.json: {e}")
   }
 }
@@ -47,3 +49,13 @@ pub fn Folder.reject_ticket(self, name: Str) {
   io.make_folders("{@top}/rejected")
   io.rename("{@inbox()}/{name}", "{@top}/rejected/{name}")
 }
+
+// The request is a file, so that a drain goes on after a restart.
+pub fn Folder.request_drain(self) {
+  // In a mistyped folder, a request would seem to work and drain nothing.
+  if not io.exists(@settings()) { fail io.error(@settings(), :missing) }
+  io.save(@drain_request(), "")
+}
+
+pub fn Folder.is_drain_requested(self) -> Bool { io.exists(@drain_request()) }
+pub fn Folder.clear_drain_request(self) { io.remove(@drain_request()) }

@@ -18,6 +18,7 @@ data Options { command: Command }
 type Command =
   | run(folder: cli.File)  // feed the kiln, with the devices at METER_URL and PUSHER_URL
   | add(folder: cli.File, pot: PotId, Sizes)  // announce a pot from the drying room
+  | drain(folder: cli.File)  // tell the worker to empty the tunnel and stop
 
 data Sizes {
   weight_kg: Weight,    // what the pot weighs
@@ -46,10 +47,16 @@ fn add(folder: Folder, id: PotId, sizes: Sizes) {
   folder.add_ticket(pot)
 }
 
+fn drain(folder: Folder) {
+  folder.request_drain()
+  Console.print("Drain requested. If no worker is running, it begins when one is started.")
+}
+
 fn carry_out(command: Command) {
   match command {
     :run(top) => run(Folder { top: top.path() })
     :add(top, id, sizes) => add(Folder { top: top.path() }, id, sizes)
+    :drain(top) => drain(Folder { top: top.path() })
   }
 }
 

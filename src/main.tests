@@ -146,3 +146,59 @@ test "a second worker is refused" with scenarios {
     expect run_command("run w") == refusal("another worker is feeding this kiln")
   })
 }
+
+test "a drain fires what's inside, and leaves the other pots for the next run" with scenarios {
+  with_works(() => {
+    deliver("a", thick)
+    deliver("b")
+    worker = start_command("run w")
+    wait(10s)
+    expect run_command("drain w").exit_code == 0
+    deliver("c")
+    expect worker.wait_for_exit(3m) == 0
+    expect Peers.train() == "a - - - -" and whole_seconds_stood() == [30, 30, 20, 40]
+
+    _ = start_command("run w")
+    wait(10s)
+    expect Peers.train() == "a - - - - b+c"
+  })
+}
+
+test "a drain goes on after a restart" with scenarios {
+  with_works(() => {
+    deliver("a", thick)
+    deliver("b")
+    worker = start_command("run w")
+    wait(10s)
+    expect run_command("drain w").exit_code == 0
+    wait(40s)
+    worker.signal(:kill)
+    expect run_command("run w").exit_code == 0
+    expect Peers.train() == "a - - - -"
+  })
+}
+
+test "a drain of an empty tunnel moves nothing, and one of the wrong folder fails" with scenarios {
+  with_works(() => {
+    expect run_command("drain .") == refusal(`"./kiln.json": no such file or folder`)
+    expect run_command("drain w").exit_code == 0
+    expect run_command("run w").exit_code == 0 and Peers.train() == ""
+  })
+}
+
+test "pots in the tunnel finish under the settings that they went in with" with scenarios {
+  with_works(() => {
+    deliver("a", thick)
+    deliver("b", RealPot { kg: 60 })
+    deliver("c")
+    worker = start_command("run w")
+    wait(10s)
+    worker.signal(:kill)
+
+    quicker = small_kiln_json.replace("[10, 30]", "[10, 1]")
+    write_file("w/kiln.json", quicker.replace(`"car_weight_kg": 100`, `"car_weight_kg": 50`))
+    _ = start_command("run w")
+    wait(130s)
+    expect Peers.train() == "a - - - - c"
+  })
+}

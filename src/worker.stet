@@ -11,9 +11,11 @@ import ./kiln { Kiln }
 import ./meter { Meter }
 import ./pots { PotId }
 import ./pusher { Pusher }
+import ./tunnel { Tunnel }
 import ./works { PushOrdered, Reading, TurnedAway }
 
-const longest_wait = 1s
+const shortest_wait = 1ms  // Each round waits a little, which gives the crew a turn.
+const longest_wait = 1s    // Nothing announces a new ticket or a drain, so the loop has to look.
 
 // A round takes only this many tickets and answers, so that a flood of them can't delay a push.
 const batch_size = 100
@@ -30,38 +32,74 @@ unique type Worker {
   rechecks: Deque<Recheck> = Deque(),
 }
 
+// Feeds the kiln, and returns once it has been drained.
 pub fn run(folder: Folder, meter: Meter, pusher: Pusher) {
   kiln = folder.read_kiln()
   journal = Journal.open(folder.journal(), kiln)
-  if kiln != journal.works.tunnel.kiln { fail error.other("kiln.json has changed") }
-
   var worker = Worker { journal, intake: Intake(folder), standing_since: Clock.monotonic() }
   with Crew = crew.Queues() {
-    tasks.cancel_when(() => worker.work(kiln), () => crew.run(meter, pusher))
+    tasks.cancel_when(() => worker.work(folder, kiln), () => crew.run(meter, pusher))
   }
 }
 
-fn Worker.work(edit self, kiln: Kiln) {
+fn Worker.work(edit self, folder: Folder, kiln: Kiln) {
+  claim before Folder.clear_drain_request(_) { last Tunnel.is_empty returned true }
+  claim if succeeds { @journal.works.tunnel.is_empty() }
+
   @send_open_order()
+  if kiln != @journal.works.tunnel.kiln {
+    Log.line("kiln.json has changed, and takes effect once the tunnel is empty")
+    while not @journal.works.tunnel.is_empty() { @drain_round() }
+  }
+
   @journal.record(:started(kiln))
   Log.line("feeding the kiln")
   for id in @journal.works.waiting.keys() { @inspect(id) }
-  loop { @round() }
+
+  loop {
+    if not folder.is_drain_requested() {
+      @feed_round()
+    } else if not @journal.works.tunnel.is_empty() {
+      @drain_round()
+    } else {
+      break
+    }
+  }
+
+  folder.clear_drain_request()
+  Log.line("the tunnel is drained")
 }
 
-fn Worker.round(edit self) {
-  if @next_push() is some(due) and due <= Clock.monotonic() { @order_push() }
+fn Worker.feed_round(edit self) {
+  if @is_push_due() {
+    pots = @journal.works.next_load()
+    if pots.is_empty() { @ready_since = none }
+    @order_push(pots)
+  }
+
   for id in @intake.admit(edit @journal, batch_size) { @inspect(id) }
   @request_rechecks()
-  for news in crew.news(@patience(), batch_size) { @hear(news) }
+  @await_news(if @intake.has_backlog() { shortest_wait } else { @patience() })
+}
+
+fn Worker.drain_round(edit self) {
+  claim before Worker.order_push(_, pots) { pots.is_empty() }
+
+  if @is_push_due() { @order_push([]) }
+  @await_news(@patience())
+}
+
+fn Worker.await_news(edit self, patience: Duration) {
+  for news in crew.news(patience, batch_size) { @hear(news) }
 }
 
 // Returns how long the loop may wait for news before it has something else to do.
 fn Worker.patience(self) -> Duration {
-  if @intake.has_backlog() { return 1ms }
   due = @next_push() else return longest_wait
-  (due - Clock.monotonic()).clamp(1ms, longest_wait)
+  (due - Clock.monotonic()).clamp(shortest_wait, longest_wait)
 }
+
+fn Worker.is_push_due(self) -> Bool { @next_push() is some(due) and due <= Clock.monotonic() }
 
 // Returns when the next push is due, or none if one is under way or there's nothing to move.
 fn Worker.next_push(self) -> MonotonicTime? {
@@ -71,9 +109,7 @@ fn Worker.next_push(self) -> MonotonicTime? {
   @standing_since + tunnel.pace()
 }
 
-fn Worker.order_push(edit self) {
-  pots = @journal.works.next_load()
-  if pots.is_empty() { @ready_since = none }
+fn Worker.order_push(edit self, take pots: List<PotId>) {
   @journal.record(:push_ordered(PushOrdered { pots, stood_seconds: clock.since(@standing_since) }))
   @send_open_order()
 }
