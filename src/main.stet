@@ -7,9 +7,11 @@ import error
 import io
 import settings
 import ./folder { Folder }
+import ./journal
 import ./meter { Meter }
 import ./pots { Positive, Pot, PotId, Weight }
 import ./pusher { Pusher }
+import ./reports
 import ./worker
 
 // Feeds a tunnel kiln. FOLDER holds its kiln.json, its inbox and its journal.
@@ -19,6 +21,8 @@ type Command =
   | run(folder: cli.File)  // feed the kiln, with the devices at METER_URL and PUSHER_URL
   | add(folder: cli.File, pot: PotId, Sizes)  // announce a pot from the drying room
   | drain(folder: cli.File)  // tell the worker to empty the tunnel and stop
+  | status(folder: cli.File)  // show what's in the tunnel and what's waiting
+  | history(folder: cli.File, pot: PotId)  // show a pot's firing history
 
 data Sizes {
   weight_kg: Weight,    // what the pot weighs
@@ -52,11 +56,26 @@ fn drain(folder: Folder) {
   Console.print("Drain requested. If no worker is running, it begins when one is started.")
 }
 
+fn status(folder: Folder) {
+  works = journal.replay(io.open(folder.journal()), (_, _) => {}).works
+    else fail error.other("the journal is empty")
+  if folder.is_drain_requested() { Console.print("draining") }
+  for line in reports.status(works) { Console.print(line) }
+}
+
+fn history(folder: Folder, id: PotId) {
+  lines = reports.history(io.open(folder.journal()), id)
+  if lines.is_empty() { fail error.other("no pot {id} has arrived") }
+  for line in lines { Console.print(line) }
+}
+
 fn carry_out(command: Command) {
   match command {
     :run(top) => run(Folder { top: top.path() })
     :add(top, id, sizes) => add(Folder { top: top.path() }, id, sizes)
     :drain(top) => drain(Folder { top: top.path() })
+    :status(top) => status(Folder { top: top.path() })
+    :history(top, id) => history(Folder { top: top.path() }, id)
   }
 }
 

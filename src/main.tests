@@ -1,5 +1,6 @@
 // These tests run the real main on a simulated machine.
 import json
+import sim
 import server/scenarios {
   CommandResult, Peers, peer_address, start_command, wait, set_peer, move_clock, read_file,
   run_command, write_file,
@@ -200,5 +201,57 @@ test "pots in the tunnel finish under the settings that they went in with" with 
     _ = start_command("run w")
     wait(130s)
     expect Peers.train() == "a - - - - c"
+  })
+}
+
+test "status shows the tunnel and the waiting pots" with scenarios {
+  with_works(() => {
+    deliver("a")
+    deliver("b", thick)
+    deliver("c", RealPot { damp_checks: 9 })
+    _ = start_command("run w")
+    wait(100s)
+    deliver("d")
+    deliver("e")
+    _ = Peers.pots.swap_remove("e")
+    wait(5s)
+    expect run_command("drain w").exit_code == 0
+    expect run_command("status w").stdout.trim_end() == """
+      draining
+      position 1, preheat: empty
+      position 2, preheat: empty
+      position 3, firing: empty
+      position 4, cooling: b (needs 40s)
+      ready: d
+      too damp: c
+      to be checked: e
+      fired: 1
+      """
+  })
+}
+
+test "history tells a pot's whole story" with scenarios {
+  sim.set_max_delay(0ms)
+  with_works(() => {
+    deliver("a", RealPot { damp_checks: 1 })
+    deliver("b", RealPot { ..thick, damp_checks: 1 })
+    _ = start_command("run w")
+    wait(3m)
+    expect run_command("history w z") == refusal("no pot z has arrived")
+    expect run_command("history w a").stdout.trim_end() == """
+      2027-03-01T09:00:00Z arrived: 10 kg, 100 cm2, wall 15 mm
+      2027-03-01T09:00:00Z moisture 3%: too damp
+      2027-03-01T09:01:00Z moisture 2%: passed
+      2027-03-01T09:01:05Z assigned to car 1
+      2027-03-01T09:01:05Z position 1, preheat: needs 10s
+      2027-03-01T09:01:15Z   released after 10s
+      2027-03-01T09:01:15Z position 2, preheat: needs 10s
+      2027-03-01T09:01:45Z   released after 30s
+      2027-03-01T09:01:45Z position 3, firing: needs 20s
+      2027-03-01T09:02:15Z   released after 30s
+      2027-03-01T09:02:15Z position 4, cooling: needs 10s
+      2027-03-01T09:02:35Z   released after 20s
+      2027-03-01T09:02:35Z fired
+      """
   })
 }
