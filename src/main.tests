@@ -2,8 +2,8 @@
 import json
 import sim
 import server/scenarios {
-  CommandResult, Peers, peer_address, start_command, wait, set_peer, move_clock, read_file,
-  run_command, write_file,
+  CommandResult, Peers, peer_address, power_loss, start_command, wait, set_peer, move_clock,
+  read_file, run_command, write_file,
 }
 import ./plant { Plant, RealPot }
 import ./samples { small_kiln_json }
@@ -253,5 +253,83 @@ test "history tells a pot's whole story" with scenarios {
       2027-03-01T09:02:35Z   released after 20s
       2027-03-01T09:02:35Z fired
       """
+  })
+}
+
+// The plant checks the rules at each push. This checks what has to be true in the end.
+fn expect_all_fired() {
+  expect Peers.entered == Set.of(Peers.pots.keys())
+  expect Peers.cars.last_items(4).all(car => car.is_empty())
+  for index, car in copy Peers.cars {
+    for id in car {
+      story = run_command("history w {id}").stdout
+      expect story.contains("assigned to car {index + 1}\n") and story.ends_with(" fired\n")
+      expect story.count("arrived") == 1 and story.count("position") == 4
+    }
+  }
+}
+
+test "whatever fails, every pot is fired once and for long enough" with scenarios {
+  set_time_limit(120s)
+  with_works(() => {
+    deliver("a", thick)
+    deliver("b")
+    simulate(() => {
+      worker = start_command("run w")
+      wait(40s)
+      worker.signal(:kill)
+    })
+
+    _ = start_command("run w")
+    wait(3m)
+    expect_all_fired()
+  })
+}
+
+type Tenths = Int where 1 <= it <= 10
+
+type Step =
+  | deliver(weight: Tenths, floor: Tenths, is_thick: Bool, is_damp: Bool)
+  | wait(Tenths)
+  | kill
+  | power_cut
+  | drain
+  | jump_the_date
+
+type Steps = List<Step> where it.size <= 16
+
+test "any day's work keeps the rules, with devices that often fail" (steps: Steps) with scenarios {
+  set_time_limit(120s)
+  with_works(() => {
+    for device in ["meter", "pusher"] { set_peer(device, :flaky(30), optional: true) }
+    Peers.push_time = 2s
+    var worker = start_command("run w")
+    for index, step in steps {
+      match step {
+        :deliver(weight, floor, is_thick, is_damp) => {
+          damp_checks = if is_damp { 1 } else { 0 }
+          deliver("p{index}", RealPot { kg: weight * 10, cm2: floor * 100, is_thick, damp_checks })
+        }
+        :wait(tenths) => wait(6s * tenths)
+        :kill => worker.signal(:kill)
+        :power_cut => power_loss()
+        :drain => { expect run_command("drain w").exit_code == 0 }
+        :jump_the_date => move_clock(1h)
+      }
+
+      if worker.wait_for_exit(1s) is some(code) {
+        expect code == if step is :kill | :power_cut { 137 } else { 0 }
+        worker = start_command("run w")
+      }
+    }
+
+    for device in ["meter", "pusher"] { set_peer(device, :ok, optional: true) }
+    for _ in 0..60 {
+      wait(20s)
+      if worker.exit_code() == 0 { worker = start_command("run w") }
+      if run_command("status w").stdout.ends_with("fired: {Peers.pots.size}\n") { break }
+    }
+
+    expect_all_fired()
   })
 }
