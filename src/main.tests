@@ -157,6 +157,7 @@ test "a drain fires what's inside, and leaves the other pots for the next run" w
     expect run_command("drain w").exit_code == 0
     deliver("c")
     expect worker.wait_for_exit(3m) == 0
+    expect worker.stderr().ends_with("pot a is fired\nthe tunnel is drained\n")
     expect Peers.train() == "a - - - -" and whole_seconds_stood() == [30, 30, 20, 40]
 
     _ = start_command("run w")

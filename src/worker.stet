@@ -143,14 +143,18 @@ fn Worker.request_rechecks(edit self) {
 fn Worker.hear(edit self, news: News) {
   match news {
     :measured(reading) => @record_reading(reading)
-    :pushed => {
-      @journal.record(:pushed)
-      @standing_since = Clock.monotonic()
-    }
+    :pushed => @record_push()
     :out_of_step(latest) => fail error.other(
       "the pusher's latest push, number {latest}, doesn't match the journal, so check the tunnel"
     )
   }
+}
+
+fn Worker.record_push(edit self) {
+  leaving = @journal.works.tunnel.train.last() else panic("a tunnel has a position")
+  @journal.record(:pushed)
+  @standing_since = Clock.monotonic()
+  for id in leaving.ids() { Log.line("pot {id} is fired") }
 }
 
 fn Worker.record_reading(edit self, reading: Reading) {
