@@ -23,6 +23,10 @@ pub spec fn is_safe(kiln: Kiln, load: [CheckedPot]) -> Bool {
 pub fn fill(kiln: Kiln, offered: [CheckedPot]) -> Car {
   claim is_safe(kiln, result.load)
   claim result.is_empty() == not offered.any(item => is_ready(kiln, item))
+  claim if offered.first_where(item => is_ready(kiln, item)) is some(first) {
+    result.load.has(first)
+  }
+
   claim every item in result.load { offered.has(item) }
 
   var load = List<CheckedPot>()
@@ -49,6 +53,10 @@ pub fn is_ready(kiln: Kiln, item: CheckedPot) -> Bool {
 pub fn next_car(kiln: Kiln, waiting: [CheckedPot]) -> Car {
   claim is_safe(kiln, result.load)
   claim result.is_empty() == not waiting.any(item => is_ready(kiln, item))
+  claim if waiting.first_where(item => is_ready(kiln, item)) is some(first) {
+    result.load.has(first)
+  }
+
   claim every a in result.load {
     every b in result.load { kiln.band(a.pot) == kiln.band(b.pot) }
   }

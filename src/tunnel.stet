@@ -88,6 +88,8 @@ pub fn Tunnel.order_push(edit self, load: [CheckedPot], stood: Duration) {
 }
 
 pub fn Tunnel.open_order(self) -> Order? {
+  claim result?.pots == @entering.map(car => car.load.map(item => item.pot.id))
+
   car = try @entering
   Order { number: @pushes + 1, pots: car.ids() }
 }
