@@ -13,3 +13,18 @@
 4. No push is made twice or left out of the record, whatever crashes or gets lost.
 5. No pot is lost, fired twice or passed over forever, and its history says what happened to it.
 6. Once I ask for a drain, no new car is loaded, and every pot in the tunnel comes out fully fired.
+
+## Other rules
+- After a restart, the train's present stay begins again, since the date can't be trusted to say how long it has stood.
+- A stay is timed from when the pusher confirms that the push has finished.
+- While there are pots in the tunnel, a push that's due takes whatever is ready, and doesn't wait for a full car.
+- A push that was ordered before a drain was asked for still goes in, with its pots.
+- A drain outlasts a restart. Pots and tickets that it leaves are taken up by the next run. Removing the file `drain` calls it off.
+- kiln.json is read at the start. If it has changed, the tunnel is first emptied under the old settings.
+- A damp pot is checked again for as long as it takes. A failed call to a device is tried again after 5 seconds, without end.
+- A pot that's too heavy or wide for a car, or thicker than every band, is turned away. Its id may be used again.
+- Any other id is used only once. It has 1 to 200 letters, digits, `-` or `_`. A ticket that exactly repeats a waiting pot's is dropped.
+- A ticket that's malformed, is over 1 MiB or reuses an id is moved to `rejected/`, and the log says why. Only files named `*.json` are tickets.
+- Weights have at most three decimal places. Floor space and walls are whole numbers.
+- The worker stops if it can't write the journal, and won't start if the journal is damaged before its last line or another worker has it.
+- There's no command to mend a mismatch with the pusher. Empty the tunnel by hand, move the journal to another folder, where `history` can still read it, and set the pusher's count to 0.
