@@ -15,7 +15,7 @@ tmp/main run tmp/works & worker=$!
 tmp/main add tmp/works basil-1 --weight-kg 4.5 --floor-cm2 900 --wall-mm 10
 tmp/main add tmp/works basil-2 --weight-kg 4.5 --floor-cm2 900 --wall-mm 10
 tmp/main add tmp/works damp-urn --weight-kg 80 --floor-cm2 6400 --wall-mm 35
-sleep 5
+sleep 6
 tmp/main status tmp/works
 
 tmp/main drain tmp/works
