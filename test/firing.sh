@@ -34,7 +34,7 @@ for i in $(seq "$pots"); do
 done
 
 start_worker
-await_status '^position 2, preheat: p'
+await_status '^fired: [1-9]'
 kill -9 "$worker"
 wait "$worker" || true
 
