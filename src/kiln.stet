@@ -60,8 +60,20 @@ pub fn Kiln.misfit(self, pot: Pot) -> Misfit? {
 
 pub fn Kiln.passes(self, moisture: Percent) -> Bool { moisture <= @max_moisture_percent }
 
+spec fn length(zones: [Zone]) -> Int { zones.sum(zone => zone.positions) }
+
+// Whether each zone has all of its positions, just after those of the zones before it.
+pub spec fn Kiln.is_laid_out_as(self, layout: [Zone]) -> Bool {
+  layout.size == length(@zones) and every index, zone in @zones {
+    every position, laid in layout {
+      if 0 <= position - length(@zones[..index]) < zone.positions { laid == zone }
+    }
+  }
+}
+
 // Returns the zone of each position, from the entrance to the exit.
 pub fn Kiln.layout(self) -> List<Zone> {
+  claim @is_laid_out_as(result)
   claim every zone in result { @zones.has(zone) }
 
   var layout = List<Zone>()

@@ -11,6 +11,7 @@ pub type Tunnel {
   pub readonly entering: Car? = none,  // the car of a push that's ordered and not yet confirmed
   pub readonly pushes: Int = 0,        // how many have been confirmed
 }
+  claim @kiln.is_laid_out_as(@zones)
   claim @train.size == @zones.size
   claim every zone in @zones { zone.seconds.size == @kiln.wall_bands_mm.size }
   claim every car in @train { is_safe(@kiln, car.load) }
