@@ -19,6 +19,12 @@ pub spec fn is_safe(kiln: Kiln, load: [CheckedPot]) -> Bool {
     }
 }
 
+// Whether each pot on the car was offered, and is listed only once if the offer has no repeats.
+spec fn is_drawn_from(load: [CheckedPot], offered: [CheckedPot]) -> Bool {
+  every item in load { offered.has(item) }
+    and if offered.all_distinct(item => item.pot.id) { load.all_distinct(item => item.pot.id) }
+}
+
 // Goes through the pots in order, and takes each one that's dry and still fits.
 pub fn fill(kiln: Kiln, offered: [CheckedPot]) -> Car {
   claim is_safe(kiln, result.load)
@@ -27,11 +33,33 @@ pub fn fill(kiln: Kiln, offered: [CheckedPot]) -> Car {
     result.load.has(first)
   }
 
-  claim every item in result.load { offered.has(item) }
+  claim is_drawn_from(result.load, offered)
+
+  // A pot is only left behind if the car couldn't safely take it too.
+  claim every item in offered {
+    result.load.has(item) or not is_safe(kiln, result.load + [item])
+  }
+
+  claim if is_safe(kiln, offered) {
+    identical(result.load, offered)
+  } else {
+    result.load.size < offered.size
+  }
 
   var load = List<CheckedPot>()
   var weight_left: Kilograms = kiln.car_weight_kg, floor_left: Int = kiln.car_floor_cm2
-  for item in offered {
+  for at, item in offered {
+    invariant weight_left.units
+      == kiln.car_weight_kg.units - load.sum(each => each.pot.weight_kg.units)
+    invariant floor_left == kiln.car_floor_cm2 - load.sum(each => each.pot.floor_cm2)
+    invariant is_drawn_from(load, offered[..at])
+    invariant every seen in offered[..at] {
+      load.has(seen)
+        or not is_ready(kiln, seen)
+        or seen.pot.weight_kg > weight_left
+        or seen.pot.floor_cm2 > floor_left
+    }
+
     pot = item.pot
     has_room = pot.weight_kg <= weight_left and pot.floor_cm2 <= floor_left
     if has_room and is_ready(kiln, item) {
@@ -45,6 +73,8 @@ pub fn fill(kiln: Kiln, offered: [CheckedPot]) -> Car {
 }
 
 pub fn is_ready(kiln: Kiln, item: CheckedPot) -> Bool {
+  claim result == is_safe(kiln, [item])
+
   kiln.passes(item.moisture) and kiln.misfit(item.pot) is none
 }
 
@@ -59,6 +89,15 @@ pub fn next_car(kiln: Kiln, waiting: [CheckedPot]) -> Car {
 
   claim every a in result.load {
     every b in result.load { kiln.band(a.pot) == kiln.band(b.pot) }
+  }
+
+  claim is_drawn_from(result.load, waiting)
+
+  // A pot of the car's band is only left behind if the car couldn't safely take it too.
+  claim every item in waiting {
+    if result.load.any(other => kiln.band(other.pot) == kiln.band(item.pot)) {
+      result.load.has(item) or not is_safe(kiln, result.load + [item])
+    }
   }
 
   oldest = waiting.first_where(item => is_ready(kiln, item)) else return Car {}

@@ -52,6 +52,14 @@ pub fn Kiln.band(self, pot: Pot) -> Size? {
 }
 
 pub fn Kiln.misfit(self, pot: Pot) -> Misfit? {
+  claim match result {
+    some(:too_heavy) => pot.weight_kg > @car_weight_kg
+    some(:too_wide) => pot.floor_cm2 > @car_floor_cm2
+    some(:too_thick) => @band(pot) is none
+    none =>
+      pot.weight_kg <= @car_weight_kg and pot.floor_cm2 <= @car_floor_cm2 and @band(pot) is not none
+  }
+
   if pot.weight_kg > @car_weight_kg { return :too_heavy }
   if pot.floor_cm2 > @car_floor_cm2 { return :too_wide }
   if @band(pot) is none { return :too_thick }
