@@ -24,14 +24,22 @@ pub type Refusal = too_soon | unsafe_car | push_under_way | no_push_ordered | no
 
 // Returns a tunnel that's full of empty cars.
 pub fn Tunnel.new(kiln: Kiln) -> Tunnel {
+  claim result.is_empty() and result.pushes == 0 and identical(result.kiln, kiln)
+
   zones = kiln.layout()
   Tunnel { kiln, train: List.filled(zones.size, Car {}), zones }
 }
 
-pub fn Tunnel.is_empty(self) -> Bool { @entering is none and @train.all(car => car.is_empty()) }
+pub fn Tunnel.is_empty(self) -> Bool {
+  claim result == (@entering is none and every car in @train { car.load.size == 0 })
+
+  @entering is none and @train.all(car => car.is_empty())
+}
 
 pub fn Tunnel.change_kiln(edit self, kiln: Kiln) {
   claim succeeds == (old self).is_empty()
+  claim if succeeds { identical(@kiln, kiln) and @is_empty() } else { identical(self, old self) }
+  claim @pushes == old @pushes
 
   if not @is_empty() { fail Refusal.not_empty }
   self = Tunnel { ..Tunnel.new(kiln), pushes: @pushes }
@@ -76,10 +84,19 @@ pub fn Tunnel.pace(self) -> Duration {
   longest
 }
 
+// Whether the rules allow a push of a car with this load, after the train has stood for `stood`.
+pub spec fn Tunnel.may_push(self, load: [CheckedPot], stood: Duration) -> Bool {
+  @entering is none and stood >= 0s and @may_move_after(stood) and is_safe(@kiln, load)
+}
+
 // Allows a push of a car with this load, after the train has stood still for `stood`.
 pub fn Tunnel.order_push(edit self, load: [CheckedPot], stood: Duration) {
-  claim if succeeds { (old self).may_move_after(stood) and old @entering is none }
+  claim succeeds == (old self).may_push(load, stood)
+  claim if succeeds { @entering is some(car) and identical(car.load, load) }
   claim if fails { identical(self, old self) }
+
+  // Nothing moves, and no number is used up, until the push is confirmed.
+  claim identical(self, Tunnel { ..old self, entering: @entering })
 
   if @entering is not none { fail Refusal.push_under_way }
   if stood < @pace() { fail Refusal.too_soon }
@@ -91,6 +108,10 @@ pub fn Tunnel.order_push(edit self, load: [CheckedPot], stood: Duration) {
 pub fn Tunnel.open_order(self) -> Order? {
   claim result?.pots == @entering.map(car => car.load.map(item => item.pot.id))
 
+  // The pusher ignores a number that it has seen, so an order keeps its number until it's
+  // confirmed.
+  claim if result is some(order) { order.number == @pushes + 1 }
+
   car = try @entering
   Order { number: @pushes + 1, pots: car.ids() }
 }
@@ -101,6 +122,14 @@ pub fn Tunnel.confirm_push(edit self) -> Car {
   claim if succeeds and old @entering is some(entered) {
     identical(@train + [result], [entered] + old @train)
   }
+
+  claim if succeeds {
+    @entering is none and @pushes == old @pushes + 1
+  } else {
+    identical(self, old self)
+  }
+
+  claim identical(@kiln, old @kiln) and identical(@zones, old @zones)
 
   car = @entering.take() else fail Refusal.no_push_ordered
   @pushes += 1
