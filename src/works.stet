@@ -30,7 +30,7 @@ pub type Works {
   // A pot that has been loaded can't be loaded again.
   claim every id, _ in @waiting { not @loaded.has(id) }
 
-pub type Mismatch = id_in_use | not_waiting | loaded_twice
+pub type Mismatch = id_in_use | not_waiting | loaded_twice | wrong_reason
 
 pub fn Works.new(kiln: Kiln) -> Works { Works { tunnel: Tunnel(kiln) } }
 
@@ -51,7 +51,11 @@ pub fn Works.apply(edit self, event: Event) {
       if @knows(pot.id) { fail Mismatch.id_in_use }
       @waiting[pot.id] = WaitingPot { pot }
     }
-    :turned_away(away) => @waiting.retain((id, _) => id != away.pot)
+    :turned_away(away) => {
+      waiting = @waiting.get(away.pot) else fail Mismatch.not_waiting
+      if @tunnel.kiln.misfit(waiting.pot) != away.reason { fail Mismatch.wrong_reason }
+      @waiting.retain((id, _) => id != away.pot)
+    }
     :checked(reading) => {
       edit waiting = @waiting.get(reading.pot) else fail Mismatch.not_waiting
       waiting.moisture = reading.moisture_percent

@@ -6,6 +6,8 @@ fn reading(pot: PotId, moisture_percent: Percent) -> Event {
 
 fn order(pots: List<PotId>) -> Event { :push_ordered(PushOrdered { pots, stood_seconds: 1h }) }
 
+fn turn_away(pot: PotId, reason: Misfit) -> Event { :turned_away(TurnedAway { pot, reason }) }
+
 // Pots a and c are dry, b is damp, and d hasn't been checked.
 fn sample() -> Works {
   var works = Works(small_kiln())
@@ -38,9 +40,20 @@ test "a pot is only fired once" {
 
 test "a pot that was turned away may come again, and needs a new check" {
   var works = sample()
-  works.apply(:turned_away(TurnedAway { pot: "a", reason: :too_heavy }))
-  works.apply(:arrived(thin("a")))
-  expect works.next_load() == ["c"]
+  for event in [:arrived(thin("e", 101)), reading("e", 1.0), turn_away("e", :too_heavy)] {
+    works.apply(event)
+  }
+
+  works.apply(:arrived(thin("e")))
+  expect works.next_load() == ["a", "c"]
+}
+
+test "only a waiting pot that can't be fired is turned away, and for the true reason" {
+  var works = sample()
+  works.apply(:arrived(thin("e", 101)))
+  expect works.apply(turn_away("a", each(Misfit.all))) fails Mismatch(:wrong_reason)
+  expect works.apply(turn_away("e", :too_wide)) fails Mismatch(:wrong_reason)
+  expect works.apply(turn_away("z", :too_heavy)) fails Mismatch(:not_waiting)
 }
 
 test "a new start forgets the checks of waiting pots, and keeps the tunnel" {
