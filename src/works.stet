@@ -29,6 +29,7 @@ pub type Works {
 }
   // A pot that has been loaded can't be loaded again.
   claim every id, _ in @waiting { not @loaded.has(id) }
+  claim every id, waiting in @waiting { waiting.pot.id == id }
 
 pub type Mismatch = id_in_use | not_waiting | loaded_twice | wrong_reason
 
@@ -43,8 +44,62 @@ pub fn Works.next_load(self) -> List<PotId> {
   cars.next_car(@tunnel.kiln, checked).ids()
 }
 
+// Whether the load is just these waiting pots, each with the reading that's held for it.
+spec fn Works.is_load_of(self, ids: [PotId], load: [CheckedPot]) -> Bool {
+  load.size == ids.size and every at, item in load {
+    @waiting.get(ids[at]) is some(waiting)
+      and item.pot == waiting.pot
+      and identical(waiting.moisture, some(item.moisture))
+  }
+}
+
 // Fails if the event would break a rule.
 pub fn Works.apply(edit self, event: Event) {
+  claim if fails { identical(self, old self) }
+  claim if succeeds and event is :arrived(pot) { @waiting.get(pot.id)?.pot == pot }
+
+  // A pot keeps waiting until it's on the entering car, unless it could never be fired.
+  claim every id, was in old @waiting {
+    @waiting.get(id)?.pot == was.pot
+      or (@tunnel.entering is some(car) and car.load.any(item => item.pot == was.pot))
+      or (event is :turned_away(away)
+        and away.pot == id
+        and @tunnel.kiln.misfit(was.pot) == away.reason)
+  }
+
+  // Only a confirmed push moves the train or uses up a number, and only the last car leaves.
+  claim if succeeds {
+    was = old @tunnel
+    match event {
+      :pushed => was.entering is some(car)
+        and identical(@tunnel.train, ([car] + was.train)[..was.train.size])
+        and @tunnel.entering is none
+      :push_ordered(_) => was.entering is none and identical(@tunnel.train, was.train)
+      :started(kiln) => @tunnel.kiln == kiln
+        and (identical(@tunnel, was) or (was.is_empty() and @tunnel.is_empty()))
+      :arrived(_) | :turned_away(_) | :checked(_) => identical(@tunnel, was)
+    }
+  }
+
+  claim @tunnel.pushes == old @tunnel.pushes + Int(succeeds and event is :pushed)
+  claim event is :started(_) or identical(@tunnel.kiln, old @tunnel.kiln)
+
+  // A waiting pot's reading is its own latest since it arrived and the worker started.
+  claim if succeeds {
+    every id, waiting in @waiting {
+      match event {
+        :checked(reading) if reading.pot == id => waiting.moisture == reading.moisture_percent
+        :started(_) => waiting.moisture is none
+        else => waiting.moisture == (old @waiting).get(id)?.moisture
+      }
+    }
+  }
+
+  // The entering car has the pots that were named, each with that reading.
+  claim if succeeds and event is :push_ordered(push) {
+    @tunnel.entering is some(car) and (old self).is_load_of(push.pots, car.load)
+  }
+
   match event {
     :started(kiln) => @start(kiln)
     :arrived(pot) => {
@@ -72,8 +127,21 @@ fn Works.start(edit self, kiln: Kiln) {
 }
 
 fn Works.order_push(edit self, push: PushOrdered) {
+  claim if succeeds {
+    @tunnel.entering is some(car) and (old self).is_load_of(push.pots, car.load)
+  }
+
+  claim if succeeds {
+    every id: PotId {
+      identical(@waiting.get(id), if push.pots.has(id) { none } else { (old @waiting).get(id) })
+    }
+  }
+
   var load = List<CheckedPot>(), ids = Set<PotId>()
-  for id in push.pots {
+  for at, id in push.pots {
+    invariant @is_load_of(push.pots[..at], load)
+    invariant every each: PotId { ids.has(each) == push.pots[..at].has(each) }
+
     waiting = @waiting.get(id) else fail Mismatch.not_waiting
     moisture = waiting.moisture else fail tunnel.Refusal.unsafe_car
     if not ids.add(id) { fail Mismatch.loaded_twice }
