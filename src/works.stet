@@ -30,6 +30,9 @@ pub type Works {
   // A pot that has been loaded can't be loaded again.
   claim every id, _ in @waiting { not @loaded.has(id) }
   claim every id, waiting in @waiting { waiting.pot.id == id }
+  claim every method {
+    every id in old @loaded { @loaded.has(id) }
+  }
 
 pub type Mismatch = id_in_use | not_waiting | loaded_twice | wrong_reason
 
@@ -53,8 +56,31 @@ spec fn Works.is_load_of(self, ids: [PotId], load: [CheckedPot]) -> Bool {
   }
 }
 
+// Returns those of these pots that are waiting and have a reading.
+spec fn Works.checked(self, ids: [PotId]) -> [CheckedPot] {
+  ids.filter_map(id => {
+    waiting = try @waiting.get(id)
+    CheckedPot { pot: waiting.pot, moisture: try waiting.moisture }
+  })
+}
+
+spec fn Works.allows(self, event: Event) -> Bool {
+  match event {
+    :started(kiln) => kiln == @tunnel.kiln or @tunnel.is_empty()
+    :arrived(pot) => not @waiting.has(pot.id) and not @loaded.has(pot.id)
+    :turned_away(away) =>
+      @waiting.get(away.pot) is some(waiting) and @tunnel.kiln.misfit(waiting.pot) == away.reason
+    :checked(reading) => @waiting.has(reading.pot)
+    :push_ordered(push) => push.pots.all_distinct(id => id)
+      and @is_load_of(push.pots, @checked(push.pots))
+      and @tunnel.may_push(@checked(push.pots), push.stood_seconds)
+    :pushed => @tunnel.entering is not none
+  }
+}
+
 // Fails if the event would break a rule.
 pub fn Works.apply(edit self, event: Event) {
+  claim succeeds == (old self).allows(event)
   claim if fails { identical(self, old self) }
   claim if succeeds and event is :arrived(pot) { @waiting.get(pot.id)?.pot == pot }
 
@@ -100,6 +126,11 @@ pub fn Works.apply(edit self, event: Event) {
     @tunnel.entering is some(car) and (old self).is_load_of(push.pots, car.load)
   }
 
+  // Those pots are new to the kiln, and from now on they're known to have been loaded.
+  claim if succeeds and event is :push_ordered(push) {
+    every id in push.pots { not (old @loaded).has(id) and @loaded.has(id) }
+  }
+
   match event {
     :started(kiln) => @start(kiln)
     :arrived(pot) => {
@@ -127,6 +158,12 @@ fn Works.start(edit self, kiln: Kiln) {
 }
 
 fn Works.order_push(edit self, push: PushOrdered) {
+  claim succeeds == (old self).allows(:push_ordered(push))
+  claim if fails { identical(self, old self) }
+  claim if succeeds {
+    every id in push.pots { not (old @loaded).has(id) and @loaded.has(id) }
+  }
+
   claim if succeeds {
     @tunnel.entering is some(car) and (old self).is_load_of(push.pots, car.load)
   }
@@ -140,6 +177,8 @@ fn Works.order_push(edit self, push: PushOrdered) {
   var load = List<CheckedPot>(), ids = Set<PotId>()
   for at, id in push.pots {
     invariant @is_load_of(push.pots[..at], load)
+    invariant identical(load, @checked(push.pots[..at]))
+    invariant push.pots[..at].all_distinct(each => each)
     invariant every each: PotId { ids.has(each) == push.pots[..at].has(each) }
 
     waiting = @waiting.get(id) else fail Mismatch.not_waiting
