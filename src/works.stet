@@ -1,5 +1,7 @@
 // All that the worker knows, and the events that change it. The journal is a list of these events,
 // so a running worker and one that's reading its journal back go through the same checks.
+part proofs/works
+
 import json { Json }
 import ./cars { CheckedPot }
 import ./kiln { Kiln, Misfit, Wait }
@@ -42,18 +44,79 @@ pub fn Works.knows(self, id: PotId) -> Bool { @waiting.has(id) or @loaded.has(id
 
 // Returns the pots that should go on the next car.
 pub fn Works.next_load(self) -> List<PotId> {
-  checked =
-    @waiting.filter_map((_, each) => CheckedPot { pot: each.pot, moisture: try each.moisture })
-  cars.next_car(@tunnel.kiln, checked).ids()
+  // Once the train has had its time, a push of these pots is never refused.
+  claim @is_fit_to_load(result)
+
+  // The dry pot that has waited longest is never passed over.
+  claim if @waiting.values().first_where(each => @is_ready(each)) is some(oldest) {
+    result.has(oldest.pot.id)
+  }
+
+  // So next_car's claims hold here too: the car has one band, and all of it that fits.
+  claim result == cars.next_car(@tunnel.kiln, @checked_pots()).load.map(item => item.pot.id)
+
+  car = cars.next_car(@tunnel.kiln, @checked_pots())
+  ids = car.ids()
+  prove every item in car.load { @holds(item) }
+  prove ids == car.load.map(item => item.pot.id)
+  proof checked_matches(self, ids, car.load)
+  proof safe_load_is_fit(self, ids, car.load)
+  ids
+}
+
+// Returns the waiting pots that have a reading, oldest first.
+fn Works.checked_pots(self) -> List<CheckedPot> {
+  claim result.all_distinct(item => item.pot.id) and every item in result { @holds(item) }
+  claim every id, each in @waiting {
+    each.moisture is none or result.any(item => item.pot.id == id)
+  }
+
+  claim result.first_where(item => cars.is_ready(@tunnel.kiln, item))?.pot
+    == @waiting.values().first_where(each => @is_ready(each))?.pot
+
+  checked = @waiting.filter_map((_, each) => each.checked())
+  spec entries = @waiting.entry_list()
+  prove identical(checked, entries.filter_map(entry => entry.value.checked()))
+  proof first_of_filter_map(
+    entries,
+    entry => entry.value.checked(),
+    item => cars.is_ready(@tunnel.kiln, item),
+  )
+  prove every entry in entries {
+    @is_ready(entry.value)
+      == (entry.value.checked() is some(item) and cars.is_ready(@tunnel.kiln, item))
+  }
+
+  prove @waiting.values().find_where(each => @is_ready(each)) == entries.find_where(
+    entry => entry.value.checked() is some(item) and cars.is_ready(@tunnel.kiln, item)
+  )
+  checked
+}
+
+fn WaitingPot.checked(self) -> CheckedPot? { CheckedPot { pot: @pot, moisture: try @moisture } }
+
+spec fn Works.is_ready(self, waiting: WaitingPot) -> Bool {
+  waiting.moisture is some(moisture)
+    and cars.is_safe(@tunnel.kiln, [CheckedPot { pot: waiting.pot, moisture }])
+}
+
+// Whether these are different waiting pots, which all have a pass and fit on one car.
+spec fn Works.is_fit_to_load(self, ids: [PotId]) -> Bool {
+  ids.all_distinct(id => id)
+    and @is_load_of(ids, @checked(ids))
+    and cars.is_safe(@tunnel.kiln, @checked(ids))
+}
+
+// Whether this pot is waiting, and this is the reading that's held for it.
+spec fn Works.holds(self, item: CheckedPot) -> Bool {
+  @waiting.get(item.pot.id) is some(waiting)
+    and waiting.pot == item.pot
+    and waiting.moisture == item.moisture
 }
 
 // Whether the load is just these waiting pots, each with the reading that's held for it.
 spec fn Works.is_load_of(self, ids: [PotId], load: [CheckedPot]) -> Bool {
-  load.size == ids.size and every at, item in load {
-    @waiting.get(ids[at]) is some(waiting)
-      and item.pot == waiting.pot
-      and identical(waiting.moisture, some(item.moisture))
-  }
+  load.size == ids.size and every at, item in load { item.pot.id == ids[at] and @holds(item) }
 }
 
 // Returns those of these pots that are waiting and have a reading.
@@ -71,9 +134,8 @@ spec fn Works.allows(self, event: Event) -> Bool {
     :turned_away(away) =>
       @waiting.get(away.pot) is some(waiting) and @tunnel.kiln.misfit(waiting.pot) == away.reason
     :checked(reading) => @waiting.has(reading.pot)
-    :push_ordered(push) => push.pots.all_distinct(id => id)
-      and @is_load_of(push.pots, @checked(push.pots))
-      and @tunnel.may_push(@checked(push.pots), push.stood_seconds)
+    :push_ordered(push) =>
+      @is_fit_to_load(push.pots) and @tunnel.may_push(@checked(push.pots), push.stood_seconds)
     :pushed => @tunnel.entering is not none
   }
 }
@@ -91,6 +153,13 @@ pub fn Works.apply(edit self, event: Event) {
       or (event is :turned_away(away)
         and away.pot == id
         and @tunnel.kiln.misfit(was.pot) == away.reason)
+  }
+
+  // The waiting pots keep their order, and a new one goes to the back.
+  claim if succeeds and event is :arrived(pot) {
+    @waiting.keys() == (old @waiting).keys() + [pot.id]
+  } else {
+    @waiting.keys() == (old @waiting).keys().filter(id => @waiting.has(id))
   }
 
   // Only a confirmed push moves the train or uses up a number, and only the last car leaves.
@@ -174,6 +243,8 @@ fn Works.order_push(edit self, push: PushOrdered) {
     }
   }
 
+  claim @waiting.keys() == (old @waiting).keys().filter(id => @waiting.has(id))
+
   var load = List<CheckedPot>(), ids = Set<PotId>()
   for at, id in push.pots {
     invariant @is_load_of(push.pots[..at], load)
@@ -188,6 +259,10 @@ fn Works.order_push(edit self, push: PushOrdered) {
   }
 
   @tunnel.order_push(load, push.stood_seconds)
+  spec before = @waiting.keys()
+  proof filter_commutes_with_map(@waiting.entry_list(), entry => entry.key, id => not ids.has(id))
   @waiting.retain((id, _) => not ids.has(id))
+  prove @waiting.keys() == before.filter(id => not ids.has(id))
+  proof filter_same(before, id => not ids.has(id), id => @waiting.has(id))
   @loaded.add_all(ids)
 }
