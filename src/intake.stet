@@ -20,6 +20,8 @@ pub fn Intake.has_backlog(self) -> Bool { not @unread.is_empty() }
 
 // Deals with at most `max_tickets`, and returns the pots that have arrived.
 pub fn Intake.admit(edit self, edit journal: Journal, max_tickets: Size) -> List<PotId> {
+  claim if succeeds { Journal.record never failed }
+
   if not @has_backlog() and Clock.monotonic() >= @next_listing { @list_tickets() }
 
   var arrived = List<PotId>()
@@ -37,10 +39,17 @@ pub fn Intake.admit(edit self, edit journal: Journal, max_tickets: Size) -> List
       continue
     }
 
-    @folder.remove_ticket(name) catch e { @report_trouble(e) }
+    @remove(name, pot, journal)
   }
 
   arrived
+}
+
+// Removes the ticket of a pot that the journal has.
+fn Intake.remove(edit self, name: Str, pot: Pot, journal: Journal) {
+  proved require journal.works.waiting.get(pot.id)?.pot == pot
+
+  @folder.remove_ticket(name) catch e { @report_trouble(e) }
 }
 
 fn Intake.list_tickets(edit self) {

@@ -18,6 +18,8 @@ pub unique type Journal { log: io.Appender, pub readonly works: Works }
 
 // Opens the journal to add to it. `kiln` is only used if the journal is new.
 pub fn Journal.open(path: Path, kiln: Kiln) -> Journal {
+  claim if succeeds { io.File.sync returned _ }
+
   var log = io.open_appender(path, wait: 0s) catch io.Error { reason: :busy, .. } {
     fail error.other("another worker is feeding this kiln")
   }
@@ -37,7 +39,10 @@ pub fn Journal.open(path: Path, kiln: Kiln) -> Journal {
 // `works` may be ahead of the file, so the worker has to stop.
 pub fn Journal.record(edit self, event: Event) {
   claim before io.Appender.add(_, _) { Works.apply returned _ }
-  claim if succeeds { io.Appender.sync returned _ }
+  claim if succeeds {
+    io.Appender.add returned _
+      and after io.Appender.add(_, _) returned _ { io.Appender.sync returned _ }
+  }
 
   @works.apply(event) catch e { panic("the worker tried to break a rule: {e}") }
   text = json.encode(Entry { at: Clock.now(), event })

@@ -6,13 +6,19 @@ import client
 import error
 import io
 import settings
+import ./crew
 import ./folder { Folder }
+import ./intake
 import ./journal
 import ./meter { Meter }
 import ./pots { Positive, Pot, PotId, Weight }
 import ./pusher { Pusher }
 import ./reports
 import ./worker
+
+// There's one way to remove a ticket, and one to send an order, and each comes after the journal.
+claim never uses Folder.remove_ticket except [intake.Intake.remove]
+claim never uses crew.request_push except [worker.Worker.send_open_order]
 
 // Feeds a tunnel kiln. FOLDER holds its kiln.json, its inbox and its journal.
 data Options { command: Command }

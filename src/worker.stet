@@ -46,6 +46,17 @@ fn Worker.work(edit self, folder: Folder, kiln: Kiln) {
   claim before Folder.clear_drain_request(_) { last Tunnel.is_empty returned true }
   claim if succeeds { @journal.works.tunnel.is_empty() }
 
+  // Pots are only loaded in a round that began with no drain asked for, after the old passes were
+  // forgotten.
+  claim before Worker.order_push(_, pots) {
+    pots.is_empty()
+      or (last Folder.is_drain_requested returned false
+        and any Journal.record(_, event) returned _ { event is :started(_) })
+  }
+
+  // No failed write is passed over, since the journal in memory may then be ahead of the file.
+  claim if succeeds { Journal.record never failed }
+
   @send_open_order()
   if kiln != @journal.works.tunnel.kiln {
     Log.line("kiln.json has changed, and takes effect once the tunnel is empty")
@@ -71,6 +82,8 @@ fn Worker.work(edit self, folder: Folder, kiln: Kiln) {
 }
 
 fn Worker.feed_round(edit self) {
+  claim if succeeds { Journal.record never failed }
+
   if @is_push_due() {
     pots = @journal.works.next_load()
     if pots.is_empty() { @ready_since = none }
@@ -90,6 +103,8 @@ fn Worker.drain_round(edit self) {
 }
 
 fn Worker.await_news(edit self, patience: Duration) {
+  claim if succeeds { Journal.record never failed }
+
   for news in crew.news(patience, batch_size) { @hear(news) }
 }
 
@@ -110,6 +125,12 @@ fn Worker.next_push(self) -> MonotonicTime? {
 }
 
 fn Worker.order_push(edit self, take pots: List<PotId>) {
+  claim before crew.request_push(order) {
+    last Journal.record(_, event) returned _
+      and event is :push_ordered(push)
+      and push.pots == order.pots
+  }
+
   @journal.record(:push_ordered(PushOrdered { pots, stood_seconds: clock.since(@standing_since) }))
   @send_open_order()
 }
