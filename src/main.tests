@@ -2,15 +2,15 @@
 import json
 import sim
 import server/scenarios {
-  CommandResult, Peers, peer_address, power_loss, start_command, wait, set_peer, move_clock,
-  read_file, run_command, write_file,
+  CommandResult, Peers, becomes_true, peer_address, power_loss, start_command, wait, set_peer,
+  move_clock, read_file, run_command, write_file,
 }
-import ./plant { Plant, RealPot }
+import ./plant { Plant, RealKiln, RealPot, RealZone }
 import ./samples { small_kiln_json }
 
 with Peers = Plant {}
 
-const thick = RealPot { is_thick: true }
+const thick = RealPot { wall_mm: 16 }
 
 fn with_works(scene: fn()) {
   settings: [Str] = ["METER_URL={peer_address("meter")}", "PUSHER_URL={peer_address("pusher")}"]
@@ -30,12 +30,11 @@ fn refusal(message: Str) -> CommandResult {
 // A pot comes out of the drying room, with its ticket.
 fn deliver(id: Str, pot: RealPot = RealPot {}) {
   Peers.pots[id] = pot
-  wall_mm = if pot.is_thick { 16 } else { 15 }
   ticket = json.object()
     .put("id", id)
     .put("weight_kg", pot.kg)
     .put("floor_cm2", pot.cm2)
-    .put("wall_mm", wall_mm)
+    .put("wall_mm", pot.wall_mm)
   write_file("w/inbox/{id}.json", ticket.finish())
 }
 
@@ -260,14 +259,100 @@ test "history tells a pot's whole story" with scenarios {
 // The plant checks the rules at each push. This checks what has to be true in the end.
 fn expect_all_fired() {
   expect Peers.entered == Set.of(Peers.pots.keys())
-  expect Peers.cars.last_items(4).all(car => car.is_empty())
+  expect Peers.is_empty()
   for index, car in copy Peers.cars {
     for id in car {
       story = run_command("history w {id}").stdout
       expect story.contains("assigned to car {index + 1}\n") and story.ends_with(" fired\n")
-      expect story.count("arrived") == 1 and story.count("position") == 4
+      expect story.count("arrived") == 1 and story.count("position") == Peers.moves[id]
     }
   }
+}
+
+// Puts another kiln in place of the empty one.
+fn build(kiln: RealKiln) {
+  expect Peers.is_empty()
+  Peers.kiln = kiln
+  write_file("w/kiln.json", kiln.settings())
+}
+
+// Runs the worker until every pot is fired, and expects that no push came late.
+fn expect_prompt_firing(within: Duration) {
+  worker = start_command("run w")
+  expect becomes_true(within, () => Peers.entered.size == Peers.pots.size)
+  expect run_command("drain w").exit_code == 0
+  expect worker.wait_for_exit(within) == 0
+  expect Peers.longest_delay <= 10ms
+  expect_all_fired()
+}
+
+type UpTo3 = Int where 1 <= it <= 3
+type HalfSeconds = Int where 0 <= it <= 20
+
+data ZonePlan { positions: UpTo3, half_seconds: [HalfSeconds; 3] }
+data KilnPlan { bands: UpTo3, first: ZonePlan, more: List<ZonePlan> } where more.size <= 3
+data PotPlan { weight: Tenths, floor: Tenths, band: UpTo3, is_at_limit: Bool, is_damp: Bool }
+
+// The kiln has 1 to 12 positions, and a thin band may well need longer than a thick one.
+fn KilnPlan.kiln(self) -> RealKiln {
+  RealKiln {
+    kg: 50,
+    cm2: 2000,
+    walls_mm: List.filled_by(@bands, band => 10 * (band + 1)),
+    zones: ([@first] + @more).map(zone => RealZone {
+      positions: zone.positions,
+      needs: zone.half_seconds[..@bands].map(halves => 500ms * halves),
+    }),
+  }
+}
+
+// The pot fits the kiln, and has the thickest or the thinnest wall of its band.
+fn PotPlan.pot(self, kiln: RealKiln) -> RealPot {
+  band = (@band - 1) % kiln.walls_mm.size
+  thinnest = if band == 0 { 1 } else { kiln.walls_mm[band - 1] + 1 }
+  RealPot {
+    kg: kiln.kg * @weight / 10,
+    cm2: kiln.cm2 * @floor / 10,
+    wall_mm: if @is_at_limit { kiln.walls_mm[band] } else { thinnest },
+    damp_checks: Int(@is_damp),
+  }
+}
+
+test "in any kiln, each push comes just when it's due" (plan: KilnPlan, pots: [PotPlan; 5])
+    with scenarios {
+  set_time_limit(120s)
+  sim.set_max_delay(0ms)
+  with_works(() => {
+    kiln = plan.kiln()
+    build(kiln)
+    for index, pot in pots { deliver("p{index}", pot.pot(kiln)) }
+    expect_prompt_firing(5m)
+  })
+}
+
+test "a kiln may be rebuilt with one position, or with many" with scenarios {
+  set_time_limit(120s)
+  sim.set_max_delay(0ms)
+  with_works(() => {
+    deliver("a")
+    expect_prompt_firing(5m)
+
+    build(RealKiln { zones: [RealZone { positions: 1, needs: [3s, 7s] }] })
+    deliver("b", thick)
+    deliver("c")
+    expect_prompt_firing(5m)
+    expect Peers.train() == "a - - - - b c -" and whole_seconds_stood().last_items(2) == [7, 3]
+
+    zones: List<RealZone> = [
+      RealZone { positions: 25, needs: [0s, 1s] },
+      RealZone { positions: 1, needs: [90s, 2s] },
+      RealZone { positions: 14, needs: [250ms, 0s] },
+    ]
+    build(RealKiln { zones })
+    deliver("d")
+    deliver("e", thick)
+    expect_prompt_firing(5m)
+  })
 }
 
 test "whatever fails, every pot is fired once and for long enough" with scenarios {
@@ -309,7 +394,8 @@ test "any day's work keeps the rules, with devices that often fail" (steps: Step
       match step {
         :deliver(weight, floor, is_thick, is_damp) => {
           damp_checks = if is_damp { 1 } else { 0 }
-          deliver("p{index}", RealPot { kg: weight * 10, cm2: floor * 100, is_thick, damp_checks })
+          wall_mm = if is_thick { 16 } else { 15 }
+          deliver("p{index}", RealPot { kg: weight * 10, cm2: floor * 100, wall_mm, damp_checks })
         }
         :wait(tenths) => wait(6s * tenths)
         :kill => worker.signal(:kill)

@@ -1,20 +1,69 @@
-// A fake meter and pusher, with the tunnel of samples.small_kiln. It holds the spec's rules in its
-// own terms, shares no code with the program, and fails the test as soon as one is broken.
+// A fake meter, pusher and tunnel. It holds the spec's rules in its own terms, shares no code with
+// the program, and fails the test as soon as one is broken.
 import json
 import server/scenarios { FakeResponse, PeerRequest, Peers }
 
-// The pot fails its first `damp_checks` checks.
-pub data RealPot { kg: Int = 10, cm2: Int = 100, is_thick: Bool = false, damp_checks: Int = 0 }
+// The pot fails its next `damp_checks` checks.
+pub data RealPot { kg: Int = 10, cm2: Int = 100, wall_mm: Int = 15, damp_checks: Int = 0 }
 
-const thin_needs = [10s, 10s, 20s, 10s]
-const thick_needs = [30s, 30s, 20s, 40s]
+// `needs` has a time for each of the kiln's `walls_mm`.
+pub data RealZone { positions: Int, needs: List<Duration> }
+
+// By default, this is the kiln of samples.small_kiln_json.
+pub data RealKiln {
+  kg: Int = 100,
+  cm2: Int = 1000,
+  walls_mm: List<Int> = [15, 30],
+  zones: List<RealZone> = [
+    RealZone { positions: 2, needs: [10s, 30s] },
+    RealZone { positions: 1, needs: [20s, 20s] },
+    RealZone { positions: 1, needs: [10s, 40s] },
+  ],
+}
+
+fn RealKiln.length(self) -> Int { @zones.sum(zone => zone.positions) }
+
+fn RealKiln.band(self, pot: RealPot) -> Int { @walls_mm.count(wall => wall < pot.wall_mm) }
+
+fn RealKiln.need(self, position: Int, pot: RealPot) -> Duration {
+  var end = 0
+  for zone in @zones {
+    end += zone.positions
+    if position < end { return zone.needs[@band(pot)] }
+  }
+
+  panic("the position is inside the tunnel")
+}
+
+// Returns the kiln.json that describes it.
+pub fn RealKiln.settings(self) -> Text {
+  var zones = List<Text>()
+  for index, zone in @zones {
+    seconds = zone.needs.map(need => need.float_seconds())
+    zones.push(
+      "\{\"name\": \"zone {index}\", \"positions\": {zone.positions}, \"seconds\": {seconds}}"
+    )
+  }
+
+  """
+    \{
+      "car_weight_kg": {@kg}, "car_floor_cm2": {@cm2}, "max_moisture_percent": 2,
+      "recheck_seconds": 60, "gather_seconds": 5, "wall_bands_mm": {@walls_mm},
+      "zones": [{zones.join(", ")}]
+    }
+    """
+}
 
 pub shared type Plant {
+  pub kiln: RealKiln = RealKiln {},
   pub pots: Map<Text, RealPot> = Map(),
   pub passed: Set<Text> = Set(),
   pub entered: Set<Text> = Set(),
-  pub cars: List<List<Text>> = [],  // every car that has gone in, oldest first
-  pub stays: List<Duration> = [],   // how long the train stood between pushes
+  pub moves: Map<Text, Int> = Map(),  // how many positions each pot has left
+  pub cars: List<List<Text>> = [],    // every car that has gone in, oldest first
+  pub inside: List<List<Text>> = [],  // those that haven't come out, from the entrance
+  pub stays: List<Duration> = [],     // how long the train stood between pushes
+  pub longest_delay: Duration = 0s,   // the most that a train with pots stood beyond their needs
   pub push_time: Duration = 0s,
   pub stops_at: MonotonicTime = MonotonicTime.distant_past(),
 }
@@ -45,21 +94,29 @@ fn Plant.check(edit self, id: Str) -> FakeResponse {
 
 fn Plant.push(edit self, take car: List<Text>) {
   stood = Clock.monotonic() - @stops_at
-  for position, inside in @cars.last_items(4).reversed() {
-    for id in inside {
-      needs = if @pots[id].is_thick { thick_needs } else { thin_needs }
-      expect stood >= needs[position]
+  var needs = List<Duration>()
+  for position, standing in @inside {
+    for id in standing {
+      needs.push(@kiln.need(position, @pots[id]))
+      @moves.increment(id)
     }
   }
 
-  expect car.sum(id => @pots[id].kg) <= 100 and car.sum(id => @pots[id].cm2) <= 1000
+  if needs.max() is some(longest) {
+    expect stood >= longest
+    @longest_delay = max(@longest_delay, stood - longest)
+  }
+
+  expect car.sum(id => @pots[id].kg) <= @kiln.kg and car.sum(id => @pots[id].cm2) <= @kiln.cm2
   for id in car {
     expect @passed.has(id) and not @entered.has(id)
-    expect @pots[id].is_thick == @pots[car[0]].is_thick
+    expect @kiln.band(@pots[id]) == @kiln.band(@pots[car[0]])
     @entered.add(id)
   }
 
   if not @cars.is_empty() { @stays.push(stood) }
+  @inside.insert(0, car)
+  @inside.truncate(@kiln.length())
   @cars.push(car)
   @stops_at = Clock.monotonic() + @push_time
 }
@@ -74,3 +131,5 @@ fn Plant.latest_finished(self) -> FakeResponse {
 pub fn Plant.train(self) -> Text {
   @cars.map(car => if car.is_empty() { "-" } else { car.join("+") }).join(" ")
 }
+
+pub fn Plant.is_empty(self) -> Bool { @inside.all(car => car.is_empty()) }
