@@ -64,6 +64,14 @@ test "a mistake in kiln.json is explained" with scenarios {
   })
 }
 
+type Stop = kill | power_cut
+
+// Returns the pots of the push that's under way, if there is one.
+fn ordered_pots() -> List<Text> {
+  (_, some(rest)) = run_command("status w").stdout.cut_text("is under way: ") else return []
+  rest.lines()[0].words().map(id => "{id}")
+}
+
 fn whole_seconds_stood() -> List<Int> { Peers.stays.map(stay => stay.seconds()) }
 
 test "similar pots share a car, thick ones set the pace, and empty cars follow" with scenarios {
@@ -96,6 +104,52 @@ test "a damp pot waits for a later check, and an oversized one is turned away" w
     wait(10s)
     expect Peers.train() == "a"
     expect worker.stderr().contains("pot b is turned away: it's too heavy for a car")
+  })
+}
+
+test "a pot that got wet while the worker was stopped waits for a new pass" with scenarios {
+  with_works(() => {
+    deliver("a", thick)
+    deliver("b")
+    deliver("c")
+    worker = start_command("run w")
+    wait(10s)
+    expect Peers.train() == "a" and Peers.passed.has("b")
+    match each(Stop.all) {
+      :kill => worker.signal(:kill)
+      :power_cut => power_loss()
+    }
+
+    // With a slow meter, push 2 comes due before any new reading, and b passes just before push 7.
+    Peers.soak("b")
+    is_meter_slow = each(false, true)
+    if is_meter_slow { set_peer("meter", :slow(43s)) }
+    _ = start_command("run w")
+    wait(10m)
+    expect Peers.train() == if is_meter_slow { "a - c - - - b - - - -" } else { "a c - b - - - -" }
+    expect_all_fired()
+
+    story = run_command("history w b").stdout.lines()
+    readings = story.filter_map(line => line.cut_text("moisture ").1)
+    expect readings == ["2%: passed", "3%: too damp", "2%: passed"]
+  })
+}
+
+test "a push that was ordered before a restart still goes in, on the passes that it had"
+    with scenarios {
+  with_works(() => {
+    set_peer("pusher", :status(503))
+    deliver("a")
+    worker = start_command("run w")
+    wait(10s)
+    worker.signal(:kill)
+    expect Peers.train() == "" and ordered_pots() == ["a"]
+
+    set_peer("pusher", :ok)
+    set_peer("meter", :stall, optional: true)
+    _ = start_command("run w")
+    wait(1m)
+    expect Peers.train() == "a - - - -"
   })
 }
 
@@ -375,48 +429,68 @@ test "whatever fails, every pot is fired once and for long enough" with scenario
 type Tenths = Int where 1 <= it <= 10
 
 type Step =
-  | deliver(weight: Tenths, floor: Tenths, is_thick: Bool, is_damp: Bool)
+  | deliver(PotPlan)
   | wait(Tenths)
   | kill
   | power_cut
+  | rain  // The worker is killed, and the pots that aren't on a car get wet.
   | drain
   | jump_the_date
 
 type Steps = List<Step> where it.size <= 16
 
+fn work_a_day(steps: Steps) {
+  for device in ["meter", "pusher"] { set_peer(device, :flaky(30), optional: true) }
+  Peers.push_time = 2s
+  var worker = start_command("run w")
+  for index, step in steps {
+    match step {
+      :deliver(plan) => deliver("p{index}", plan.pot(Peers.kiln))
+      :wait(tenths) => wait(6s * tenths)
+      :kill => worker.signal(:kill)
+      :power_cut => power_loss()
+      :rain => {
+        worker.signal(:kill)
+        ordered = ordered_pots()
+        for id in Peers.pots.keys() {
+          if not Peers.entered.has(id) and not ordered.has(id) { Peers.soak(id) }
+        }
+      }
+      :drain => { expect run_command("drain w").exit_code == 0 }
+      :jump_the_date => move_clock(1h)
+    }
+
+    if worker.wait_for_exit(1s) is some(code) {
+      expect code == if step is :kill | :power_cut | :rain { 137 } else { 0 }
+      if code == 0 { expect Peers.is_empty() }
+      worker = start_command("run w")
+    }
+  }
+
+  for device in ["meter", "pusher"] { set_peer(device, :ok, optional: true) }
+  for _ in 0..60 {
+    wait(20s)
+    if worker.exit_code() == 0 { worker = start_command("run w") }
+    if run_command("status w").stdout.ends_with("fired: {Peers.pots.size}\n") { break }
+  }
+
+  expect_all_fired()
+}
+
 test "any day's work keeps the rules, with devices that often fail" (steps: Steps) with scenarios {
   set_time_limit(120s)
+  with_works(() => work_a_day(steps))
+}
+
+test "a day's work keeps the rules in any kiln" (plan: KilnPlan, pots: [PotPlan; 3], steps: Steps)
+    with scenarios {
+  set_time_limit(120s)
   with_works(() => {
-    for device in ["meter", "pusher"] { set_peer(device, :flaky(30), optional: true) }
-    Peers.push_time = 2s
-    var worker = start_command("run w")
-    for index, step in steps {
-      match step {
-        :deliver(weight, floor, is_thick, is_damp) => {
-          damp_checks = if is_damp { 1 } else { 0 }
-          wall_mm = if is_thick { 16 } else { 15 }
-          deliver("p{index}", RealPot { kg: weight * 10, cm2: floor * 100, wall_mm, damp_checks })
-        }
-        :wait(tenths) => wait(6s * tenths)
-        :kill => worker.signal(:kill)
-        :power_cut => power_loss()
-        :drain => { expect run_command("drain w").exit_code == 0 }
-        :jump_the_date => move_clock(1h)
-      }
+    kiln = plan.kiln()
+    build(kiln)
 
-      if worker.wait_for_exit(1s) is some(code) {
-        expect code == if step is :kill | :power_cut { 137 } else { 0 }
-        worker = start_command("run w")
-      }
-    }
-
-    for device in ["meter", "pusher"] { set_peer(device, :ok, optional: true) }
-    for _ in 0..60 {
-      wait(20s)
-      if worker.exit_code() == 0 { worker = start_command("run w") }
-      if run_command("status w").stdout.ends_with("fired: {Peers.pots.size}\n") { break }
-    }
-
-    expect_all_fired()
+    // With pots from the start, there's more often something in the tunnel when trouble comes.
+    for index, pot in pots { deliver("early{index}", pot.pot(kiln)) }
+    work_a_day(steps)
   })
 }

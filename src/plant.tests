@@ -92,6 +92,13 @@ fn Plant.check(edit self, id: Str) -> FakeResponse {
   FakeResponse { body: json.object().put("pot", id).put("moisture_percent", percent).finish() }
 }
 
+// A pot that's still outside gets wet. Its pass no longer counts, and it fails its next check.
+pub fn Plant.soak(edit self, id: Str) {
+  expect not @entered.has(id)
+  @pots[id].damp_checks = 1
+  _ = @passed.swap_remove(id)
+}
+
 fn Plant.push(edit self, take car: List<Text>) {
   stood = Clock.monotonic() - @stops_at
   var needs = List<Duration>()
