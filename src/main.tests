@@ -3,7 +3,7 @@ import json
 import sim
 import server/scenarios {
   CommandResult, Peers, becomes_true, peer_address, power_loss, start_command, wait, set_peer,
-  move_clock, read_file, run_command, write_file,
+  move_clock, read_file, remove_file, run_command, write_file,
 }
 import ./plant { Plant, RealKiln, RealPot, RealZone }
 import ./samples { small_kiln_json }
@@ -230,6 +230,34 @@ test "a drain goes on after a restart" with scenarios {
     worker.signal(:kill)
     expect run_command("run w").exit_code == 0
     expect Peers.train() == "a - - - -"
+  })
+}
+
+test "a drain that's called off lets the waiting pots in" with scenarios {
+  with_works(() => {
+    deliver("a", thick)
+    deliver("b")
+    worker = start_command("run w")
+    wait(10s)
+    expect run_command("drain w").exit_code == 0
+    wait(40s)
+    remove_file("w/drain")
+    wait(5m)
+    expect Peers.train() == "a - b - - - -" and worker.exit_code() is none
+  })
+}
+
+test "the tunnel rests when a drain is called off during its last push" with scenarios {
+  with_works(() => {
+    Peers.push_time = 20s
+    deliver("a")
+    worker = start_command("run w")
+    wait(10s)
+    expect run_command("drain w").exit_code == 0
+    expect becomes_true(5m, () => Peers.cars.size == 5)
+    remove_file("w/drain")
+    wait(5m)
+    expect Peers.train() == "a - - - -" and worker.exit_code() is none
   })
 }
 

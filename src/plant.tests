@@ -114,6 +114,7 @@ fn Plant.push(edit self, take car: List<Text>) {
     @longest_delay = max(@longest_delay, stood - longest)
   }
 
+  expect not (car.is_empty() and @is_empty())  // A tunnel with no pots rests.
   expect car.sum(id => @pots[id].kg) <= @kiln.kg and car.sum(id => @pots[id].cm2) <= @kiln.cm2
   for id in car {
     expect @passed.has(id) and not @entered.has(id)

@@ -87,7 +87,9 @@ fn Worker.feed_round(edit self) {
   if @is_push_due() {
     pots = @journal.works.next_load()
     if pots.is_empty() { @ready_since = none }
-    @order_push(pots)
+
+    // A drain that was called off can leave `ready_since` set, with no pot left to fire.
+    if not pots.is_empty() or not @journal.works.tunnel.is_empty() { @order_push(pots) }
   }
 
   for id in @intake.admit(edit @journal, batch_size) { @inspect(id) }
