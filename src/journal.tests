@@ -1,7 +1,9 @@
 import clock { FakeRandom }
 import system { FakeDisk, FakeLog }
-import ./pots { PotId }
+import ./kiln { Wait, Zone }
+import ./pots { Percent, Pot, PotId, Weight }
 import ./samples { small_kiln, thin }
+import ./works { PushOrdered, Reading }
 
 with Fs, Disk, FileInfo, FileControl = FakeDisk.new(),
   Log = FakeLog.new(),
@@ -36,6 +38,42 @@ test "damage before the last line is reported, and the file is left alone" {
   message = reopen_and_add([]) catch e { "{e}" }
   expect message == "line 2 of journal is damaged"
   expect io.read_text("journal") == spoiled
+}
+
+test "a line that breaks a rule is damage, even with the right checksum" {
+  _ = reopen_and_add(["a"])
+  events: List<Event> = [
+    :pushed,
+    :arrived(thin("a")),
+    :checked(Reading { pot: "z", moisture_percent: 1.0 }),
+    :push_ordered(PushOrdered { pots: ["a"], stood_seconds: 1h }),
+  ]
+  text = json.encode(Entry { at: Clock.now(), event: events[each(0..4)] })
+  io.append_lines("journal", "{checksum(text)} {text}\n")
+  message = reopen_and_add([]) catch e { "{e}" }
+  expect message == "line 3 of journal is damaged"
+}
+
+fn read_back(event: Event) -> Event {
+  json.decode_saved<Entry>(json.encode(Entry { at: Clock.now(), event })).event
+}
+
+// If a stay or a reading were rounded, a push that was allowed could be refused on the next start.
+test "an event reads back exactly" (pot: Pot, reading: Reading, push: PushOrdered) {
+  events: List<Event> = [:arrived(pot), :checked(reading), :push_ordered(push)]
+  for event in events { expect read_back(event) == event }
+}
+
+// If it didn't, the worker would take its settings to have changed.
+test "a kiln reads back exactly" (zone: Zone, weight: Weight, percent: Percent, wait: Wait) {
+  kiln = Kiln {
+    ..small_kiln(),
+    car_weight_kg: weight,
+    max_moisture_percent: percent,
+    zones: [Zone { ..zone, seconds: [wait, 1us] }],
+  }
+
+  expect read_back(:started(kiln)) == :started(kiln)
 }
 
 test "only one worker has the journal at a time" {
