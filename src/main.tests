@@ -2,8 +2,8 @@
 import json
 import sim
 import server/scenarios {
-  CommandResult, Peers, becomes_true, peer_address, power_loss, start_command, wait, set_peer,
-  move_clock, read_file, remove_file, run_command, write_file,
+  CommandResult, Peers, becomes_true, check_concurrent, peer_address, power_loss, start_command,
+  wait, set_peer, move_clock, read_file, remove_file, run_command, write_file,
 }
 import ./plant { Plant, RealKiln, RealPot, RealZone }
 import ./samples { small_kiln_json }
@@ -43,6 +43,15 @@ test "add leaves a ticket, and doesn't replace one" with scenarios {
     expect run_command("add w a --weight-kg 9.5 --floor-cm2 90 --wall-mm 9") == CommandResult {}
     expect run_command("add w a --weight-kg 1 --floor-cm2 1 --wall-mm 1").exit_code == 1
     expect read_file("w/inbox/a.json") == `{"id":"a","weight_kg":9.500,"floor_cm2":90,"wall_mm":9}`
+  })
+}
+
+test "of two pots that are added at once with one id, just one gets the ticket" with scenarios {
+  with_works(() => {
+    check_concurrent(
+      "add w a --weight-kg 1 --floor-cm2 1 --wall-mm 1",
+      "add w a --weight-kg 2 --floor-cm2 2 --wall-mm 2",
+    )
   })
 }
 
@@ -104,6 +113,7 @@ test "a damp pot waits for a later check, and an oversized one is turned away" w
     wait(10s)
     expect Peers.train() == "a"
     expect worker.stderr().contains("pot b is turned away: it's too heavy for a car")
+    expect run_command("history w b").stdout.ends_with(" turned away: it's too heavy for a car\n")
   })
 }
 
@@ -451,6 +461,26 @@ test "whatever fails, every pot is fired once and for long enough" with scenario
     _ = start_command("run w")
     wait(3m)
     expect_all_fired()
+  })
+}
+
+test "whatever fails during a drain, it loads nothing and only ends when the pots are out"
+    with scenarios {
+  set_time_limit(120s)
+  with_works(() => {
+    build(RealKiln { zones: [RealZone { positions: 2, needs: [3s, 4s] }] })
+    deliver("a", thick)
+    deliver("b")
+    first = start_command("run w")
+    wait(6s)
+    first.signal(:kill)
+    expect run_command("drain w").exit_code == 0
+
+    ended = simulate(() => run_command("run w"))
+    if ended.exit_code == 0 { expect read_file("w/drain") is none }
+    if read_file("w/drain") is not none { expect run_command("run w").exit_code == 0 }
+    expect Peers.train() == "a - -"
+    expect run_command("history w a").stdout.ends_with(" fired\n")
   })
 }
 
