@@ -57,9 +57,7 @@ pub fn Works.next_load(self) -> List<PotId> {
 
   car = cars.next_car(@tunnel.kiln, @checked_pots())
   ids = car.ids()
-  prove every item in car.load { @holds(item) }
-  prove ids == car.load.map(item => item.pot.id)
-  proof checked_matches(self, ids, car.load)
+  proof readings_match(self, ids, car.load)
   proof safe_load_is_fit(self, ids, car.load)
   ids
 }
@@ -74,26 +72,8 @@ fn Works.checked_pots(self) -> List<CheckedPot> {
   claim result.first_where(item => cars.is_ready(@tunnel.kiln, item))?.pot
     == @waiting.values().first_where(each => @is_ready(each))?.pot
 
-  checked = @waiting.filter_map((_, each) => each.checked())
-  spec entries = @waiting.entry_list()
-  prove identical(checked, entries.filter_map(entry => entry.value.checked()))
-  proof first_of_filter_map(
-    entries,
-    entry => entry.value.checked(),
-    item => cars.is_ready(@tunnel.kiln, item),
-  )
-  prove every entry in entries {
-    @is_ready(entry.value)
-      == (entry.value.checked() is some(item) and cars.is_ready(@tunnel.kiln, item))
-  }
-
-  prove @waiting.values().find_where(each => @is_ready(each)) == entries.find_where(
-    entry => entry.value.checked() is some(item) and cars.is_ready(@tunnel.kiln, item)
-  )
-  checked
+  @waiting.filter_map((_, each) => CheckedPot { pot: each.pot, moisture: try each.moisture })
 }
-
-fn WaitingPot.checked(self) -> CheckedPot? { CheckedPot { pot: @pot, moisture: try @moisture } }
 
 spec fn Works.is_ready(self, waiting: WaitingPot) -> Bool {
   waiting.moisture is some(moisture)
@@ -103,8 +83,8 @@ spec fn Works.is_ready(self, waiting: WaitingPot) -> Bool {
 // Whether these are different waiting pots, which all have a pass and fit on one car.
 spec fn Works.is_fit_to_load(self, ids: [PotId]) -> Bool {
   ids.all_distinct(id => id)
-    and @is_load_of(ids, @checked(ids))
-    and cars.is_safe(@tunnel.kiln, @checked(ids))
+    and @is_load_of(ids, @with_readings(ids))
+    and cars.is_safe(@tunnel.kiln, @with_readings(ids))
 }
 
 // Whether this pot is waiting, and this is the reading that's held for it.
@@ -120,7 +100,7 @@ spec fn Works.is_load_of(self, ids: [PotId], load: [CheckedPot]) -> Bool {
 }
 
 // Returns those of these pots that are waiting and have a reading.
-spec fn Works.checked(self, ids: [PotId]) -> [CheckedPot] {
+spec fn Works.with_readings(self, ids: [PotId]) -> [CheckedPot] {
   ids.filter_map(id => {
     waiting = try @waiting.get(id)
     CheckedPot { pot: waiting.pot, moisture: try waiting.moisture }
@@ -135,7 +115,7 @@ spec fn Works.allows(self, event: Event) -> Bool {
       @waiting.get(away.pot) is some(waiting) and @tunnel.kiln.misfit(waiting.pot) == away.reason
     :checked(reading) => @waiting.has(reading.pot)
     :push_ordered(push) =>
-      @is_fit_to_load(push.pots) and @tunnel.may_push(@checked(push.pots), push.stood_seconds)
+      @is_fit_to_load(push.pots) and @tunnel.may_push(@with_readings(push.pots), push.stood_seconds)
     :pushed => @tunnel.entering is not none
   }
 }
@@ -248,7 +228,7 @@ fn Works.order_push(edit self, push: PushOrdered) {
   var load = List<CheckedPot>(), ids = Set<PotId>()
   for at, id in push.pots {
     invariant @is_load_of(push.pots[..at], load)
-    invariant identical(load, @checked(push.pots[..at]))
+    invariant identical(load, @with_readings(push.pots[..at]))
     invariant push.pots[..at].all_distinct(each => each)
     invariant every each: PotId { ids.has(each) == push.pots[..at].has(each) }
 
