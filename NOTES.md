@@ -4,7 +4,7 @@
 - **Can a pot stay too long in a zone?** The spec gives only minimum times, so there's no maximum: thin pots wait as long as the thick ones that share the tunnel, and no empty cars are put between them.
 - **Is floor space an area?** It's taken to be one, and shapes aren't packed. So a pot's figure has to include the room that's wasted around it.
 - **How do the meter, the pusher and the drying room talk?** The spec doesn't say. README.md gives the interfaces that were chosen.
-- **Does a passing check go stale?** Here it lasts until the worker is started again.
+- **Does a passing check go stale?** Here it lasts until the worker is started again. But a push that was ordered before the stop still goes in on its old passes, however long the stop was, since the pusher may have begun it and there's no way to call an order back.
 
 ## Rules that must always hold
 1. The train never moves until every pot has had the time that it needs where it stands.

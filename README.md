@@ -50,13 +50,21 @@ The drying room can run `add`, or write a ticket under another name and rename i
 **The pusher** gets `PUT /push` with `{"number": 12, "pots": ["urn-7"]}`. If that's the number after the last that it began, it loads those pots and pushes the car in. For any other number it must do nothing, since orders are repeated until they're confirmed. It always answers with its latest *finished* push, in the same form, which at first is `{"number": 0, "pots": []}`. If that's neither the order nor the number before it, the worker stops with an error.
 
 ## What's proved, and what's tested
-Proved, for every kiln and every set of pots:
-- Every car in the worker's tunnel, or ordered into it, is within its weight and floor space, and each of its pots carries a passing reading. An order names just that car's pots.
-- The wait between pushes is the shortest that gives every pot its band's time in the zone where it stands.
-- A confirmed push moves every car one place, and loses none.
-- The next car has pots of one band, and among them the first dry pot of those that it's offered.
-- A drain orders only empty cars, and its request is only cleared when the tunnel is empty.
+The worker keeps a picture of the tunnel and the waiting pots, which only the journal's events change. Most proofs are about that picture. That the real tunnel matches it is only tested.
 
-Checked on every push, before it's recorded: the train has stood for that wait, no other push is under way, and each pot has been checked and hasn't been loaded before.
+**Proved, for every kiln, every set of pots and every event:**
+- *The tunnel* has all of each zone's positions, in the order of kiln.json. Its settings only change while it's empty.
+- *The wait* between pushes is the shortest that gives every pot its band's time in the zone where it stands. Measuring how long the train has stood is only tested.
+- *A push* is accepted exactly when it comes with a stay of at least that wait, no other is under way, and its pots are different waiting pots that have passed and fit on one car. The car and its order then have just those pots.
+- *Every car* in the tunnel, or ordered into it, is within its weight and floor space.
+- *A pot enters* on its own latest recorded reading, which has to be a pass, from after it arrived and after the latest recorded start. Getting that reading from the meter is only tested.
+- *The train* only moves when a push is confirmed. Then every car moves one place, and only the last comes out.
+- *An order's number* is one more than the count of confirmed pushes, and nothing else changes that count, not even new settings. So a repeated order has the same number and pots. That stops a second push only if the pusher ignores a number that it has seen.
+- *No event loses a pot.* One that has arrived keeps its place in line until it's on a car, or is turned away because it could never be fired. No pot is loaded twice.
+- *The next car* has the dry pot that has waited longest, and only pots of its band. It leaves none of them behind that's dry and would still fit, and its load is never refused. That the rest of its room goes to older pots first is only tested.
+- *The journal comes first.* An event is written and synced before the worker goes on, a new order is recorded before it's sent, and a ticket is only removed while its pot is waiting. No run ends as a success after a failed write. What the lines hold, and reading them back, are only tested.
+- *A drain:* a car is only loaded if the worker's latest look for a drain found none. The request is only cleared, and the worker only ends as a success, when the tunnel is empty. The look itself is only tested.
 
-Only tested: measuring how long the train has stood, laying the zones out into positions, matching readings to pots, offering pots oldest first, noticing a drain, the inbox, the calls to the devices, the reports, and that no pot is lost and no push repeated when something fails. The tests run the whole program against a fake plant that enforces the spec's rules by itself, with kills, power cuts, disk faults, lost answers and jumps of the date.
+**Checked at run time:** the worker puts each event to those rules before it's written, and stops if one is refused, as a push that came too soon would be. The same check runs on each line that's read back, along with its checksum. It isn't proved that the worker never makes such an event.
+
+**Only tested,** besides those: that the worker gets on with it, so that each push comes when it's due and every pot is fired in the end, the inbox, the calls to the devices, the reports, and that no pot is lost and no push repeated when something fails. The tests run the whole program against a fake plant that enforces the spec's rules by itself. They use generated kilns of up to 12 positions and three bands, and one of 40 positions, with kills, power cuts, disk faults, lost answers, jumps of the date, and pots that get wet while the worker is stopped.
