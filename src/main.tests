@@ -296,6 +296,31 @@ test "pots in the tunnel finish under the settings that they went in with" with 
   })
 }
 
+test "a restart is in the history, and ends the old passes, whether or not the settings changed"
+    with scenarios {
+  with_works(() => {
+    deliver("a", thick)
+    deliver("b")
+    worker = start_command("run w")
+    wait(10s)
+    worker.signal(:kill)
+    wait(48h)
+
+    if each(false, true) {
+      write_file("w/kiln.json", small_kiln_json.replace("[10, 40]", "[9, 40]"))
+    }
+
+    set_peer("meter", :stall, optional: true)
+    _ = start_command("run w")
+    wait(5s)
+    expect run_command("history w a").stdout.ends_with(" the worker was restarted\n")
+    expect run_command("status w").stdout
+      .contains("ready: none\ntoo damp: none\nto be checked: b\n")
+    wait(5m)
+    expect run_command("history w a").stdout.count("restarted") == 1
+  })
+}
+
 test "status shows the tunnel and the waiting pots" with scenarios {
   with_works(() => {
     deliver("a")
