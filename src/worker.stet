@@ -46,6 +46,11 @@ fn Worker.work(edit self, folder: Folder, kiln: Kiln) {
   claim before Folder.clear_drain_request(_) { last Tunnel.is_empty returned true }
   claim if succeeds { @journal.works.tunnel.is_empty() }
 
+  // A run records its start before anything else, so no history can leave out a stop.
+  claim before Journal.record(_, event) {
+    event is :started(_) or any Journal.record(_, earlier) returned _ { earlier is :started(_) }
+  }
+
   // Pots are only loaded in a round that began with no drain asked for, after the old passes were
   // forgotten.
   claim before Worker.order_push(_, pots) {
