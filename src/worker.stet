@@ -62,13 +62,14 @@ fn Worker.work(edit self, folder: Folder, kiln: Kiln) {
   // No failed write is passed over, since the journal in memory may then be ahead of the file.
   claim if succeeds { Journal.record never failed }
 
+  @journal.record(:started(@journal.works.tunnel.kiln))
   @send_open_order()
   if kiln != @journal.works.tunnel.kiln {
     Log.line("kiln.json has changed, and takes effect once the tunnel is empty")
     while not @journal.works.tunnel.is_empty() { @drain_round() }
+    @journal.record(:started(kiln))
   }
 
-  @journal.record(:started(kiln))
   Log.line("feeding the kiln")
   for id in @journal.works.waiting.keys() { @inspect(id) }
 
