@@ -42,3 +42,19 @@ test "a bad ticket is set aside, and doesn't stop the next" {
   expect admitted() == ["b"]
   expect io.list_names("w/rejected") == ["a.json"] and io.list_names("w/inbox").is_empty()
 }
+
+test "a rejected ticket doesn't replace an earlier one of the same name" {
+  name = each("a.json", "{"a".repeat(250)}.json")
+  io.make_folders("w/inbox")
+  for text in ["one", "two", "three"] {
+    io.save("w/inbox/{name}", text)
+    expect admitted().is_empty()
+  }
+
+  expect rejected_texts() == ["one", "three", "two"]
+}
+
+fn rejected_texts() -> List<Text> {
+  if not io.exists("w/rejected") { return [] }
+  io.list_names("w/rejected").map(name => io.read_text("w/rejected/{name}")).sorted()
+}
