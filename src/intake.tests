@@ -1,4 +1,5 @@
 import clock { FakeRandom }
+import json
 import system { FakeDisk, FakeLog }
 import ./samples { small_kiln, thick, thin }
 
@@ -57,4 +58,36 @@ test "a rejected ticket doesn't replace an earlier one of the same name" {
 fn rejected_texts() -> List<Text> {
   if not io.exists("w/rejected") { return [] }
   io.list_names("w/rejected").map(name => io.read_text("w/rejected/{name}")).sorted()
+}
+
+type Name = a | b
+
+// A ticket's file name needn't be its pot's id.
+data Delivery { file: Name, id: Name, content: Content }
+type Content = thin | thick | garbled
+type Deliveries = List<Delivery> where it.size <= 12
+
+test "every ticket becomes a pot, repeats one or is kept in rejected" (deliveries: Deliveries) {
+  io.make_folders("w/inbox")
+  var journal = Journal.open(works_folder().journal(), small_kiln())
+  journal.record(:started(small_kiln()))
+
+  var pots = List<Pot>(), set_aside = List<Text>()
+  for index, delivery in deliveries {
+    id = "{delivery.id.name}"
+    pot = if delivery.content is :thin { thin(id) } else { thick(id) }
+    text = if delivery.content is :garbled { "garbled {index}" } else { json.encode(pot) }
+    io.save("w/inbox/{delivery.file.name}.json", text)
+    var intake = Intake(works_folder())
+    _ = intake.admit(edit journal, 100)
+
+    if delivery.content is :garbled or pots.any(known => known.id == id and known != pot) {
+      set_aside.push(text)
+    } else {
+      pots.push_unique(pot)
+    }
+  }
+
+  expect journal.works.waiting.values().map(waiting => waiting.pot) == pots
+  expect rejected_texts() == set_aside.sorted() and io.list_names("w/inbox").is_empty()
 }
