@@ -1,5 +1,6 @@
 // The kiln's folder, through which the drying room and the other commands reach the worker.
 import error
+import file_details
 import io
 import json
 import ./kiln { Kiln }
@@ -8,10 +9,14 @@ import ./pots { Pot }
 // A ticket is one line, and a stray video mustn't use up the worker's memory.
 const max_ticket_bytes = 1 << 20
 
+// This leaves room for a number within the 255 bytes of a file's name.
+const max_stem_bytes = 240
+
 pub data Folder { top: Path }
 
 pub fn Folder.journal(self) -> Path { "{@top}/journal" }
 fn Folder.inbox(self) -> Path { "{@top}/inbox" }
+fn Folder.rejected(self) -> Path { "{@top}/rejected" }
 fn Folder.settings(self) -> Path { "{@top}/kiln.json" }
 fn Folder.drain_request(self) -> Path { "{@top}/drain" }
 
@@ -45,9 +50,16 @@ pub fn Folder.read_ticket(self, name: Str) -> Pot {
 
 pub fn Folder.remove_ticket(self, name: Str) { io.remove("{@inbox()}/{name}") }
 
+// Keeps the ticket in rejected/, with a number after its name if an earlier one has that name.
 pub fn Folder.reject_ticket(self, name: Str) {
-  io.make_folders("{@top}/rejected")
-  io.rename("{@inbox()}/{name}", "{@top}/rejected/{name}")
+  io.make_folders(@rejected())
+  var kept_as = "{name}", number = 1
+  while file_details.metadata("{@rejected()}/{kept_as}", follow: false) is not none {
+    number += 1
+    kept_as = "{name.first_bytes(max_stem_bytes)}.{number}"
+  }
+
+  io.rename_new("{@inbox()}/{name}", "{@rejected()}/{kept_as}")
 }
 
 // The request is a file, so that a drain goes on after a restart.
