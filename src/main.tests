@@ -178,6 +178,18 @@ test "a meter that hangs doesn't hold up the train" with scenarios {
   })
 }
 
+test "pots that have gone missing don't hold up a new one" with scenarios {
+  with_works(() => {
+    for index in 0..100 { deliver("gone{index}") }
+    Peers.pots.clear()
+    _ = start_command("run w")
+    wait(10s)
+    deliver("a")
+    wait(10s)
+    expect Peers.train() == "a"
+  })
+}
+
 test "a stay is timed from the end of a slow push, whatever the date does" with scenarios {
   with_works(() => {
     Peers.push_time = 20s
