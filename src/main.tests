@@ -190,6 +190,29 @@ test "pots that have gone missing don't hold up a new one" with scenarios {
   })
 }
 
+type MissingPots = Int where 1 <= it <= 40
+
+test "however many checks keep failing, a new pot is checked soon, and so is one that turns up" (
+  missing: MissingPots,
+  search: HalfSeconds,
+) with scenarios {
+  set_time_limit(120s)
+  with_works(() => {
+    for index in 0..missing { deliver("gone{index}") }
+    Peers.pots.clear()
+    Peers.search_time = 500ms * search
+    _ = start_command("run w")
+    expect becomes_true(10m, () => Peers.searched_for.size == missing)
+
+    // It may have to wait for the checks that are under way, and for those that are next in line.
+    deliver("a")
+    expect becomes_true(Peers.search_time * 2 + 2s, () => Peers.passed.has("a"))
+
+    Peers.pots["gone0"] = RealPot {}
+    expect becomes_true(10m, () => Peers.entered.has("gone0"))
+  })
+}
+
 test "a stay is timed from the end of a slow push, whatever the date does" with scenarios {
   with_works(() => {
     Peers.push_time = 20s

@@ -65,6 +65,9 @@ pub shared type Plant {
   pub stays: List<Duration> = [],     // how long the train stood between pushes
   pub longest_delay: Duration = 0s,   // the most that a train with pots stood beyond their needs
   pub push_time: Duration = 0s,
+  pub search_time: Duration = 0s,  // how long the meter takes to say that a pot is missing
+  pub searched_for: Set<Text> = Set(),
+  pub searches_end_at: List<MonotonicTime> = [],
   pub stops_at: MonotonicTime = MonotonicTime.distant_past(),
 }
 
@@ -85,11 +88,20 @@ pub Plant is Peers {
 }
 
 fn Plant.check(edit self, id: Str) -> FakeResponse {
-  edit pot = @pots.get(id) else return FakeResponse { status: 404 }
+  @searches_end_at.retain(end => end > Clock.monotonic())
+  expect @searches_end_at.size < 4  // The meter is never given more than four pots at once.
+
+  edit pot = @pots.get(id) else return @search(id)
   is_damp = pot.damp_checks > 0
   if is_damp { pot.damp_checks -= 1 } else { @passed.add(id) }
   percent = if is_damp { 3 } else { 2 }
   FakeResponse { body: json.object().put("pot", id).put("moisture_percent", percent).finish() }
+}
+
+fn Plant.search(edit self, id: Str) -> FakeResponse {
+  @searched_for.add(id)
+  @searches_end_at.push(Clock.monotonic() + @search_time)
+  FakeResponse { status: 404, delay_ms: @search_time.ms() }
 }
 
 // A pot that's still outside gets wet. Its pass no longer counts, and it fails its next check.
