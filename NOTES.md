@@ -21,7 +21,7 @@
 - A push that was ordered before a drain was asked for still goes in, with its pots.
 - A drain outlasts a restart. Pots and tickets that it leaves are taken up by the next run. Removing the file `drain` calls it off.
 - kiln.json is read at the start. If it has changed, the tunnel is first emptied under the old settings.
-- A damp pot is checked again for as long as it takes. A failed call to a device is tried again after 5 seconds, without end.
+- A damp pot is checked again for as long as it takes. A failed call to a device is tried again after 5 seconds, without end. While checks keep failing, they take turns, at most four every 5 seconds, and other pots don't wait in their line.
 - A pot that's too heavy or wide for a car, or thicker than every band, is turned away. Its id may be used again.
 - Any other id is used only once. It has 1 to 200 letters, digits, `-` or `_`. A ticket that exactly repeats a waiting pot's is dropped.
 - A ticket that's malformed, is over 1 MiB or reuses an id is moved to `rejected/`, and the log says why. If its name is taken there, it gets a number, as in `a.json.2`. Only files named `*.json` are tickets.

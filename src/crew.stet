@@ -1,6 +1,7 @@
 // The tasks that wait on the meter and the pusher, so that the worker never has to. They take
 // their jobs from queues, keep trying until they have an answer, and send it back as news.
 import queue { Queue, Request, Response }
+import semaphore { Semaphore }
 import system
 import tasks
 import ./meter { Meter }
@@ -15,15 +16,24 @@ const pause_while_moving = 1s
 
 pub type News = measured(Reading) | pushed | out_of_step(latest: Int)
 
-pub shared port Crew = Queues { handle_check, handle_order, handle_answer }
+pub data Retry { pot: PotId, due: MonotonicTime }
 
-pub unique type Queues { checks: Queue<PotId>, orders: Queue<Order>, answers: Queue<News> }
+pub shared port Crew = Queues { handle_check, handle_retry, handle_order, handle_answer }
+shared port MeterTurns = Semaphore
+
+pub unique type Queues {
+  checks: Queue<PotId>,
+  retries: Queue<Retry>,
+  orders: Queue<Order>,
+  answers: Queue<News>,
+}
 
 // The queues need no limit, since a pot is in only one of them at a time. So a `put` never waits,
 // and only fails when the worker is stopping.
 pub fn Queues.new() -> Queues {
   Queues {
     checks: Queue<PotId>.new(system.no_limit),
+    retries: Queue<Retry>.new(system.no_limit),
     orders: Queue<Order>.new(system.no_limit),
     answers: Queue<News>.new(system.no_limit),
   }
@@ -31,6 +41,10 @@ pub fn Queues.new() -> Queues {
 
 fn Queues.handle_check(edit self, take request: Request<PotId>) -> Response<PotId> {
   @checks.handle(request)
+}
+
+fn Queues.handle_retry(edit self, take request: Request<Retry>) -> Response<Retry> {
+  @retries.handle(request)
 }
 
 fn Queues.handle_order(edit self, take request: Request<Order>) -> Response<Order> {
@@ -42,6 +56,7 @@ fn Queues.handle_answer(edit self, take request: Request<News>) -> Response<News
 }
 
 fn checks(take request: Request<PotId>) -> Response<PotId> { Crew.handle_check(request) }
+fn retries(take request: Request<Retry>) -> Response<Retry> { Crew.handle_retry(request) }
 fn orders(take request: Request<Order>) -> Response<Order> { Crew.handle_order(request) }
 fn answers(take request: Request<News>) -> Response<News> { Crew.handle_answer(request) }
 
@@ -54,28 +69,44 @@ pub fn news(patience: Duration, max_items: Size) -> List<News> {
   items
 }
 
-// Runs until it's canceled.
+// Runs until it's canceled. Failed checks have a queue and tasks of their own, which take turns at
+// the meter with the others. So however many pots go missing, they can't hold up the rest.
 pub fn run(meter: Meter, pusher: Pusher) {
-  _ = tasks.all(
-    () => tasks.each_index(checks_at_once, _ => check_pots(meter)),
-    () => {
-      while queue.pop(orders) is :ok(order) { see_through(pusher, order) }
-    },
-  )
+  with MeterTurns = Semaphore.new(checks_at_once) {
+    _ = tasks.all(
+      () => tasks.each_index(checks_at_once, _ => check_pots(meter)),
+      () => tasks.each_index(checks_at_once, _ => retry_checks(meter)),
+      () => {
+        while queue.pop(orders) is :ok(order) { see_through(pusher, order) }
+      },
+    )
+  }
 }
 
 fn check_pots(meter: Meter) {
-  while queue.pop(checks) is :ok(pot) {
-    moisture_percent = meter.measure(pot) catch e {
-      if tasks.is_canceled() { return }
-      Log.line("pot {pot} couldn't be checked: {e}")
-      if tasks.sleep(pause_after_failure) is not :woke { return }
-      request_check(pot)  // It goes to the back, so that it can't hold up the others for good.
-      continue
-    }
+  while queue.pop(checks) is :ok(pot) { _ = check(meter, pot) }
+}
 
-    _ = queue.put(answers, :measured(Reading { pot, moisture_percent }))
+fn retry_checks(meter: Meter) {
+  while queue.pop(retries) is :ok(retry) {
+    if tasks.sleep(retry.due - Clock.monotonic()) is not :woke { return }
+
+    // Without this pause, a meter that's down would be called for every pot, every few seconds.
+    if not check(meter, retry.pot) and tasks.sleep(pause_after_failure) is not :woke { return }
   }
+}
+
+// Sends the pot's reading back as news, or else queues a retry and returns false.
+fn check(meter: Meter, pot: PotId) -> Bool {
+  moisture_percent = semaphore.with_permit(MeterTurns, () => meter.measure(pot)) catch e {
+    if tasks.is_canceled() { return false }
+    Log.line("pot {pot} couldn't be checked: {e}")
+    _ = queue.put(retries, Retry { pot, due: Clock.monotonic() + pause_after_failure })
+    return false
+  }
+
+  _ = queue.put(answers, :measured(Reading { pot, moisture_percent }))
+  true
 }
 
 // An order is never given up, since a call that failed may still have moved the train.

@@ -38,3 +38,12 @@ test "four pots are checked at a time" with scenarios {
 test "pots that the meter can't find don't shut out the others" with scenarios {
   with_pots(() => { expect run_command("v w x y z a").stdout == "1 readings\n" })
 }
+
+test "a meter that's down is called only four times in each pause, after each pot's first try"
+    with scenarios {
+  with_pots(() => {
+    Peers.pots.clear()
+    ended = run_command("a b c d e f g h i j k l")
+    expect ended.stderr.count("couldn't be checked") == 12 + 4 + 4
+  })
+}
