@@ -117,6 +117,17 @@ test "a damp pot waits for a later check, and an oversized one is turned away" w
   })
 }
 
+test "a turned-away pot's id is free for a ticket that's already in the inbox" with scenarios {
+  with_works(() => {
+    write_file("w/inbox/a-misweighed.json", `{"id":"a","weight_kg":900,"floor_cm2":1,"wall_mm":1}`)
+    wait(1s)
+    deliver("a")
+    _ = start_command("run w")
+    wait(10s)
+    expect Peers.train() == "a"
+  })
+}
+
 test "a pot that got wet while the worker was stopped waits for a new pass" with scenarios {
   with_works(() => {
     deliver("a", thick)
