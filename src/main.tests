@@ -128,6 +128,34 @@ test "a turned-away pot's id is free for a ticket that's already in the inbox" w
   })
 }
 
+// A ticket that weighs more than 100 kg is for a pot that can't be fired.
+data TicketPlan { id: UpTo3, fifties_of_kg: UpTo3, is_read_at_once: Bool }
+
+test "each id goes to its first pot that fits, however the tickets pile up" (plans: [TicketPlan; 6])
+    with scenarios {
+  set_time_limit(120s)
+  with_works(() => {
+    var firsts = Map<Text, Int>()
+    _ = start_command("run w")
+    for index, plan in plans {
+      id = "p{plan.id}"
+      kg = 50 * plan.fifties_of_kg
+      ticket =
+        json.object().put("id", id).put("weight_kg", kg).put("floor_cm2", 1).put("wall_mm", 1)
+      write_file("w/inbox/{index}.json", ticket.finish())
+      if kg <= 100 { _ = firsts.get_or_insert(id, kg) }
+      if plan.is_read_at_once { wait(3s) }
+    }
+
+    wait(3s)
+    waiting = if firsts.is_empty() { "none" } else { firsts.keys().join(" ") }
+    expect run_command("status w").stdout.contains("to be checked: {waiting}\n")
+    for id, kg in firsts {
+      expect run_command("history w {id}").stdout.ends_with("arrived: {kg} kg, 1 cm2, wall 1 mm\n")
+    }
+  })
+}
+
 test "a pot that got wet while the worker was stopped waits for a new pass" with scenarios {
   with_works(() => {
     deliver("a", thick)
