@@ -4,6 +4,7 @@ import io
 import ./folder { Folder }
 import ./journal { Journal }
 import ./pots { Pot, PotId }
+import ./works { TurnedAway }
 
 const listing_interval = 1s
 const pause_after_trouble = 30s
@@ -18,7 +19,7 @@ pub fn Intake.new(folder: Folder) -> Intake { Intake { folder } }
 
 pub fn Intake.has_backlog(self) -> Bool { not @unread.is_empty() }
 
-// Deals with at most `max_tickets`, and returns the pots that have arrived.
+// Deals with at most `max_tickets`, and returns the new pots that weren't turned away.
 pub fn Intake.admit(edit self, edit journal: Journal, max_tickets: Size) -> List<PotId> {
   claim if succeeds { Journal.record never failed }
 
@@ -31,18 +32,31 @@ pub fn Intake.admit(edit self, edit journal: Journal, max_tickets: Size) -> List
 
     // A ticket is removed after its pot is recorded, so a crash may repeat one but can't lose it.
     is_repeat = journal.works.waiting.get(pot.id)?.pot == pot
-    if not journal.works.knows(pot.id) {
+    is_new = not journal.works.knows(pot.id)
+    if is_new {
       journal.record(:arrived(pot))
-      arrived.push(pot.id)
     } else if not is_repeat {
       @reject(name, "there has already been a pot {pot.id}")
       continue
     }
 
     @remove(name, pot, journal)
+
+    // This can't wait for the end of the batch, since the next ticket may need the id.
+    if is_new and keep_or_turn_away(edit journal, pot.id) { arrived.push(pot.id) }
   }
 
   arrived
+}
+
+// Turns a waiting pot away if it could never be fired, and returns whether it's still waiting.
+pub fn keep_or_turn_away(edit journal: Journal, id: PotId) -> Bool {
+  claim if succeeds { Journal.record never failed }
+
+  reason = journal.works.tunnel.kiln.misfit(journal.works.waiting[id].pot) else return true
+  journal.record(:turned_away(TurnedAway { pot: id, reason }))
+  Log.line("pot {id} is turned away: {reason.text}")
+  false
 }
 
 // Removes the ticket of a pot that the journal has.

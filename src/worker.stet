@@ -12,7 +12,7 @@ import ./meter { Meter }
 import ./pots { PotId }
 import ./pusher { Pusher }
 import ./tunnel { Tunnel }
-import ./works { PushOrdered, Reading, TurnedAway }
+import ./works { PushOrdered, Reading }
 
 const shortest_wait = 1ms  // Each round waits a little, which gives the crew a turn.
 const longest_wait = 1s    // Nothing announces a new ticket or a drain, so the loop has to look.
@@ -71,7 +71,9 @@ fn Worker.work(edit self, folder: Folder, kiln: Kiln) {
   }
 
   Log.line("feeding the kiln")
-  for id in @journal.works.waiting.keys() { @inspect(id) }
+  for id in @journal.works.waiting.keys() {
+    if intake.keep_or_turn_away(edit @journal, id) { crew.request_check(id) }
+  }
 
   loop {
     if not folder.is_drain_requested() {
@@ -98,7 +100,7 @@ fn Worker.feed_round(edit self) {
     if not pots.is_empty() or not @journal.works.tunnel.is_empty() { @order_push(pots) }
   }
 
-  for id in @intake.admit(edit @journal, batch_size) { @inspect(id) }
+  for id in @intake.admit(edit @journal, batch_size) { crew.request_check(id) }
   @request_rechecks()
   @await_news(if @intake.has_backlog() { shortest_wait } else { @patience() })
 }
@@ -152,14 +154,6 @@ fn Worker.send_open_order(self) {
   }
 
   crew.request_push(order)
-}
-
-// Sends a waiting pot for its moisture check, unless it could never be fired.
-fn Worker.inspect(edit self, id: PotId) {
-  works = @journal.works
-  reason = works.tunnel.kiln.misfit(works.waiting[id].pot) else return crew.request_check(id)
-  @journal.record(:turned_away(TurnedAway { pot: id, reason }))
-  Log.line("pot {id} is turned away: {reason.text}")
 }
 
 fn Worker.request_rechecks(edit self) {
