@@ -1,4 +1,5 @@
 import clock { FakeRandom }
+import file_details
 import json
 import system { FakeDisk, FakeLog }
 import ./samples { small_kiln, thick, thin }
@@ -42,6 +43,15 @@ test "a bad ticket is set aside, and doesn't stop the next" {
   works_folder().add_ticket(thin("b"))
   expect admitted() == ["b"]
   expect io.list_names("w/rejected") == ["a.json"] and io.list_names("w/inbox").is_empty()
+}
+
+test "a ticket that's a link is set aside, wherever it leads" {
+  io.make_folders("w/inbox")
+  io.save("w/real", json.encode(thin("a")))
+  file_details.make_symlink(each<Path>("../real", "../missing", ".."), "w/inbox/a.json")
+  works_folder().add_ticket(thin("b"))
+  expect admitted() == ["b"]
+  expect io.list_names("w/inbox").is_empty() and io.list_names("w/rejected") == ["a.json"]
 }
 
 test "a rejected ticket doesn't replace an earlier one of the same name" {
