@@ -67,14 +67,18 @@ test "a rejected ticket doesn't replace an earlier one of the same name" {
 
 fn rejected_texts() -> List<Text> {
   if not io.exists("w/rejected") { return [] }
-  io.list_names("w/rejected").map(name => io.read_text("w/rejected/{name}")).sorted()
+  texts = io.list("w/rejected").map(entry => {
+    if entry.stat.kind is :link { "a link" } else { io.read_text("w/rejected/{entry.name}") }
+  })
+
+  texts.sorted()
 }
 
 type Name = a | b
 
 // A ticket's file name needn't be its pot's id.
 data Delivery { file: Name, id: Name, content: Content }
-type Content = thin | thick | garbled
+type Content = thin | thick | garbled | link
 type Deliveries = List<Delivery> where it.size <= 12
 
 test "every ticket becomes a pot, repeats one or is kept in rejected" (deliveries: Deliveries) {
@@ -86,12 +90,24 @@ test "every ticket becomes a pot, repeats one or is kept in rejected" (deliverie
   for index, delivery in deliveries {
     id = "{delivery.id.name}"
     pot = if delivery.content is :thin { thin(id) } else { thick(id) }
-    text = if delivery.content is :garbled { "garbled {index}" } else { json.encode(pot) }
-    io.save("w/inbox/{delivery.file.name}.json", text)
+    text = match delivery.content {
+      :thin | :thick => json.encode(pot)
+      :garbled => "garbled {index}"
+      :link => "a link"
+    }
+
+    path: Path = "w/inbox/{delivery.file.name}.json"
+    if delivery.content is :link {
+      file_details.make_symlink("../journal", path)
+    } else {
+      io.save(path, text)
+    }
+
     var intake = Intake(works_folder())
     _ = intake.admit(edit journal, 100)
+    expect io.list_names("w/inbox").is_empty()
 
-    if delivery.content is :garbled or pots.any(known => known.id == id and known != pot) {
+    if delivery.content is :garbled | :link or pots.any(known => known.id == id and known != pot) {
       set_aside.push(text)
     } else {
       pots.push_unique(pot)
@@ -99,5 +115,5 @@ test "every ticket becomes a pot, repeats one or is kept in rejected" (deliverie
   }
 
   expect journal.works.waiting.values().map(waiting => waiting.pot) == pots
-  expect rejected_texts() == set_aside.sorted() and io.list_names("w/inbox").is_empty()
+  expect rejected_texts() == set_aside.sorted()
 }
