@@ -24,7 +24,7 @@
 - A damp pot is checked again for as long as it takes. A failed call to a device is tried again after 5 seconds, without end. While checks keep failing, they take turns, at most four every 5 seconds, and other pots don't wait in their line.
 - A pot that's too heavy or wide for a car, or thicker than every band, is turned away. Its id may be used again.
 - Any other id is used only once. It has 1 to 200 letters, digits, `-` or `_`. A ticket that exactly repeats a waiting pot's is dropped.
-- A ticket that's malformed, is over 1 MiB or reuses an id is moved to `rejected/`, and the log says why. If its name is taken there, it gets a number, as in `a.json.2`. Only files named `*.json` are tickets.
+- A ticket that's malformed, is over 1 MiB, is a link or a pipe, or reuses an id is moved to `rejected/`, and the log says why. If its name is taken there, it gets a number, as in `a.json.2`. Only files named `*.json` are tickets.
 - Weights have at most three decimal places. Floor space and walls are whole numbers.
 - The worker stops if it can't write the journal, and won't start if the journal is damaged before its last line or another worker has it.
 - There's no command to mend a mismatch with the pusher. Empty the tunnel by hand, move the journal to another folder, where `history` can still read it, and set the pusher's count to 0.

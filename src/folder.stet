@@ -39,13 +39,14 @@ pub fn Folder.tickets(self) -> List<Text> {
   }
 
   entries
-    .filter(entry => entry.stat.kind is :file and entry.name.ends_with(".json"))
+    .filter(entry => entry.stat.kind is not :folder and entry.name.ends_with(".json"))
     .sorted_by(entry => entry.stat.modified)
     .map(entry => entry.name)
 }
 
+// Only reads a plain file, so it follows no link and waits on no pipe.
 pub fn Folder.read_ticket(self, name: Str) -> Pot {
-  json.decode<Pot>(io.read("{@inbox()}/{name}", max_bytes: max_ticket_bytes))
+  json.decode<Pot>(io.Folder.open_to_read(@inbox()).read(name, max_bytes: max_ticket_bytes))
 }
 
 pub fn Folder.remove_ticket(self, name: Str) { io.remove("{@inbox()}/{name}") }

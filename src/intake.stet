@@ -75,7 +75,7 @@ fn Intake.list_tickets(edit self) {
 // Returns none if the ticket can't be used, after rejecting it or saying what went wrong.
 fn Intake.read(edit self, name: Str) -> Pot? {
   @folder.read_ticket(name) catch e {
-    if e is io.Error(failure) and failure.reason is not :too_large {
+    if e is io.Error(failure) and failure.reason is not :too_large | :link | :not_file {
       @report_trouble(failure)
     } else {
       @reject(name, "{e}")
