@@ -57,14 +57,16 @@ The worker keeps a picture of the tunnel and the waiting pots, which only the jo
 - *The wait* between pushes is the shortest that gives every pot its band's time in the zone where it stands. Measuring how long the train has stood is only tested.
 - *A push* is accepted exactly when it comes with a stay of at least that wait, no other is under way, and its pots are different waiting pots that have passed and fit on one car. The car and its order then have just those pots.
 - *Every car* in the tunnel, or ordered into it, is within its weight and floor space.
-- *A pot enters* on its own latest recorded reading, which has to be a pass, from after it arrived and after the latest recorded start. Getting that reading from the meter is only tested.
+- *A pot is put on a car* on its own latest recorded reading, which has to be a pass, from after it arrived and after the latest recorded start. Getting that reading from the meter is only tested.
 - *The train* only moves when a push is confirmed. Then every car moves one place, and only the last comes out.
 - *An order's number* is one more than the count of confirmed pushes, and nothing else changes that count, not even new settings. So a repeated order has the same number and pots. That stops a second push only if the pusher ignores a number that it has seen.
 - *No event loses a pot.* One that has arrived keeps its place in line until it's on a car, or is turned away because it could never be fired. No pot is loaded twice.
-- *The next car* has the dry pot that has waited longest, and only pots of its band. It leaves none of them behind that's dry and would still fit, and its load is never refused. That the rest of its room goes to older pots first is only tested.
-- *The journal comes first.* An event is written and synced before the worker goes on, a new order is recorded before it's sent, and a ticket is only removed while its pot is waiting. No run ends as a success after a failed write. What the lines hold, and reading them back, are only tested.
-- *A drain:* a car is only loaded if the worker's latest look for a drain found none. The request is only cleared, and the worker only ends as a success, when the tunnel is empty. The look itself is only tested.
+- *The next car* has the dry pot that has waited longest, and only pots of its band. It leaves none of them behind that's dry and would still fit, and its load is never refused. That the rest of its room goes to older pots first, and that the worker orders this car, are only tested.
+- *The journal comes first.* A run records its start before any other event. An event is written and synced before the worker goes on, a new order is recorded before it's sent, and a ticket is only removed while the pot that it's removed for is waiting. No run ends as a success after a failed write. What the lines hold, reading them back, and that the right ticket is removed are only tested.
+- *A drain:* a car with pots is only ordered if the worker's latest look for a drain found none. The request is only cleared, and the worker only ends as a success, when the tunnel is empty. The look itself is only tested.
+
+These rules are applied when a push is ordered. An order is never taken back, so its pots still go in after a restart, a drain or a change to kiln.json, with no new check.
 
 **Checked at run time:** the worker puts each event to those rules before it's written, and stops if one is refused, as a push that came too soon would be. The same check runs on each line that's read back, along with its checksum. It isn't proved that the worker never makes such an event.
 
-**Only tested,** besides those: that the worker gets on with it, so that each push comes when it's due and every pot is fired in the end, the inbox, the calls to the devices, the reports, and that no pot is lost and no push repeated when something fails. The tests run the whole program against a fake plant that enforces the spec's rules by itself. They use generated kilns of up to 12 positions and three bands, and one of 40 positions, with kills, power cuts, disk faults, lost answers, jumps of the date, and pots that get wet while the worker is stopped.
+**Only tested,** besides those: that the worker gets on with it, so that each push comes when it's due and every pot is fired in the end, the inbox, the calls to the devices, the reports, and that no pot is lost and no push repeated when something fails. The tests run the whole program against a fake plant that enforces the spec's rules by itself. They use generated kilns of up to 12 positions and three bands, and one of 40 positions, with kills, power cuts, disk faults, lost answers, jumps of the date, pots that the meter can't find, and pots that get wet while the worker is stopped.
