@@ -62,7 +62,7 @@ The worker keeps a picture of the tunnel and the waiting pots, which only the jo
 - *An order's number* is one more than the count of confirmed pushes, and nothing else changes that count, not even new settings. So a repeated order has the same number and pots. That stops a second push only if the pusher ignores a number that it has seen.
 - *No event loses a pot.* One that has arrived keeps its place in line until it's on a car, or is turned away because it could never be fired. No pot is loaded twice.
 - *The next car* has the dry pot that has waited longest, and only pots of its band. It leaves none of them behind that's dry and would still fit, and its load is never refused. That the rest of its room goes to older pots first, and that the worker orders this car, are only tested.
-- *The journal comes first.* A run records its start before any other event. An event is written and synced before the worker goes on, a new order is recorded before it's sent, and a ticket is only removed while the pot that it's removed for is waiting. No run ends as a success after a failed write. What the lines hold, reading them back, and that the right ticket is removed are only tested.
+- *The journal comes first.* A run records its start before it feeds or drains the kiln. An event is written and synced before the worker goes on, a new order is recorded before it's sent, and a ticket is only removed while the pot that it's removed for is waiting. No run ends as a success after a failed write. What the lines hold, reading them back, and that the right ticket is removed are only tested.
 - *A drain:* a car with pots is only ordered if the worker's latest look for a drain found none. The request is only cleared, and the worker only ends as a success, when the tunnel is empty. The look itself is only tested.
 
 These rules are applied when a push is ordered. An order is never taken back, so its pots still go in after a restart, a drain or a change to kiln.json, with no new check.

@@ -42,21 +42,23 @@ pub fn run(folder: Folder, meter: Meter, pusher: Pusher) {
   }
 }
 
+spec fn has_recorded_start() -> Bool {
+  any Journal.record(_, event) returned _ { event is :started(_) }
+}
+
 fn Worker.work(edit self, folder: Folder, kiln: Kiln) {
   claim before Folder.clear_drain_request(_) { last Tunnel.is_empty returned true }
   claim if succeeds { @journal.works.tunnel.is_empty() }
 
-  // A run records its start before anything else, so no history can leave out a stop.
-  claim before Journal.record(_, event) {
-    event is :started(_) or any Journal.record(_, earlier) returned _ { earlier is :started(_) }
-  }
+  // A run records its start, which ends the old passes, before its first round or new order. So no
+  // history can leave out a stop.
+  claim before Worker.order_push(_, _) { has_recorded_start() }
+  claim before Worker.feed_round(_) { has_recorded_start() }
+  claim before Worker.drain_round(_) { has_recorded_start() }
 
-  // Pots are only loaded in a round that began with no drain asked for, after the old passes were
-  // forgotten.
+  // Pots are only loaded in a round that began with no drain asked for.
   claim before Worker.order_push(_, pots) {
-    pots.is_empty()
-      or (last Folder.is_drain_requested returned false
-        and any Journal.record(_, event) returned _ { event is :started(_) })
+    pots.is_empty() or last Folder.is_drain_requested returned false
   }
 
   // No failed write is passed over, since the journal in memory may then be ahead of the file.
@@ -107,6 +109,7 @@ fn Worker.feed_round(edit self) {
 
 fn Worker.drain_round(edit self) {
   claim before Worker.order_push(_, pots) { pots.is_empty() }
+  claim if succeeds { Journal.record never failed }
 
   if @is_push_due() { @order_push([]) }
   @await_news(@patience())
