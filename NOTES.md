@@ -1,13 +1,6 @@
 # Notes
 
 ## Open questions
-- **Can a pot stay too long in a zone?** The spec gives only minimum times, so there's no maximum: thin pots wait as long as the thick ones that share the tunnel, and no empty cars are put between them.
-- **Is floor space an area?** It's taken to be one, and shapes aren't packed. So a pot's figure has to include the room that's wasted around it.
-- **How do the meter, the pusher and the drying room talk?** The spec doesn't say. README.md gives the interfaces that were chosen.
-- **Does a passing check go stale?** Here it lasts until the worker is started again. But a push that was ordered before the stop still goes in on its old passes, however long the stop was, since the pusher may have begun it. So a pot that got wet meanwhile is fired, even after a drain or a lower limit in kiln.json. The other way is to repeat the order's number with no pots, and let the pusher's answer say which car went in.
-- **Can the train be pushed by hand?** It's taken that it can't. If someone pushes an empty car under the next number, and the worker's next order is empty too, the worker takes that push for its own, and the history shows a stay that the pots didn't get. The other way is to ask the pusher for its count before each order.
-- **Should a damaged last line stop the worker?** It looks just like a write that a power cut tore, so it's dropped, with a line in the log. If it was really a pot's arrival, that pot is forgotten. The other way is to refuse to start, so that a power cut may need a person.
-- **How is a broken pot withdrawn?** It can't be. It stays in line, and the meter is asked for it without end.
 - **Should lower limits in kiln.json turn waiting pots away?** They do, so after a mistyped limit those pots have to be added again. The other way is to keep them waiting.
 - **Should `add` refuse an id that has been used?** It doesn't read the journal, so it succeeds, and only the worker's log says that the ticket was rejected.
 
@@ -18,8 +11,20 @@
 4. No push is made twice or left out of the record, whatever crashes or gets lost.
 5. No pot is lost, fired twice or passed over forever, and its history says what happened to it.
 6. Once I ask for a drain, no new car is loaded, and every pot in the tunnel comes out fully fired.
+7. Once `withdraw` has exited 0, that pot never enters the kiln unless I add it again, whatever crashes.
+8. A pot that has joined the line leaves it only on a car or because I withdrew it.
 
 ## Other rules
+- There's no maximum time in a zone. Thin pots wait as long as the thick ones that share the tunnel, and no empty cars are put between them.
+- Floor space is an area, and shapes aren't packed. So a pot's figure has to include the room that's wasted around it.
+- The meter, the pusher and the drying room keep the interfaces that README.md gives.
+- A pass lasts until the worker is started again. A push that has been ordered is never taken back.
+- The train isn't pushed by hand.
+- A damaged last line of the journal is dropped, with a line in the log.
+- `withdraw` takes out any waiting pot, or one whose ticket `inbox/POT.json` is unread, and prints `withdrawn: POT`. It works whether the worker is feeding, draining or stopped, and answers within five seconds, even while a device hangs.
+- Once a pot is withdrawn, `status` doesn't list it, the meter gets no new call for it, and no ticket that a crash left brings it back. If it had arrived, its history says `withdrawn`. Other pots keep their places and passes, the train's stay goes on, and an empty tunnel with no ready pot rests.
+- A withdrawn pot's id is free. The new pot goes to the back of the line and needs a reading that was asked for after it arrived. Its history follows the old one's.
+- `withdraw` refuses with exit 1 and changes nothing if the pot is "on a car" (even if that push is only ordered), "fired" or else "not waiting". If it meets a push, one wins, and the exit code says which.
 - After a restart, the train's present stay begins again, since the date can't be trusted to say how long it has stood.
 - A stay is timed from when the pusher confirms that the push has finished.
 - While there are pots in the tunnel, a push that's due takes whatever is ready, and doesn't wait for a full car.

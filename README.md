@@ -49,6 +49,11 @@ The drying room can run `add`, or write a ticket under another name and rename i
 
 **The pusher** gets `PUT /push` with `{"number": 12, "pots": ["urn-7"]}`. If that's the number after the last that it began, it loads those pots and pushes the car in. For any other number it must do nothing, since orders are repeated until they're confirmed. It always answers with its latest *finished* push, in the same form, which at first is `{"number": 0, "pots": []}`. If that's neither the order nor the number before it, the worker stops with an error.
 
+## Limits
+- **A pass lasts until a restart, and an ordered push is never taken back.** So the pots of a push that was ordered before a stop go in with no new check, however long the stop was, even after a drain or a lower limit in kiln.json.
+- **The train mustn't be pushed by hand.** The worker can take an empty car that was pushed under the next number for its own, and the history then shows a stay that the pots didn't get.
+- **A damaged last line of the journal is dropped,** since it looks just like a write that a power cut tore. What it recorded is forgotten, even a pot's arrival.
+
 ## What's proved, and what's tested
 The worker keeps a picture of the tunnel and the waiting pots, which only the journal's events change. Most proofs are about that picture. That the real tunnel matches it is only tested.
 
