@@ -370,6 +370,35 @@ test "pots in the tunnel finish under the settings that they went in with" with 
   })
 }
 
+test "a pot that a mistyped limit doesn't fit keeps its place, and is fired when it's put right"
+    with scenarios {
+  with_works(() => {
+    set_peer("meter", :stall)
+    first = start_command("run w")
+    for (id, kg) in [("urn", 80), ("bowl", 40), ("jar", 41), ("cup", 30)] {
+      deliver(id, RealPot { kg, damp_checks: Int(id == "cup") })
+      wait(2s)
+    }
+
+    first.signal(:kill)
+
+    set_peer("meter", :ok)
+    write_file("w/kiln.json", RealKiln { kg: 40 }.settings())
+    second = start_command("run w")
+    wait(58s)
+    expect Peers.train() == "bowl - - - -" and Peers.passed == Set.of(["bowl"])
+    expect run_command("status w").stdout
+      .ends_with("too damp: cup\nto be checked: none\ndoesn't fit: urn jar\nfired: 1\n")
+    second.signal(:kill)
+
+    write_file("w/kiln.json", small_kiln_json)
+    _ = start_command("run w")
+    wait(2m)
+    expect Peers.train() == "bowl - - - - urn jar+cup - - - -"
+    expect_all_fired()
+  })
+}
+
 test "a restart is in the history, and ends the old passes, whether or not the settings changed"
     with scenarios {
   with_works(() => {
