@@ -38,6 +38,18 @@ pub fn Journal.open(path: Path, kiln: Kiln) -> Journal {
 // Checks an event against the rules, and returns once it's safely on the disk. After a failure,
 // `works` may be ahead of the file, so the worker has to stop.
 pub fn Journal.record(edit self, event: Event) {
+  // Old journals turned away pots that had joined the line, so `Works.apply` can't refuse that.
+  proved require if event is :turned_away(away) {
+    @works.waiting.get(away.pot)?.has_joined == false
+  }
+
+  // A pot that has joined the line only leaves it on a car.
+  claim every id, was in old @works.waiting {
+    not was.has_joined
+      or @works.waiting.get(id)?.pot == was.pot
+      or (@works.tunnel.entering is some(car) and car.load.any(item => item.pot == was.pot))
+  }
+
   claim before io.Appender.add(_, _) { Works.apply returned _ }
   claim if succeeds {
     io.Appender.add returned _

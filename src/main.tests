@@ -81,6 +81,12 @@ fn ordered_pots() -> List<Text> {
   rest.lines()[0].words().map(id => "{id}")
 }
 
+// Returns the pots on the status line that has this label.
+fn listed_as(label: Str) -> List<Text> {
+  (_, some(rest)) = run_command("status w").stdout.cut_text("\n{label}: ") else return []
+  rest.lines()[0].words().filter(id => id != "none").map(id => "{id}")
+}
+
 fn whole_seconds_stood() -> List<Int> { Peers.stays.map(stay => stay.seconds()) }
 
 test "similar pots share a car, thick ones set the pace, and empty cars follow" with scenarios {
@@ -547,6 +553,41 @@ test "in any kiln, each push comes just when it's due" (plan: KilnPlan, pots: [P
     build(kiln)
     for index, pot in pots { deliver("p{index}", pot.pot(kiln)) }
     expect_prompt_firing(5m)
+  })
+}
+
+data LimitsPlan { weight: Tenths, floor: Tenths, thickest_wall: Tenths }
+
+fn LimitsPlan.kiln(self) -> RealKiln {
+  RealKiln { kg: 10 * @weight, cm2: 100 * @floor, walls_mm: [15, 20 + @thickest_wall] }
+}
+
+test "whatever limits come and go, the pots keep their places, and those that fit are checked" (
+  pots: [PotPlan; 4],
+  changes: [LimitsPlan; 2],
+) with scenarios {
+  set_time_limit(120s)
+  with_works(() => {
+    // The meter can't find the pots at first, so they all stay in line.
+    for index, plan in pots { deliver("p{index}", plan.pot(RealKiln {})) }
+    line = replace(edit Peers.pots, Map())
+    for kiln in [RealKiln {}, changes[0].kiln(), changes[1].kiln(), RealKiln {}] {
+      build(kiln)
+      Peers.searched_for.clear()
+      worker = start_command("run w")
+      wait(2s)
+      worker.signal(:kill)
+
+      fitting = line.keys().filter(id => kiln.fits(line[id]))
+      others = line.keys().filter(id => not fitting.has(id))
+      expect Peers.searched_for == Set.of(fitting)
+      expect listed_as("to be checked") == fitting and listed_as("doesn't fit") == others
+    }
+
+    Peers.pots = line
+    _ = start_command("run w")
+    wait(6m)
+    expect_all_fired()
   })
 }
 

@@ -25,6 +25,10 @@ fn RealKiln.length(self) -> Int { @zones.sum(zone => zone.positions) }
 
 fn RealKiln.band(self, pot: RealPot) -> Int { @walls_mm.count(wall => wall < pot.wall_mm) }
 
+pub fn RealKiln.fits(self, pot: RealPot) -> Bool {
+  pot.kg <= @kg and pot.cm2 <= @cm2 and @band(pot) < @walls_mm.size
+}
+
 fn RealKiln.need(self, position: Int, pot: RealPot) -> Duration {
   var end = 0
   for zone in @zones {

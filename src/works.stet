@@ -22,7 +22,8 @@ pub data PushOrdered { pots: List<PotId>, stood_seconds: Wait }
 
 pub Event is Json { tag = :member("type") }
 
-pub data WaitingPot { pot: Pot, moisture: Percent? = none }
+// A pot has joined the line once the settings have fitted it, whatever they are now.
+pub data WaitingPot { pot: Pot, has_joined: Bool, moisture: Percent? = none }
 
 pub type Works {
   pub readonly tunnel: Tunnel,
@@ -32,6 +33,9 @@ pub type Works {
   // A pot that has been loaded can't be loaded again.
   claim every id, _ in @waiting { not @loaded.has(id) }
   claim every id, waiting in @waiting { waiting.pot.id == id }
+  claim every _, waiting in @waiting {
+    waiting.has_joined or @tunnel.kiln.misfit(waiting.pot) is not none
+  }
   claim every method {
     every id in old @loaded { @loaded.has(id) }
   }
@@ -135,6 +139,14 @@ pub fn Works.apply(edit self, event: Event) {
         and @tunnel.kiln.misfit(was.pot) == away.reason)
   }
 
+  // A pot joins the line as soon as the settings fit it, and no later settings undo that.
+  claim if succeeds {
+    every id, waiting in @waiting {
+      waiting.has_joined
+        == ((old @waiting).get(id)?.has_joined == true or @tunnel.kiln.misfit(waiting.pot) is none)
+    }
+  }
+
   // The waiting pots keep their order, and a new one goes to the back.
   claim if succeeds and event is :arrived(pot) {
     @waiting.keys() == (old @waiting).keys() + [pot.id]
@@ -184,7 +196,7 @@ pub fn Works.apply(edit self, event: Event) {
     :started(kiln) => @start(kiln)
     :arrived(pot) => {
       if @knows(pot.id) { fail Mismatch.id_in_use }
-      @waiting[pot.id] = WaitingPot { pot }
+      @waiting[pot.id] = WaitingPot { pot, has_joined: @tunnel.kiln.misfit(pot) is none }
     }
     :turned_away(away) => {
       waiting = @waiting.get(away.pot) else fail Mismatch.not_waiting
@@ -203,7 +215,10 @@ pub fn Works.apply(edit self, event: Event) {
 // The worker may have been stopped for weeks, so the waiting pots have to be checked again.
 fn Works.start(edit self, kiln: Kiln) {
   if kiln != @tunnel.kiln { @tunnel.change_kiln(kiln) }
-  for _, edit waiting in @waiting { waiting.moisture = none }
+  for _, edit waiting in @waiting {
+    waiting.moisture = none
+    if kiln.misfit(waiting.pot) is none { waiting.has_joined = true }
+  }
 }
 
 fn Works.order_push(edit self, push: PushOrdered) {
