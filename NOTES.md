@@ -1,7 +1,6 @@
 # Notes
 
 ## Open questions
-- **Should lower limits in kiln.json turn waiting pots away?** They do, so after a mistyped limit those pots have to be added again. The other way is to keep them waiting.
 - **Should `add` refuse an id that has been used?** It doesn't read the journal, so it succeeds, and only the worker's log says that the ticket was rejected.
 
 ## Rules that must always hold
@@ -32,7 +31,8 @@
 - A drain outlasts a restart. Pots and tickets that it leaves are taken up by the next run. Removing the file `drain` calls it off.
 - kiln.json is read at the start. If it has changed, the tunnel is first emptied under the old settings.
 - A damp pot is checked again for as long as it takes. A failed call to a device is tried again after 5 seconds, without end. While checks keep failing, they take turns, at most four every 5 seconds, and other pots don't wait in their line.
-- A pot that's too heavy or wide for a car, or thicker than every band, is turned away. Its id may be used again.
+- A pot that's too heavy or wide for a car when it arrives, or thicker than every band, is turned away. Its id may be used again. Pots that old journals turned away stay so.
+- A waiting pot that new settings don't fit keeps its place. It isn't checked or loaded until they fit it again, and holds up no other. `status` lists such pots, oldest first, only on a line `doesn't fit:` just before `fired:`, which is left out if there are none.
 - Any other id is used only once. It has 1 to 200 letters, digits, `-` or `_`. A ticket that exactly repeats a waiting pot's is dropped.
 - A ticket that's malformed, is over 1 MiB, is a link or a pipe, or reuses an id is moved to `rejected/`, and the log says why. If its name is taken there, it gets a number, as in `a.json.2`. Only files named `*.json` are tickets.
 - Weights have at most three decimal places. Floor space and walls are whole numbers.

@@ -49,11 +49,14 @@ pub fn Intake.admit(edit self, edit journal: Journal, max_tickets: Size) -> List
   arrived
 }
 
-// Turns a waiting pot away if it could never be fired, and returns whether it's still waiting.
+// Turns a pot away if it didn't fit when it arrived, and returns whether it's still waiting.
 pub fn keep_or_turn_away(edit journal: Journal, id: PotId) -> Bool {
   claim if succeeds { Journal.record never failed }
 
-  reason = journal.works.tunnel.kiln.misfit(journal.works.waiting[id].pot) else return true
+  waiting = journal.works.waiting[id]
+  if waiting.has_joined { return true }
+
+  reason = journal.works.tunnel.kiln.misfit(waiting.pot) else panic("a pot that fits has joined")
   journal.record(:turned_away(TurnedAway { pot: id, reason }))
   Log.line("pot {id} is turned away: {reason.text}")
   false

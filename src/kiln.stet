@@ -32,7 +32,7 @@ fn is_rising(walls: [Positive]) -> Bool {
   not walls.is_empty() and every i in 1..walls.size { walls[i - 1] < walls[i] }
 }
 
-// Why a pot can never be fired in this kiln.
+// Why a pot can't be fired under these settings.
 pub table Misfit | text: LogLine {
   too_heavy      | "it's too heavy for a car"
   too_wide       | "it's too wide for a car"

@@ -6,7 +6,7 @@ import server/scenarios {
   wait, set_peer, move_clock, read_file, remove_file, run_command, write_file,
 }
 import ./plant { Plant, RealKiln, RealPot, RealZone }
-import ./samples { small_kiln_json }
+import ./samples { arrived, checked, journal_text, short_kiln_json, small_kiln_json, started }
 
 with Peers = Plant {}
 
@@ -402,6 +402,56 @@ test "a pot that a mistyped limit doesn't fit keeps its place, and is fired when
     wait(2m)
     expect Peers.train() == "bowl - - - - urn jar+cup - - - -"
     expect_all_fired()
+  })
+}
+
+test "status lists the pots that don't fit on a line of their own" with scenarios {
+  with_works(() => {
+    write_file("w/kiln.json", short_kiln_json(40))
+    write_file("w/journal", journal_text([
+      started(400),
+      arrived("urn", "80", 6400, 35),
+      arrived("bowl", "40", 900, 10),
+      arrived("jar", "40.001", 2500, 20),
+      arrived("cup", "1", 100, 5),
+      checked("urn"),
+      checked("bowl"),
+      started(400),
+      started(40),
+      checked("bowl"),
+    ]))
+
+    expect run_command("status w").stdout.trim_end() == """
+      position 1, fire: empty
+      position 2, fire: empty
+      ready: bowl
+      too damp: none
+      to be checked: cup
+      doesn't fit: urn jar
+      fired: 0
+      """
+  })
+}
+
+test "a pot that an old journal turned away stays so, and so does one that never fitted"
+    with scenarios {
+  with_works(() => {
+    write_file("w/kiln.json", short_kiln_json(each(40, 400)))
+    write_file("w/journal", journal_text([
+      started(400),
+      arrived("urn", "80", 6400, 35),
+      started(40),
+      `{"type":"turned_away","pot":"urn","reason":"too_heavy"}`,
+      arrived("jar", "41", 2500, 20),  // The worker was killed before it could turn this one away.
+    ]))
+
+    _ = start_command("run w")
+    wait(2s)
+    expect run_command("status w").stdout.ends_with("to be checked: none\nfired: 0\n")
+    for id in ["urn", "jar"] {
+      expect run_command("history w {id}").stdout
+        .ends_with(" turned away: it's too heavy for a car\n")
+    }
   })
 }
 

@@ -24,8 +24,10 @@ pub fn status(works: Works) -> List<Text> {
   }
 
   var dry = List<PotId>(), damp = List<PotId>(), unchecked = List<PotId>()
+  var misfits = List<PotId>()
   for id, waiting in works.waiting {
     match waiting.moisture {
+      _ if tunnel.kiln.misfit(waiting.pot) is not none => misfits.push(id)
       some(moisture) if tunnel.kiln.passes(moisture) => dry.push(id)
       some(_) => damp.push(id)
       none => unchecked.push(id)
@@ -36,6 +38,7 @@ pub fn status(works: Works) -> List<Text> {
   lines.push("ready: {listed(dry, "none")}")
   lines.push("too damp: {listed(damp, "none")}")
   lines.push("to be checked: {listed(unchecked, "none")}")
+  if not misfits.is_empty() { lines.push("doesn't fit: {misfits.join(" ")}") }
   lines.push("fired: {works.loaded.size - on_cars}")
   lines
 }

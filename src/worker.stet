@@ -66,6 +66,10 @@ fn Worker.work(edit self, folder: Folder, kiln: Kiln) {
 
   @journal.record(:started(@journal.works.tunnel.kiln))
   @send_open_order()
+
+  // The last run may have stopped between a pot's arrival and turning it away.
+  for id in @journal.works.waiting.keys() { _ = intake.keep_or_turn_away(edit @journal, id) }
+
   if kiln != @journal.works.tunnel.kiln {
     Log.line("kiln.json has changed, and takes effect once the tunnel is empty")
     while not @journal.works.tunnel.is_empty() { @drain_round() }
@@ -73,8 +77,12 @@ fn Worker.work(edit self, folder: Folder, kiln: Kiln) {
   }
 
   Log.line("feeding the kiln")
-  for id in @journal.works.waiting.keys() {
-    if intake.keep_or_turn_away(edit @journal, id) { crew.request_check(id) }
+  for id, waiting in @journal.works.waiting {
+    if kiln.misfit(waiting.pot) is some(misfit) {
+      Log.line("pot {id} waits for settings that fit it: {misfit.text}")
+    } else {
+      crew.request_check(id)
+    }
   }
 
   loop {

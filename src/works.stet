@@ -130,7 +130,7 @@ pub fn Works.apply(edit self, event: Event) {
   claim if fails { identical(self, old self) }
   claim if succeeds and event is :arrived(pot) { @waiting.get(pot.id)?.pot == pot }
 
-  // A pot keeps waiting until it's on the entering car, unless it could never be fired.
+  // A pot keeps waiting until it's on the entering car, unless it's turned away as a misfit.
   claim every id, was in old @waiting {
     @waiting.get(id)?.pot == was.pot
       or (@tunnel.entering is some(car) and car.load.any(item => item.pot == was.pot))
