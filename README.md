@@ -27,7 +27,7 @@ kill $devices
 `drain` has the worker push empty cars until the last pot is out, and then exit with 0. Any other stop, such as Ctrl-C, leaves the train standing until the worker is started again. A command that fails exits with 1, or with 2 for a wrong command line.
 
 ## The kiln's folder
-You write `kiln.json`, as in [demo/kiln.json](demo/kiln.json). The worker keeps its record in `journal`.
+You write `kiln.json`, as in [demo/kiln.json](demo/kiln.json). The worker keeps its record in `journal`, and locks `worker.lock` to keep a second worker out.
 
 | Setting | Meaning |
 |-|-|

@@ -15,6 +15,8 @@ const max_stem_bytes = 240
 pub data Folder { top: Path }
 
 pub fn Folder.journal(self) -> Path { "{@top}/journal" }
+pub fn Folder.worker_lock(self) -> Path { "{@top}/worker.lock" }
+pub fn Folder.gate(self) -> Path { "{@top}/" }  // Locking the folder itself makes no file.
 fn Folder.inbox(self) -> Path { "{@top}/inbox" }
 fn Folder.rejected(self) -> Path { "{@top}/rejected" }
 fn Folder.settings(self) -> Path { "{@top}/kiln.json" }

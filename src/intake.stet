@@ -1,5 +1,6 @@
 // Moves the drying room's tickets from the inbox into the journal. Trouble with the inbox is only
 // logged, because the pots that are in the fire still have to be pushed through.
+import clock
 import io
 import ./folder { Folder }
 import ./journal { Journal }
@@ -8,6 +9,7 @@ import ./works { TurnedAway }
 
 const listing_interval = 1s
 const pause_after_trouble = 30s
+const longest_batch = 250ms  // On a slow disk, a full batch would keep a command from its turn.
 
 pub type Intake {
   folder: Folder,
@@ -25,8 +27,10 @@ pub fn Intake.admit(edit self, edit journal: Journal, max_tickets: Size) -> List
 
   if not @has_backlog() and Clock.monotonic() >= @next_listing { @list_tickets() }
 
+  began = Clock.monotonic()
   var arrived = List<PotId>()
   for _ in 0..max_tickets {
+    if clock.since(began) > longest_batch { break }
     name = @unread.pop_front() else break
     pot = @read(name) else continue
 

@@ -11,7 +11,8 @@ with Fs, Disk, FileInfo, FileControl = FakeDisk.new(),
 fn works_folder() -> Folder { Folder { top: "w" } }
 
 fn admitted(max_tickets: Size = 100) -> List<PotId> {
-  var journal = Journal.open(works_folder().journal(), small_kiln())
+  io.make_folders("w")
+  var journal = Journal.open(works_folder(), small_kiln())
   var intake = Intake(works_folder())
   journal.record(:started(small_kiln()))
   intake.admit(edit journal, max_tickets)
@@ -83,7 +84,7 @@ type Deliveries = List<Delivery> where it.size <= 12
 
 test "every ticket becomes a pot, repeats one or is kept in rejected" (deliveries: Deliveries) {
   io.make_folders("w/inbox")
-  var journal = Journal.open(works_folder().journal(), small_kiln())
+  var journal = Journal.open(works_folder(), small_kiln())
   journal.record(:started(small_kiln()))
 
   var pots = List<Pot>(), set_aside = List<Text>()

@@ -1,11 +1,16 @@
 // The record of everything that has happened, which is also the worker's only saved state. Each
 // line is a checksum, a space and an entry in JSON.
+//
+// The worker and the commands that change the line take turns at the journal, and a turn covers the
+// inbox too. So nothing that's decided in a turn can be out of date.
 import crc
 import error
 import io
 import json { Json }
 import streams
 import system
+import tasks
+import ./folder { Folder }
 import ./kiln { Kiln }
 import ./works { Event, Works }
 
@@ -13,26 +18,83 @@ pub data Entry { at: Moment, event: Event }
 
 pub Entry is Json { is_saved = true }
 
-// The open file holds a lock, which keeps a second worker out.
-pub unique type Journal { log: io.Appender, pub readonly works: Works }
+pub unique type Journal {
+  folder: Folder,
+  worker_lock: io.Lock? = none,
+  turn: io.Appender?,  // only none inside `let_others_in`
+  place: Place,
+  pub readonly works: Works,
+}
 
-// Opens the journal to add to it. `kiln` is only used if the journal is new.
-pub fn Journal.open(path: Path, kiln: Kiln) -> Journal {
+// Opens the journal for the worker, and begins its turn. `kiln` is only used if the journal is new.
+pub fn Journal.open(folder: Folder, kiln: Kiln) -> Journal {
   claim if succeeds { io.File.sync returned _ }
 
-  var log = io.open_appender(path, wait: 0s) catch io.Error { reason: :busy, .. } {
+  worker_lock = io.lock(folder.worker_lock(), 0s) catch io.Error { reason: :busy, .. } {
     fail error.other("another worker is feeding this kiln")
   }
 
-  replayed = replay(log.file, (_, _) => {})
-  if replayed.end < log.size {
-    Log.line("dropping the journal's last line, which is incomplete")
-    log.cut_to(replayed.end)
+  (turn, replayed) = read_and_begin_turn(folder, forever)
+  Journal {
+    folder,
+    worker_lock,
+    turn,
+    place: replayed.place,
+    works: take replayed.works else Works(kiln),
+  }
+}
+
+// A command's turn, which lasts until this is dropped. With no journal to lock, it holds the gate.
+pub unique type Visit = no_journal(io.Lock) | empty_journal(io.Appender) | journal(Journal)
+
+// Waits twice for a turn, and fails if either wait is longer than `patience`.
+pub fn visit(folder: Folder, patience: Duration) -> Visit {
+  if not io.exists(folder.journal()) {
+    gate = io.lock(folder.gate(), patience)
+    if not io.exists(folder.journal()) { return :no_journal(gate) }
   }
 
-  // The last worker may have been killed before it synced an order that this one will send.
-  log.file.sync()
-  Journal { log, works: take replayed.works else Works(kiln) }
+  (turn, replayed) = read_and_begin_turn(folder, patience)
+  works = take replayed.works else return :empty_journal(turn)
+  :journal(Journal { folder, turn, place: replayed.place, works })
+}
+
+// Whoever has the gate is next. So a busy worker can't take turn after turn while a command waits.
+fn begin_turn(folder: Folder, take since: io.Bookmark?, patience: Duration) -> io.Appender {
+  var bookmark = since
+  tasks.limit_waits(patience, () => {
+    _gate = io.lock(folder.gate())
+    io.open_appender(folder.journal(), bookmark.take())
+  })
+}
+
+// Nearly all of the reading comes between two short turns, so that a long journal holds nobody up.
+fn read_and_begin_turn(folder: Folder, patience: Duration) -> (io.Appender, Replayed) {
+  claim if succeeds { io.File.sync returned _ }
+
+  glance = begin_turn(folder, none, patience)
+  size = glance.size
+  bookmark = glance.into_bookmark()
+  var replayed = Replayed {}
+  replayed.read_on(io.open(folder.journal()), size, (_, _) => {})
+
+  turn = begin_turn(folder, bookmark, patience)
+  if turn.change is :other { replayed = Replayed {} }
+  replayed.read_on(turn.file, turn.size, (_, _) => {})
+
+  // The last writer may have been killed before it synced a line that this one will act on.
+  turn.file.sync()
+  (turn, replayed)
+}
+
+// Ends the worker's turn, calls `wait`, and begins the next.
+pub fn Journal.let_others_in(edit self, wait: fn()) {
+  bookmark = (@turn.take() else panic("the worker has its turn")).into_bookmark()
+  wait()
+
+  turn = begin_turn(@folder, bookmark, forever)
+  if turn.change is :other or turn.size != @place.end { fail turn.file.error(:changed) }
+  @turn = turn
 }
 
 // Checks an event against the rules, and returns once it's safely on the disk. After a failure,
@@ -58,35 +120,64 @@ pub fn Journal.record(edit self, event: Event) {
 
   @works.apply(event) catch e { panic("the worker tried to break a rule: {e}") }
   text = json.encode(Entry { at: Clock.now(), event })
-  @log.add("{checksum(text)} {text}\n")
-  @log.sync()
+  @drop_torn_end()
+  edit turn = @turn else panic("an event is recorded in a turn")
+  turn.add("{checksum(text)} {text}\n")
+  turn.sync()
+  @place = Place { lines: @place.lines + 1, end: turn.size }
 }
 
-// `works` is none if there are no entries, and `end` is where the last one ends.
-pub data Replayed { works: Works? = none, end: Size = 0 }
+fn Journal.drop_torn_end(edit self) {
+  if edit @turn is some(turn) and turn.size > @place.end {
+    Log.line("dropping the journal's last line, which is incomplete")
+    turn.cut_to(@place.end)
+  }
+}
 
-// Reads a journal from its start, and passes `visit` each entry and the state that it led to.
-pub fn replay(file: io.File, visit: fn(Entry, Works)) -> Replayed {
-  var replayed = Replayed {}, lines = streams.LineReader.new(system.no_limit)
-  while file.next_line(edit lines) {
-    number = lines.number
+// How many entries have been read, and where the last one ends.
+data Place { lines: Size = 0, end: Size = 0 }
+
+// Reads on through the first `size` bytes. `accept` returns false for an entry that breaks a rule.
+fn Place.read_on(edit self, file: io.File, size: Size, accept: fn(Entry) -> Bool) {
+  start = @end
+  var at = start, lines = streams.LineReader.new(system.no_limit)
+  while lines.next(() => file.next_at(edit at)) catch streams.LineTooLong(_) {
+    panic("there's no limit")
+  } {
+    (number, end) = (@lines + 1, start + lines.at)
 
     // Each line is synced before the next is written, so a crash can only spoil the last one.
-    if not lines.line_with_ending().ends_with("\n") { break }
+    if end > size or not lines.line_with_ending().ends_with("\n") { break }
     text = verified(lines.line()) else {
-      if lines.at < file.size() { fail damaged(file, number) }
+      if end < size { fail damaged(file, number) }
       break
     }
 
     entry = json.decode_saved<Entry>(text) catch _ { fail damaged(file, number) }
-    if replayed.works is none and entry.event is :started(kiln) { replayed.works = Works(kiln) }
-    edit works = replayed.works else fail damaged(file, number)
-    works.apply(entry.event) catch _ { fail damaged(file, number) }
-    visit(entry, works)
-    replayed.end = lines.at
+    if not accept(entry) { fail damaged(file, number) }
+    self = Place { lines: number, end }
   }
+}
 
-  replayed
+// `works` is none if there are no entries.
+data Replayed { works: Works? = none, place: Place = Place {} }
+
+fn Replayed.read_on(edit self, file: io.File, size: Size, follow: fn(Entry, Works)) {
+  @place.read_on(file, size, entry => {
+    if @works is none and entry.event is :started(kiln) { @works = Works(kiln) }
+    edit works = @works else return false
+    works.apply(entry.event) catch _ { return false }
+    follow(entry, works)
+    true
+  })
+}
+
+// Reads a journal without taking a turn, and passes `follow` each entry and the state that it led
+// to. Returns none if there are no entries.
+pub fn replay(file: io.File, follow: fn(Entry, Works)) -> Works? {
+  var replayed = Replayed {}
+  replayed.read_on(file, file.size(), follow)
+  take replayed.works
 }
 
 fn checksum(text: [u8]) -> Text { crc.crc32(0, text).hex(8) }

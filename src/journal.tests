@@ -9,9 +9,11 @@ with Fs, Disk, FileInfo, FileControl = FakeDisk.new(),
   Log = FakeLog.new(),
   Random = FakeRandom.new()
 
+fn here() -> Folder { Folder { top: "." } }
+
 // Opens the journal as a worker would, adds these pots, and returns all that are waiting.
 fn reopen_and_add(ids: [PotId]) -> Text {
-  var journal = Journal.open("journal", small_kiln())
+  var journal = Journal.open(here(), small_kiln())
   journal.record(:started(small_kiln()))
   for id in ids { journal.record(:arrived(thin(id))) }
   journal.works.waiting.keys().join(" ")
@@ -36,7 +38,7 @@ test "damage before the last line is reported, and the file is left alone" {
   spoiled = io.read_text("journal").replace(`"id":"a"`, `"id":"z"`)
   io.save("journal", spoiled)
   message = reopen_and_add([]) catch e { "{e}" }
-  expect message == "line 2 of journal is damaged"
+  expect message == "line 2 of ./journal is damaged"
   expect io.read_text("journal") == spoiled
 }
 
@@ -51,7 +53,7 @@ test "a line that breaks a rule is damage, even with the right checksum" {
   text = json.encode(Entry { at: Clock.now(), event: events[each(0..4)] })
   io.append_lines("journal", "{checksum(text)} {text}\n")
   message = reopen_and_add([]) catch e { "{e}" }
-  expect message == "line 3 of journal is damaged"
+  expect message == "line 3 of ./journal is damaged"
 }
 
 fn read_back(event: Event) -> Event {
@@ -77,7 +79,49 @@ test "a kiln reads back exactly" (zone: Zone, weight: Weight, percent: Percent, 
 }
 
 test "only one worker has the journal at a time" {
-  _first = Journal.open("journal", small_kiln())
+  _first = Journal.open(here(), small_kiln())
   message = reopen_and_add([]) catch e { "{e}" }
   expect message == "another worker is feeding this kiln"
+}
+
+fn waiting_at_a_visit() -> Text {
+  turn = visit(here(), 1s) catch e { return "{e}" }
+  if turn is :journal(journal) { journal.works.waiting.keys().join(" ") } else { "no journal" }
+}
+
+test "a command gets its turn only while the worker lets it in" {
+  var journal = Journal.open(here(), small_kiln())
+  journal.record(:started(small_kiln()))
+  journal.record(:arrived(thin("a")))
+  expect waiting_at_a_visit().contains("busy")
+
+  var seen = ""
+  journal.let_others_in(() => seen = waiting_at_a_visit())
+  journal.record(:arrived(thin("b")))
+  expect seen == "a"
+}
+
+test "a visit makes no journal, and leaves a torn line alone" {
+  expect waiting_at_a_visit() == "no journal" and not io.exists("journal")
+  _ = reopen_and_add(["a"])
+  torn = io.read_text("journal") + "92d9"
+  io.save("journal", torn)
+  expect waiting_at_a_visit() == "a" and io.read_text("journal") == torn
+}
+
+type Meddling = replace | cut | remove | repeat_a_line
+
+test "the worker stops if the journal is meddled with between its turns" {
+  var journal = Journal.open(here(), small_kiln())
+  journal.record(:started(small_kiln()))
+  first_line = io.read_text("journal")
+  journal.record(:arrived(thin("a")))
+
+  meddling = each(Meddling.all)
+  expect journal.let_others_in(() => match meddling {
+    :replace => io.save("journal", first_line)
+    :cut => io.open_to_write("journal").resize(first_line.size)
+    :remove => io.remove("journal")
+    :repeat_a_line => io.append_lines("journal", first_line)
+  }) fails io.Error { reason: :changed, .. }
 }

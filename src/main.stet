@@ -63,7 +63,7 @@ fn drain(folder: Folder) {
 }
 
 fn status(folder: Folder) {
-  works = journal.replay(io.open(folder.journal()), (_, _) => {}).works
+  works = journal.replay(io.open(folder.journal()), (_, _) => {})
     else fail error.other("the journal is empty")
   if folder.is_drain_requested() { Console.print("draining") }
   for line in reports.status(works) { Console.print(line) }

@@ -1,4 +1,5 @@
-// The loop that owns the journal and makes every decision. The crew waits on the devices beside it.
+// The loop that makes every decision about the kiln. It has its turn at the journal whenever it
+// isn't waiting for news from the crew, who wait on the devices beside it.
 import clock
 import error
 import system
@@ -35,7 +36,7 @@ unique type Worker {
 // Feeds the kiln, and returns once it has been drained.
 pub fn run(folder: Folder, meter: Meter, pusher: Pusher) {
   kiln = folder.read_kiln()
-  journal = Journal.open(folder.journal(), kiln)
+  journal = Journal.open(folder, kiln)
   var worker = Worker { journal, intake: Intake(folder), standing_since: Clock.monotonic() }
   with Crew = crew.Queues() {
     tasks.cancel_when(() => worker.work(folder, kiln), () => crew.run(meter, pusher))
@@ -126,7 +127,9 @@ fn Worker.drain_round(edit self) {
 fn Worker.await_news(edit self, patience: Duration) {
   claim if succeeds { Journal.record never failed }
 
-  for news in crew.news(patience, batch_size) { @hear(news) }
+  var heard = List<News>()
+  @journal.let_others_in(() => heard = crew.news(patience, batch_size))
+  for news in heard { @hear(news) }
 }
 
 // Returns how long the loop may wait for news before it has something else to do.
