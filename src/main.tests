@@ -6,7 +6,9 @@ import server/scenarios {
   wait, set_peer, move_clock, read_file, remove_file, run_command, write_file,
 }
 import ./plant { Plant, RealKiln, RealPot, RealZone }
-import ./samples { arrived, checked, journal_text, short_kiln_json, small_kiln_json, started }
+import ./samples {
+  arrived, checked, journal_text, ordered, short_kiln_json, small_kiln_json, started,
+}
 
 with Peers = Plant {}
 
@@ -62,6 +64,45 @@ test "add refuses a pot that can't be fired" with scenarios {
     expect run_command("add w a --weight-kg -1 --floor-cm2 1 --wall-mm 1").exit_code == 2
     expect run_command("add w ../a --weight-kg 1 --floor-cm2 1 --wall-mm 1").exit_code == 2
     expect read_file("w/inbox/a.json") is none
+  })
+}
+
+// Pot old is fired, jar is in the tunnel, and vase is on a car that's only ordered. Pots bowl and
+// urn are ready, and a crash has left urn's ticket behind.
+fn stop_in_mid_push() {
+  pushed = `{"type":"pushed"}`
+  write_file("w/kiln.json", short_kiln_json(400))
+  write_file("w/journal", journal_text([
+    started(400),
+    arrived("old", "4.5", 900, 10),
+    checked("old"),
+    ordered(["old"], 600),
+    pushed,
+    arrived("jar", "4.5", 900, 10),
+    checked("jar"),
+    ordered(["jar"], 60),
+    pushed,
+    ordered([], 60),
+    pushed,
+    arrived("vase", "20", 2500, 30),
+    checked("vase", 2),
+    ordered(["vase"], 60),
+    arrived("bowl", "4.5", 900, 10),
+    checked("bowl"),
+    arrived("urn", "8", 6400, 10),
+    checked("urn"),
+  ]))
+
+  write_file("w/inbox/urn.json", `{"id": "urn", "weight_kg": 8, "floor_cm2": 6400, "wall_mm": 10}`)
+}
+
+test "add refuses an id that's waiting, on a car or fired, and leaves no ticket" with scenarios {
+  with_works(() => {
+    stop_in_mid_push()
+    (id, kg) = each(("bowl", "45"), ("bowl", "900"), ("vase", "20"), ("jar", "4.5"), ("old", "4.5"))
+    expect run_command("add w {id} --weight-kg {kg} --floor-cm2 900 --wall-mm 10")
+      == refusal("the id {id} is already used")
+    expect read_file("w/inbox/{id}.json") is none
   })
 }
 
@@ -728,9 +769,9 @@ fn work_a_day(steps: Steps) {
       :power_cut => power_loss()
       :rain => {
         worker.signal(:kill)
-        ordered = ordered_pots()
+        on_order = ordered_pots()
         for id in Peers.pots.keys() {
-          if not Peers.entered.has(id) and not ordered.has(id) { Peers.soak(id) }
+          if not Peers.entered.has(id) and not on_order.has(id) { Peers.soak(id) }
         }
       }
       :drain => { expect run_command("drain w").exit_code == 0 }

@@ -61,3 +61,8 @@ pub fn arrived(id: Str, weight_kg: Str, floor_cm2: Int, wall_mm: Int) -> Text {
 pub fn checked(id: Str, percent: Int = 1) -> Text {
   json.object().put("type", "checked").put("pot", id).put("moisture_percent", percent).finish()
 }
+
+pub fn ordered(ids: List<Text>, stood_seconds: Int) -> Text {
+  event = json.object().put("type", "push_ordered")
+  event.put("pots", ids).put("stood_seconds", stood_seconds).finish()
+}
