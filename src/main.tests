@@ -2,8 +2,8 @@
 import json
 import sim
 import server/scenarios {
-  CommandResult, Peers, becomes_true, check_concurrent, peer_address, power_loss, start_command,
-  wait, set_peer, move_clock, read_file, remove_file, run_command, write_file,
+  CommandResult, HostProcess, Peers, becomes_true, check_concurrent, peer_address, power_loss,
+  start_command, wait, set_peer, move_clock, read_file, remove_file, run_command, write_file,
 }
 import ./plant { Plant, RealKiln, RealPot, RealZone }
 import ./samples {
@@ -116,6 +116,13 @@ test "a mistake in kiln.json is explained" with scenarios {
 
 type Stop = kill | power_cut
 
+fn stop_by(stop: Stop, worker: HostProcess) {
+  match stop {
+    :kill => worker.signal(:kill)
+    :power_cut => power_loss()
+  }
+}
+
 // Returns the pots of the push that's under way, if there is one.
 fn ordered_pots() -> List<Text> {
   (_, some(rest)) = run_command("status w").stdout.cut_text("is under way: ") else return []
@@ -211,10 +218,7 @@ test "a pot that got wet while the worker was stopped waits for a new pass" with
     worker = start_command("run w")
     wait(10s)
     expect Peers.train() == "a" and Peers.passed.has("b")
-    match each(Stop.all) {
-      :kill => worker.signal(:kill)
-      :power_cut => power_loss()
-    }
+    stop_by(each(Stop.all), worker)
 
     // With a slow meter, push 2 comes due before any new reading, and b passes just before push 7.
     Peers.soak("b")
@@ -810,5 +814,72 @@ test "a day's work keeps the rules in any kiln" (plan: KilnPlan, pots: [PotPlan;
     // With pots from the start, there's more often something in the tunnel when trouble comes.
     for index, pot in pots { deliver("early{index}", pot.pot(kiln)) }
     work_a_day(steps)
+  })
+}
+
+// A command for one of two ids, which may come while the worker is stopped, and a pause after it.
+data Chore { stop: Stop?, is_other_id: Bool, action: Action, pause: Tenths }
+type Action = add_thin | add_thick
+
+fn add_command(id: Str, pot: RealPot) -> Text {
+  "add w {id} --weight-kg {pot.kg} --floor-cm2 {pot.cm2} --wall-mm {pot.wall_mm}"
+}
+
+fn is_waiting(id: Str) -> Bool {
+  ["ready", "too damp", "to be checked"].any(label => listed_as(label).has(id))
+}
+
+// The plant is only told of a pot if add accepts it, and fails the test if it's fired as another.
+fn add_and_check(id: Str, pot: RealPot) {
+  (was_waiting, had_entered) = (is_waiting(id), Peers.entered.has(id))
+  ended = run_command(add_command(id, pot))
+  if not Peers.pots.has(id) {
+    expect ended == CommandResult {}
+    Peers.pots[id] = pot
+  } else if Peers.pots[id] != pot or had_entered {
+    expect ended.exit_code == 1 and ended.stderr.contains("already")
+  } else if was_waiting and is_waiting(id) {
+    expect ended == CommandResult {}
+  }
+}
+
+test "the pots that are fired are just those that the commands accepted" (chores: [Chore; 6])
+    with scenarios {
+  set_time_limit(120s)
+  with_works(() => {
+    var worker = start_command("run w")
+    for chore in chores {
+      if chore.stop is some(stop) { stop_by(stop, worker) }
+      id = if chore.is_other_id { "b" } else { "a" }
+      match chore.action {
+        :add_thin => add_and_check(id, RealPot {})
+        :add_thick => add_and_check(id, thick)
+      }
+
+      if chore.stop is not none { worker = start_command("run w") }
+      wait(500ms * (chore.pause - 1))
+    }
+
+    wait(4m)
+    expect_all_fired()
+    expect ["a", "b"].all(id => read_file("w/rejected/{id}.json") is none)
+  })
+}
+
+test "add sees an id that the worker is taking in just then" with scenarios {
+  with_works(() => {
+    deliver("a")
+    operation = each(1..=80)
+    (_, ended) = sim.pause_at_file_operation(
+      operation,
+      1s,
+      () => start_command("run w").wait_for_exit(3s),
+      _ => {
+        if operation == 80 { expect read_file("w/inbox/a.json") is none }  // So none is left out.
+        run_command(add_command("a", thick))
+      },
+    )
+
+    expect ended is some(result) and result.exit_code == 1 and result.stderr.contains("already")
   })
 }
