@@ -1,7 +1,7 @@
 # Notes
 
 ## Open questions
-- **Should `add` refuse an id that has been used?** It doesn't read the journal, so it succeeds, and only the worker's log says that the ticket was rejected.
+None.
 
 ## Rules that must always hold
 1. The train never moves until every pot has had the time that it needs where it stands.
@@ -34,6 +34,7 @@
 - A pot that's too heavy or wide for a car when it arrives, or thicker than every band, is turned away. Its id may be used again. Pots that old journals turned away stay so.
 - A waiting pot that new settings don't fit keeps its place. It isn't checked or loaded until they fit it again, and holds up no other. `status` lists such pots, oldest first, only on a line `doesn't fit:` just before `fired:`, which is left out if there are none.
 - Any other id is used only once. It has 1 to 200 letters, digits, `-` or `_`. A ticket that exactly repeats a waiting pot's is dropped.
+- `add` exits 1, says "already" and leaves no ticket if the id is waiting, on a car or fired, or if `inbox/ID.json` is unread. An exact repeat of a waiting pot exits 0 and changes nothing. It works with no journal, and fails with a damaged one.
 - A ticket that's malformed, is over 1 MiB, is a link or a pipe, or reuses an id is moved to `rejected/`, and the log says why. If its name is taken there, it gets a number, as in `a.json.2`. Only files named `*.json` are tickets.
 - Weights have at most three decimal places. Floor space and walls are whole numbers.
 - The worker stops if it can't write the journal, and won't start if the journal is damaged before its last line or another worker has it.

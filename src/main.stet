@@ -14,6 +14,7 @@ import ./meter { Meter }
 import ./pots { Positive, Pot, PotId, Weight }
 import ./pusher { Pusher }
 import ./reports
+import ./waiting_line
 import ./worker
 
 // There's one way to remove a ticket, and one to send an order, and each comes after the journal.
@@ -49,12 +50,7 @@ fn run(folder: Folder) {
 
 fn add(folder: Folder, id: PotId, sizes: Sizes) {
   Sizes { weight_kg, floor_cm2, wall_mm } = sizes
-  pot = Pot { id, weight_kg, floor_cm2, wall_mm }
-  if folder.read_kiln().misfit(pot) is some(misfit) {
-    fail error.other("pot {id} can't be fired: {misfit.text}")
-  }
-
-  folder.add_ticket(pot)
+  waiting_line.add(folder, Pot { id, weight_kg, floor_cm2, wall_mm })
 }
 
 fn drain(folder: Folder) {

@@ -106,6 +106,29 @@ test "add refuses an id that's waiting, on a car or fired, and leaves no ticket"
   })
 }
 
+test "an exact repeat of a waiting pot changes nothing, even if it no longer fits" with scenarios {
+  with_works(() => {
+    stop_in_mid_push()
+    write_file("w/kiln.json", short_kiln_json(each(4, 400)))
+    before = read_file("w/journal")
+    expect run_command("add w bowl --weight-kg 4.5 --floor-cm2 900 --wall-mm 10")
+      == CommandResult {}
+    expect read_file("w/inbox/bowl.json") is none and read_file("w/journal") == before
+  })
+}
+
+test "add works with no journal or an empty one, and fails with a damaged one" with scenarios {
+  with_works(() => {
+    expect run_command(add_command("a", thick)).exit_code == 0 and read_file("w/journal") is none
+    write_file("w/journal", "")
+    expect run_command(add_command("b", thick)).exit_code == 0
+
+    write_file("w/journal", "nonsense\n" + journal_text([started(400)]))
+    expect run_command(add_command("c", thick)) == refusal("line 1 of w/journal is damaged")
+    expect read_file("w/inbox/b.json") is not none and read_file("w/inbox/c.json") is none
+  })
+}
+
 test "a mistake in kiln.json is explained" with scenarios {
   with_works(() => {
     write_file("w/kiln.json", small_kiln_json.replace("[10, 40]", "[10]"))

@@ -1,0 +1,22 @@
+// The commands that change the waiting line. Each looks and acts in one turn at the journal, so its
+// answer is true whatever the worker is doing.
+import error
+import ./folder { Folder }
+import ./journal
+import ./pots { Pot }
+
+// Leaves a ticket for a new pot, and does nothing for an exact repeat of a waiting one.
+pub fn add(folder: Folder, pot: Pot) {
+  kiln = folder.read_kiln()
+  turn = journal.visit(folder, forever)
+  if turn is :journal(journal) {
+    if journal.works.waiting.get(pot.id)?.pot == pot { return }
+    if journal.works.knows(pot.id) { fail error.other("the id {pot.id} is already used") }
+  }
+
+  if kiln.misfit(pot) is some(misfit) {
+    fail error.other("pot {pot.id} can't be fired: {misfit.text}")
+  }
+
+  folder.add_ticket(pot)
+}
