@@ -5,41 +5,55 @@ import semaphore { Semaphore }
 import system
 import tasks
 import ./meter { Meter }
-import ./pots { PotId }
+import ./pots { Percent }
 import ./pusher { Pusher }
 import ./tunnel { Order }
-import ./works { Reading }
+import ./works { Check }
 
 const checks_at_once = 4
 const pause_after_failure = 5s
 const pause_while_moving = 1s
+const verdict_given = tasks.Notify.new()
 
-pub type News = measured(Reading) | pushed | out_of_step(latest: Int)
+pub type News =
+  | about_to_measure(Check)  // The meter isn't called until the worker has given its verdict.
+  | measured(Check, Percent)
+  | pushed
+  | out_of_step(latest: Int)
 
-pub data Retry { pot: PotId, due: MonotonicTime }
+pub data Retry { check: Check, due: MonotonicTime }
 
-pub shared port Crew = Queues { handle_check, handle_retry, handle_order, handle_answer }
+pub shared port Crew = Queues {
+  handle_check,
+  handle_retry,
+  handle_order,
+  handle_answer,
+  put_verdict,
+  take_verdict,
+}
+
 shared port MeterTurns = Semaphore
 
 pub unique type Queues {
-  checks: Queue<PotId>,
+  checks: Queue<Check>,
   retries: Queue<Retry>,
   orders: Queue<Order>,
   answers: Queue<News>,
+  verdicts: Map<Check, Bool> = Map(),
 }
 
 // The queues need no limit, since a pot is in only one of them at a time. So a `put` never waits,
 // and only fails when the worker is stopping.
 pub fn Queues.new() -> Queues {
   Queues {
-    checks: Queue<PotId>.new(system.no_limit),
+    checks: Queue<Check>.new(system.no_limit),
     retries: Queue<Retry>.new(system.no_limit),
     orders: Queue<Order>.new(system.no_limit),
     answers: Queue<News>.new(system.no_limit),
   }
 }
 
-fn Queues.handle_check(edit self, take request: Request<PotId>) -> Response<PotId> {
+fn Queues.handle_check(edit self, take request: Request<Check>) -> Response<Check> {
   @checks.handle(request)
 }
 
@@ -55,12 +69,20 @@ fn Queues.handle_answer(edit self, take request: Request<News>) -> Response<News
   @answers.handle(request)
 }
 
-fn checks(take request: Request<PotId>) -> Response<PotId> { Crew.handle_check(request) }
+fn Queues.put_verdict(edit self, check: Check, is_wanted: Bool) {
+  @verdicts[check] = is_wanted
+  verdict_given.wake_all()
+}
+
+fn Queues.take_verdict(edit self, check: Check) -> Bool? { @verdicts.swap_remove(check) }
+
+fn checks(take request: Request<Check>) -> Response<Check> { Crew.handle_check(request) }
 fn retries(take request: Request<Retry>) -> Response<Retry> { Crew.handle_retry(request) }
 fn orders(take request: Request<Order>) -> Response<Order> { Crew.handle_order(request) }
 fn answers(take request: Request<News>) -> Response<News> { Crew.handle_answer(request) }
 
-pub fn request_check(pot: PotId) { _ = queue.put(checks, pot) }
+pub fn request_check(check: Check) { _ = queue.put(checks, check) }
+pub fn give_verdict(check: Check, is_wanted: Bool) { Crew.put_verdict(check, is_wanted) }
 pub fn request_push(order: Order) { _ = queue.put(orders, order) }
 
 // Waits up to `patience` for news, and returns at most `max_items` of it.
@@ -84,7 +106,7 @@ pub fn run(meter: Meter, pusher: Pusher) {
 }
 
 fn check_pots(meter: Meter) {
-  while queue.pop(checks) is :ok(pot) { _ = check(meter, pot) }
+  while queue.pop(checks) is :ok(check) { _ = try_check(meter, check) }
 }
 
 fn retry_checks(meter: Meter) {
@@ -92,21 +114,30 @@ fn retry_checks(meter: Meter) {
     if tasks.sleep(retry.due - Clock.monotonic()) is not :woke { return }
 
     // Without this pause, a meter that's down would be called for every pot, every few seconds.
-    if not check(meter, retry.pot) and tasks.sleep(pause_after_failure) is not :woke { return }
+    if not try_check(meter, retry.check) and tasks.sleep(pause_after_failure) is not :woke {
+      return
+    }
   }
 }
 
-// Sends the pot's reading back as news, or else queues a retry and returns false.
-fn check(meter: Meter, pot: PotId) -> Bool {
-  moisture_percent = semaphore.with_permit(MeterTurns, () => meter.measure(pot)) catch e {
+// Queues a retry and returns false if the meter fails.
+fn try_check(meter: Meter, check: Check) -> Bool {
+  semaphore.with_permit(MeterTurns, () => measure_if_wanted(meter, check)) catch e {
     if tasks.is_canceled() { return false }
-    Log.line("pot {pot} couldn't be checked: {e}")
-    _ = queue.put(retries, Retry { pot, due: Clock.monotonic() + pause_after_failure })
+    Log.line("pot {check.pot} couldn't be checked: {e}")
+    _ = queue.put(retries, Retry { check, due: Clock.monotonic() + pause_after_failure })
     return false
   }
 
-  _ = queue.put(answers, :measured(Reading { pot, moisture_percent }))
   true
+}
+
+// A check may have been in line for minutes, and only the worker knows if its pot is still waiting.
+fn measure_if_wanted(meter: Meter, check: Check) {
+  _ = queue.put(answers, :about_to_measure(check))
+  if verdict_given.wait_for_item(() => Crew.take_verdict(check)) is :ok(true) {
+    _ = queue.put(answers, :measured(check, meter.measure(check.pot)))
+  }
 }
 
 // An order is never given up, since a call that failed may still have moved the train.

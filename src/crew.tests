@@ -4,16 +4,34 @@ import ./plant { Plant, RealPot }
 
 with Peers = Plant {}
 
-// Stands in for the worker: asks for a check of each argument, and prints what comes in 15 s.
+// Stands in for the worker: asks for a check of each argument, and prints what comes in 15 s. By
+// the time that its turn comes, a pot whose id begins with "gone" isn't wanted.
 fn check_arguments() -> u8 {
   url = (settings.url("URL") catch _ { none }) else return 2
+  (meter, pusher) = (Meter(url), Pusher(url)) catch _ { return 2 }
   with Crew = Queues() {
-    for id in Env.args() { request_check("{id}") }
-    tasks.limit_waits(15s, () => run(Meter(url), Pusher(url))) catch _ { return 2 }
-    Console.print("{news(1s, 100).size} readings")
+    for arrival, id in Env.args() { request_check(Check { pot: "{id}", arrival }) }
+    readings = tasks.cancel_when(count_readings, () => run(meter, pusher))
+    Console.print("{readings} readings")
   }
 
   0
+}
+
+fn count_readings() -> Int {
+  end = Clock.monotonic() + 15s
+  var readings = 0
+  while Clock.monotonic() < end {
+    for item in news(end - Clock.monotonic(), 100) {
+      if item is :about_to_measure(check) {
+        give_verdict(check, not check.pot.starts_with("gone"))
+      } else {
+        readings += 1
+      }
+    }
+  }
+
+  readings
 }
 
 fn with_pots(scene: fn()) {
@@ -37,6 +55,13 @@ test "four pots are checked at a time" with scenarios {
 
 test "pots that the meter can't find don't shut out the others" with scenarios {
   with_pots(() => { expect run_command("v w x y z a").stdout == "1 readings\n" })
+}
+
+test "a check that's no longer wanted doesn't reach the meter, or hold up the next" with scenarios {
+  with_pots(() => {
+    expect run_command("gone1 a gone2 gone3 gone4 gone5 b").stdout == "2 readings\n"
+    expect Peers.searched_for.is_empty()
+  })
 }
 
 test "a meter that's down is called only four times in each pause, after each pot's first try"

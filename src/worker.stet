@@ -10,10 +10,10 @@ import ./intake { Intake }
 import ./journal { Journal }
 import ./kiln { Kiln }
 import ./meter { Meter }
-import ./pots { PotId }
+import ./pots { Percent, PotId }
 import ./pusher { Pusher }
 import ./tunnel { Tunnel }
-import ./works { PushOrdered, Reading }
+import ./works { Check, PushOrdered, Reading }
 
 const shortest_wait = 1ms  // Each round waits a little, which gives the crew a turn.
 const longest_wait = 1s    // Nothing announces a new ticket or a drain, so the loop has to look.
@@ -21,7 +21,7 @@ const longest_wait = 1s    // Nothing announces a new ticket or a drain, so the 
 // A round takes only this many tickets and answers, so that a flood of them can't delay a push.
 const batch_size = 100
 
-data Recheck { pot: PotId, due: MonotonicTime }
+data Recheck { check: Check, due: MonotonicTime }
 
 // These times come from the steady clock, so that a change of date can't cut a stay short. That
 // clock doesn't outlast a restart, so after one the train's stay begins again.
@@ -82,7 +82,7 @@ fn Worker.work(edit self, folder: Folder, kiln: Kiln) {
     if kiln.misfit(waiting.pot) is some(misfit) {
       Log.line("pot {id} waits for settings that fit it: {misfit.text}")
     } else {
-      crew.request_check(id)
+      crew.request_check(@journal.works.check_for(id))
     }
   }
 
@@ -111,7 +111,10 @@ fn Worker.feed_round(edit self) {
     if not pots.is_empty() or not @journal.works.tunnel.is_empty() { @order_push(pots) }
   }
 
-  for id in @intake.admit(edit @journal, batch_size) { crew.request_check(id) }
+  for id in @intake.admit(edit @journal, batch_size) {
+    crew.request_check(@journal.works.check_for(id))
+  }
+
   @request_rechecks()
   @await_news(if @intake.has_backlog() { shortest_wait } else { @patience() })
 }
@@ -172,14 +175,15 @@ fn Worker.send_open_order(self) {
 
 fn Worker.request_rechecks(edit self) {
   while @rechecks.first() is some(next) and next.due <= Clock.monotonic() {
-    crew.request_check(next.pot)
+    crew.request_check(next.check)
     _ = @rechecks.pop_front()
   }
 }
 
 fn Worker.hear(edit self, news: News) {
   match news {
-    :measured(reading) => @record_reading(reading)
+    :about_to_measure(check) => crew.give_verdict(check, @journal.works.wants(check))
+    :measured(check, percent) => if @journal.works.wants(check) { @record_reading(check, percent) }
     :pushed => @record_push()
     :out_of_step(latest) => fail error.other(
       "the pusher's latest push, number {latest}, doesn't match the journal, so check the tunnel"
@@ -194,14 +198,16 @@ fn Worker.record_push(edit self) {
   for id in leaving.ids() { Log.line("pot {id} is fired") }
 }
 
-fn Worker.record_reading(edit self, reading: Reading) {
-  @journal.record(:checked(reading))
+fn Worker.record_reading(edit self, check: Check, moisture_percent: Percent) {
+  proved require @journal.works.wants(check)
+
+  @journal.record(:checked(Reading { pot: check.pot, moisture_percent }))
   kiln = @journal.works.tunnel.kiln
-  if kiln.passes(reading.moisture_percent) {
-    Log.line("pot {reading.pot} is dry, at {reading.moisture_percent}%")
+  if kiln.passes(moisture_percent) {
+    Log.line("pot {check.pot} is dry, at {moisture_percent}%")
     if @ready_since is none { @ready_since = Clock.monotonic() }
   } else {
-    Log.line("pot {reading.pot} is too damp, at {reading.moisture_percent}%")
-    @rechecks.push_back(Recheck { pot: reading.pot, due: Clock.monotonic() + kiln.recheck_seconds })
+    Log.line("pot {check.pot} is too damp, at {moisture_percent}%")
+    @rechecks.push_back(Recheck { check, due: Clock.monotonic() + kiln.recheck_seconds })
   }
 }

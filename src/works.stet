@@ -22,17 +22,22 @@ pub data PushOrdered { pots: List<PotId>, stood_seconds: Wait }
 
 pub Event is Json { tag = :member("type") }
 
-// A pot has joined the line once the settings have fitted it, whatever they are now.
-pub data WaitingPot { pot: Pot, has_joined: Bool, moisture: Percent? = none }
+// A pot has joined the line once the settings have fitted it, whatever they are now. `arrival`
+// tells it from an earlier pot with the same id.
+pub data WaitingPot { pot: Pot, arrival: Int, has_joined: Bool, moisture: Percent? = none }
+
+// A request for a reading, which is only good for the pot that it was made for.
+pub data Check { pot: PotId, arrival: Int }
 
 pub type Works {
   pub readonly tunnel: Tunnel,
   pub readonly waiting: Map<PotId, WaitingPot> = Map(),  // in order of arrival
   pub readonly loaded: Set<PotId> = Set(),               // every pot that has ever gone on a car
+  pub readonly arrivals: Int = 0,
 }
   // A pot that has been loaded can't be loaded again.
   claim every id, _ in @waiting { not @loaded.has(id) }
-  claim every id, waiting in @waiting { waiting.pot.id == id }
+  claim every id, waiting in @waiting { waiting.pot.id == id and waiting.arrival < @arrivals }
   claim every _, waiting in @waiting {
     waiting.has_joined or @tunnel.kiln.misfit(waiting.pot) is not none
   }
@@ -45,6 +50,13 @@ pub type Mismatch = id_in_use | not_waiting | loaded_twice | wrong_reason
 pub fn Works.new(kiln: Kiln) -> Works { Works { tunnel: Tunnel(kiln) } }
 
 pub fn Works.knows(self, id: PotId) -> Bool { @waiting.has(id) or @loaded.has(id) }
+
+pub fn Works.check_for(self, id: PotId) -> Check {
+  Check { pot: id, arrival: @waiting[id].arrival }
+}
+
+// Whether the pot that this check was made for is still waiting.
+pub fn Works.wants(self, check: Check) -> Bool { @waiting.get(check.pot)?.arrival == check.arrival }
 
 // Returns the pots that should go on the next car.
 pub fn Works.next_load(self) -> List<PotId> {
@@ -147,6 +159,12 @@ pub fn Works.apply(edit self, event: Event) {
     }
   }
 
+  // A pot keeps its number, and a new one gets a number that no pot has had.
+  claim @arrivals == old @arrivals + Int(succeeds and event is :arrived(_))
+  claim every id, waiting in @waiting {
+    waiting.arrival == ((old @waiting).get(id)?.arrival else old @arrivals)
+  }
+
   // The waiting pots keep their order, and a new one goes to the back.
   claim if succeeds and event is :arrived(pot) {
     @waiting.keys() == (old @waiting).keys() + [pot.id]
@@ -196,7 +214,9 @@ pub fn Works.apply(edit self, event: Event) {
     :started(kiln) => @start(kiln)
     :arrived(pot) => {
       if @knows(pot.id) { fail Mismatch.id_in_use }
-      @waiting[pot.id] = WaitingPot { pot, has_joined: @tunnel.kiln.misfit(pot) is none }
+      has_joined = @tunnel.kiln.misfit(pot) is none
+      @waiting[pot.id] = WaitingPot { pot, arrival: @arrivals, has_joined }
+      @arrivals += 1
     }
     :turned_away(away) => {
       waiting = @waiting.get(away.pot) else fail Mismatch.not_waiting
