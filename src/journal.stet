@@ -12,6 +12,7 @@ import system
 import tasks
 import ./folder { Folder }
 import ./kiln { Kiln }
+import ./pots { PotId }
 import ./works { Event, Works }
 
 pub data Entry { at: Moment, event: Event }
@@ -87,14 +88,28 @@ fn read_and_begin_turn(folder: Folder, patience: Duration) -> (io.Appender, Repl
   (turn, replayed)
 }
 
-// Ends the worker's turn, calls `wait`, and begins the next.
-pub fn Journal.let_others_in(edit self, wait: fn()) {
+// Ends the worker's turn, calls `wait`, and begins the next. Returns the pots that were withdrawn
+// in between, which is the only thing that a command records.
+pub fn Journal.let_others_in(edit self, wait: fn()) -> List<PotId> {
   bookmark = (@turn.take() else panic("the worker has its turn")).into_bookmark()
   wait()
 
   turn = begin_turn(@folder, bookmark, forever)
-  if turn.change is :other or turn.size != @place.end { fail turn.file.error(:changed) }
+  if turn.change is :other { fail turn.file.error(:changed) }
+
+  var ids = List<PotId>()
+  @place.read_on(turn.file, turn.size, entry => {
+    :withdrawn(withdrawn) = entry.event else fail turn.file.error(:changed)
+    @works.apply(entry.event) catch _ { return false }
+    ids.push(withdrawn.pot)
+    true
+  })
+
+  // The command may have been killed before it synced its line, or in the middle of it.
+  if not ids.is_empty() { turn.file.sync() }
   @turn = turn
+  @drop_torn_end()
+  ids
 }
 
 // Checks an event against the rules, and returns once it's safely on the disk. After a failure,
@@ -105,11 +120,12 @@ pub fn Journal.record(edit self, event: Event) {
     @works.waiting.get(away.pot)?.has_joined == false
   }
 
-  // A pot that has joined the line only leaves it on a car.
+  // A pot that has joined the line only leaves it on a car, or by being withdrawn.
   claim every id, was in old @works.waiting {
     not was.has_joined
       or @works.waiting.get(id)?.pot == was.pot
       or (@works.tunnel.entering is some(car) and car.load.any(item => item.pot == was.pot))
+      or (event is :withdrawn(withdrawn) and withdrawn.pot == id)
   }
 
   claim before io.Appender.add(_, _) { Works.apply returned _ }
@@ -138,7 +154,7 @@ fn Journal.drop_torn_end(edit self) {
 data Place { lines: Size = 0, end: Size = 0 }
 
 // Reads on through the first `size` bytes. `accept` returns false for an entry that breaks a rule.
-fn Place.read_on(edit self, file: io.File, size: Size, accept: fn(Entry) -> Bool) {
+fn Place.read_on(edit self, file: io.File, size: Size, accept: fn(Entry) -> Bool fails io.Error) {
   start = @end
   var at = start, lines = streams.LineReader.new(system.no_limit)
   while lines.next(() => file.next_at(edit at)) catch streams.LineTooLong(_) {

@@ -1,7 +1,7 @@
 import clock { FakeRandom }
 import system { FakeDisk, FakeLog }
 import ./kiln { Wait, Zone }
-import ./pots { Percent, Pot, PotId, Weight }
+import ./pots { Percent, Pot, Weight }
 import ./samples { small_kiln, thin }
 import ./works { PushOrdered, Reading }
 
@@ -96,7 +96,7 @@ test "a command gets its turn only while the worker lets it in" {
   expect waiting_at_a_visit().contains("busy")
 
   var seen = ""
-  journal.let_others_in(() => seen = waiting_at_a_visit())
+  expect journal.let_others_in(() => seen = waiting_at_a_visit()).is_empty()
   journal.record(:arrived(thin("b")))
   expect seen == "a"
 }

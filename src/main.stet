@@ -27,6 +27,7 @@ data Options { command: Command }
 type Command =
   | run(folder: cli.File)  // feed the kiln, with the devices at METER_URL and PUSHER_URL
   | add(folder: cli.File, pot: PotId, Sizes)  // announce a pot from the drying room
+  | withdraw(folder: cli.File, pot: PotId)  // take a pot out of the waiting line
   | drain(folder: cli.File)  // tell the worker to empty the tunnel and stop
   | status(folder: cli.File)  // show what's in the tunnel and what's waiting
   | history(folder: cli.File, pot: PotId)  // show a pot's firing history
@@ -53,6 +54,11 @@ fn add(folder: Folder, id: PotId, sizes: Sizes) {
   waiting_line.add(folder, Pot { id, weight_kg, floor_cm2, wall_mm })
 }
 
+fn withdraw(folder: Folder, id: PotId) {
+  waiting_line.withdraw(folder, id)
+  Console.print("withdrawn: {id}")
+}
+
 fn drain(folder: Folder) {
   folder.request_drain()
   Console.print("Drain requested. If no worker is running, it begins when one is started.")
@@ -75,6 +81,7 @@ fn carry_out(command: Command) {
   match command {
     :run(top) => run(Folder { top: top.path() })
     :add(top, id, sizes) => add(Folder { top: top.path() }, id, sizes)
+    :withdraw(top, id) => withdraw(Folder { top: top.path() }, id)
     :drain(top) => drain(Folder { top: top.path() })
     :status(top) => status(Folder { top: top.path() })
     :history(top, id) => history(Folder { top: top.path() }, id)

@@ -906,3 +906,143 @@ test "add sees an id that the worker is taking in just then" with scenarios {
     expect ended is some(result) and result.exit_code == 1 and result.stderr.contains("already")
   })
 }
+
+// The pot leaves the plant too, which then fails the test if it's ever on a car.
+fn expect_withdrawn(id: Str) {
+  began = Clock.monotonic()
+  expect run_command("withdraw w {id}") == CommandResult { stdout: "withdrawn: {id}\n" }
+  expect Clock.monotonic() - began < 5s and not is_waiting(id)
+  _ = Peers.pots.swap_remove(id)
+  _ = Peers.passed.swap_remove(id)
+}
+
+// Returns a pot's history without its times.
+fn story_of(id: Str) -> List<Text> {
+  run_command("history w {id}").stdout.lines().map(line => "{line.cut(' ').1 else line}")
+}
+
+test "withdraw refuses a pot that isn't waiting, and changes nothing" with scenarios {
+  with_works(() => {
+    expect run_command("withdraw w a") == refusal("pot a is not waiting")
+    expect read_file("w/journal") is none
+
+    stop_in_mid_push()
+    before = read_file("w/journal")
+    (id, why) =
+      each(("vase", "on a car"), ("jar", "on a car"), ("old", "fired"), ("z", "not waiting"))
+    deliver(if id == "z" { "y" } else { id })
+    expect run_command("withdraw w {id}") == refusal("pot {id} is {why}")
+    expect read_file("w/journal") == before
+    expect id == "z" or read_file("w/inbox/{id}.json") is not none
+  })
+}
+
+type Mood = feeding | draining | stopped | meter_hangs
+
+test "a withdrawal leaves the other pots and the train's stay alone" with scenarios {
+  with_works(() => {
+    deliver("a", thick)
+    for id in ["b", "c", "d"] { deliver(id) }
+    worker = start_command("run w")
+    wait(10s)
+    mood = each(Mood.all)
+    match mood {
+      :feeding => {}
+      :draining => { expect run_command("drain w").exit_code == 0 }
+      :stopped => worker.signal(:kill)
+      :meter_hangs => {
+        set_peer("meter", :stall)
+        deliver("e")
+      }
+    }
+
+    wait(10.5s)
+    expect_withdrawn("c")
+    expect listed_as("ready") == ["b", "d"]
+    expect story_of("c")
+      == ["arrived: 10 kg, 100 cm2, wall 15 mm", "moisture 2%: passed", "withdrawn"]
+    if mood is :stopped { _ = start_command("run w") }
+    wait(31s)
+    expect Peers.train() == if mood is :draining { "a -" } else { "a b+d" }
+    expect whole_seconds_stood() == if mood is :stopped { [45] } else { [30] }
+  })
+}
+
+test "a pot is withdrawn while the pusher hangs, unless it's on the car" with scenarios {
+  with_works(() => {
+    set_peer("pusher", :stall)
+    deliver("a", thick)
+    deliver("b")
+    _ = start_command("run w")
+    wait(7s)
+    expect_withdrawn("b")
+    expect run_command("withdraw w a") == refusal("pot a is on a car")
+  })
+}
+
+test "when the last ready pot is withdrawn, an empty kiln rests, and gathers anew" with scenarios {
+  with_works(() => {
+    deliver("a")
+    _ = start_command("run w")
+    wait(1s)
+    expect_withdrawn("a")
+    wait(each(2s, 1m))
+    deliver("b")
+    wait(4s)
+    expect Peers.train() == ""
+    wait(3s)
+    expect Peers.train() == "b"
+  })
+}
+
+test "the meter gets no new call for withdrawn pots, and they hold up no other" with scenarios {
+  with_works(() => {
+    broken = List.filled_by(12, index => "broken{index}")
+    for id in broken { deliver(id) }
+    deliver("late")
+    Peers.pots.clear()
+    deliver("damp", RealPot { damp_checks: 9 })
+    worker = start_command("run w")
+    wait(7s)
+    for id in broken + ["damp"] { expect_withdrawn(id) }
+
+    Peers.pots["late"] = RealPot {}
+    Peers.searched_for.clear()
+    expect becomes_true(6s, () => Peers.passed.has("late"))
+    wait(3m)
+    expect Peers.searched_for.is_empty() and worker.stderr().contains("pot damp is withdrawn\n")
+  })
+}
+
+test "a corrected pot goes to the back, and a reading of the old one doesn't count" with scenarios {
+  with_works(() => {
+    Peers.check_time = 20s
+    deliver("a")
+    deliver("b")
+    _ = start_command("run w")
+    wait(2s)
+    expect_withdrawn("a")
+    add_and_check("a", RealPot { kg: each(10, 20), damp_checks: 1 })
+    wait(2s)
+    expect listed_as("to be checked") == ["b", "a"]
+
+    wait(3m)
+    expect Peers.train() == "b - - - - a - - - -"
+    expect story_of("a")[..5] == [
+      "arrived: 10 kg, 100 cm2, wall 15 mm",
+      "withdrawn",
+      "arrived: {Peers.pots["a"].kg} kg, 100 cm2, wall 15 mm",
+      "moisture 3%: too damp",
+      "moisture 2%: passed",
+    ]
+  })
+}
+
+test "a pot that doesn't fit can be withdrawn, even with a mistake in kiln.json" with scenarios {
+  with_works(() => {
+    write_file("w/kiln.json", "")
+    write_file("w/journal", journal_text([started(400), arrived("urn", "80", 1, 1), started(40)]))
+    expect_withdrawn("urn")
+    expect listed_as("doesn't fit").is_empty()
+  })
+}

@@ -61,6 +61,7 @@ pub fn RealKiln.settings(self) -> Text {
 pub shared type Plant {
   pub kiln: RealKiln = RealKiln {},
   pub pots: Map<Text, RealPot> = Map(),
+  pub check_time: Duration = 0s,  // how long the meter takes over a pot that's there
   pub passed: Set<Text> = Set(),
   pub entered: Set<Text> = Set(),
   pub moves: Map<Text, Int> = Map(),  // how many positions each pot has left
@@ -99,7 +100,8 @@ fn Plant.check(edit self, id: Str) -> FakeResponse {
   is_damp = pot.damp_checks > 0
   if is_damp { pot.damp_checks -= 1 } else { @passed.add(id) }
   percent = if is_damp { 3 } else { 2 }
-  FakeResponse { body: json.object().put("pot", id).put("moisture_percent", percent).finish() }
+  body = json.object().put("pot", id).put("moisture_percent", percent).finish()
+  FakeResponse { body, delay_ms: @check_time.ms() }
 }
 
 fn Plant.search(edit self, id: Str) -> FakeResponse {

@@ -70,6 +70,7 @@ fn Story.follow(edit self, entry: Entry, tunnel: Tunnel) {
       @tell(entry, "arrived: {weight} kg, {pot.floor_cm2} cm2, wall {pot.wall_mm} mm")
     }
     :turned_away(away) => if away.pot == @id { @tell(entry, "turned away: {away.reason.text}") }
+    :withdrawn(withdrawn) => if withdrawn.pot == @id { @tell(entry, "withdrawn") }
     :checked(reading) => if reading.pot == @id {
       verdict = if tunnel.kiln.passes(reading.moisture_percent) { "passed" } else { "too damp" }
       @tell(entry, "moisture {reading.moisture_percent}%: {verdict}")

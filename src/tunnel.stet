@@ -36,6 +36,11 @@ pub fn Tunnel.is_empty(self) -> Bool {
   @entering is none and @train.all(car => car.is_empty())
 }
 
+// Whether the pot is on a car that's in the tunnel, or is ordered into it.
+pub fn Tunnel.carries(self, id: PotId) -> Bool {
+  (@entering is some(car) and car.ids().has(id)) or @train.any(each => each.ids().has(id))
+}
+
 pub fn Tunnel.change_kiln(edit self, kiln: Kiln) {
   claim succeeds == (old self).is_empty()
   claim if succeeds { identical(@kiln, kiln) and @is_empty() } else { identical(self, old self) }

@@ -3,7 +3,11 @@
 import error
 import ./folder { Folder }
 import ./journal
-import ./pots { Pot }
+import ./pots { Pot, PotId }
+import ./works { Withdrawn }
+
+// A withdrawal waits for a turn twice, and has to answer within five seconds.
+const patience = 2s
 
 // Leaves a ticket for a new pot, and does nothing for an exact repeat of a waiting one.
 pub fn add(folder: Folder, pot: Pot) {
@@ -19,4 +23,15 @@ pub fn add(folder: Folder, pot: Pot) {
   }
 
   folder.add_ticket(pot)
+}
+
+pub fn withdraw(folder: Folder, id: PotId) {
+  var turn = journal.visit(folder, patience)
+  if edit turn is :journal(journal) {
+    if journal.works.tunnel.carries(id) { fail error.other("pot {id} is on a car") }
+    if journal.works.loaded.has(id) { fail error.other("pot {id} is fired") }
+    if journal.works.waiting.has(id) { return journal.record(:withdrawn(Withdrawn { pot: id })) }
+  }
+
+  fail error.other("pot {id} is not waiting")
 }

@@ -62,6 +62,9 @@ fn Worker.work(edit self, folder: Folder, kiln: Kiln) {
     pots.is_empty() or last Folder.is_drain_requested returned false
   }
 
+  // Only the owner withdraws a pot.
+  claim before Journal.record(_, event) { event is not :withdrawn(_) }
+
   // No failed write is passed over, since the journal in memory may then be ahead of the file.
   claim if succeeds { Journal.record never failed }
 
@@ -131,7 +134,10 @@ fn Worker.await_news(edit self, patience: Duration) {
   claim if succeeds { Journal.record never failed }
 
   var heard = List<News>()
-  @journal.let_others_in(() => heard = crew.news(patience, batch_size))
+  withdrawn = @journal.let_others_in(() => heard = crew.news(patience, batch_size))
+  for id in withdrawn { Log.line("pot {id} is withdrawn") }
+  if not withdrawn.is_empty() and @journal.works.next_load().is_empty() { @ready_since = none }
+
   for news in heard { @hear(news) }
 }
 

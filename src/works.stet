@@ -15,8 +15,10 @@ pub type Event =
   | checked(Reading)
   | push_ordered(PushOrdered)
   | pushed
+  | withdrawn(Withdrawn)
 
 pub data TurnedAway { pot: PotId, reason: Misfit }
+pub data Withdrawn { pot: PotId }
 pub data Reading { pot: PotId, moisture_percent: Percent }
 pub data PushOrdered { pots: List<PotId>, stood_seconds: Wait }
 
@@ -133,6 +135,7 @@ spec fn Works.allows(self, event: Event) -> Bool {
     :push_ordered(push) =>
       @is_fit_to_load(push.pots) and @tunnel.may_push(@with_readings(push.pots), push.stood_seconds)
     :pushed => @tunnel.entering is not none
+    :withdrawn(withdrawn) => @waiting.has(withdrawn.pot)
   }
 }
 
@@ -141,11 +144,13 @@ pub fn Works.apply(edit self, event: Event) {
   claim succeeds == (old self).allows(event)
   claim if fails { identical(self, old self) }
   claim if succeeds and event is :arrived(pot) { @waiting.get(pot.id)?.pot == pot }
+  claim if succeeds and event is :withdrawn(withdrawn) { not @knows(withdrawn.pot) }
 
-  // A pot keeps waiting until it's on the entering car, unless it's turned away as a misfit.
+  // A pot keeps waiting until it's on the entering car, unless it's withdrawn or a misfit.
   claim every id, was in old @waiting {
     @waiting.get(id)?.pot == was.pot
       or (@tunnel.entering is some(car) and car.load.any(item => item.pot == was.pot))
+      or (event is :withdrawn(withdrawn) and withdrawn.pot == id)
       or (event is :turned_away(away)
         and away.pot == id
         and @tunnel.kiln.misfit(was.pot) == away.reason)
@@ -182,7 +187,7 @@ pub fn Works.apply(edit self, event: Event) {
       :push_ordered(_) => was.entering is none and identical(@tunnel.train, was.train)
       :started(kiln) => @tunnel.kiln == kiln
         and (identical(@tunnel, was) or (was.is_empty() and @tunnel.is_empty()))
-      :arrived(_) | :turned_away(_) | :checked(_) => identical(@tunnel, was)
+      :arrived(_) | :turned_away(_) | :checked(_) | :withdrawn(_) => identical(@tunnel, was)
     }
   }
 
@@ -229,6 +234,10 @@ pub fn Works.apply(edit self, event: Event) {
     }
     :push_ordered(push) => @order_push(push)
     :pushed => _ = @tunnel.confirm_push()
+    :withdrawn(withdrawn) => {
+      if not @waiting.has(withdrawn.pot) { fail Mismatch.not_waiting }
+      @waiting.retain((id, _) => id != withdrawn.pot)
+    }
   }
 }
 
