@@ -22,6 +22,7 @@ None.
 - A damaged last line of the journal is dropped, with a line in the log.
 - `withdraw` takes out any waiting pot, or one whose ticket `inbox/POT.json` is unread, and prints `withdrawn: POT`. It works whether the worker is feeding, draining or stopped, and answers within five seconds, even while a device hangs.
 - Once a pot is withdrawn, `status` doesn't list it, the meter gets no new call for it, and no ticket that a crash left brings it back. If it had arrived, its history says `withdrawn`. Other pots keep their places and passes, the train's stay goes on, and an empty tunnel with no ready pot rests.
+- `withdraw` removes every ticket in the inbox that has the pot's id, whatever its name and sizes, and `inbox/POT.json` if that's malformed. It fails if it can't tell what a ticket holds.
 - A withdrawn pot's id is free. The new pot goes to the back of the line and needs a reading that was asked for after it arrived. Its history follows the old one's.
 - `withdraw` refuses with exit 1 and changes nothing if the pot is "on a car" (even if that push is only ordered), "fired" or else "not waiting". If it meets a push, one wins, and the exit code says which.
 - After a restart, the train's present stay begins again, since the date can't be trusted to say how long it has stood.

@@ -4,7 +4,7 @@ import file_details
 import io
 import json
 import ./kiln { Kiln }
-import ./pots { Pot }
+import ./pots { Pot, PotId }
 
 // A ticket is one line, and a stray video mustn't use up the worker's memory.
 const max_ticket_bytes = 1 << 20
@@ -28,13 +28,15 @@ pub fn Folder.read_kiln(self) -> Kiln {
   }
 }
 
+pub fn ticket_name(id: PotId) -> Text { "{id}.json" }
+
 pub fn Folder.add_ticket(self, pot: Pot) {
   io.make_folders(@inbox())
-  io.save_new("{@inbox()}/{pot.id}.json", json.encode(pot))
+  io.save_new("{@inbox()}/{ticket_name(pot.id)}", json.encode(pot))
 }
 
-// Returns the names of the tickets in the inbox, oldest first.
-pub fn Folder.tickets(self) -> List<Text> {
+// Returns the tickets in the inbox, oldest first.
+pub fn Folder.tickets(self) -> List<io.Entry> {
   entries = io.list(@inbox()) catch io.Error { reason: :missing, .. } {
     io.make_folders(@inbox())
     return []
@@ -43,12 +45,41 @@ pub fn Folder.tickets(self) -> List<Text> {
   entries
     .filter(entry => entry.stat.kind is not :folder and entry.name.ends_with(".json"))
     .sorted_by(entry => entry.stat.modified)
-    .map(entry => entry.name)
+}
+
+// A ticket may be withdrawn after it's listed, and a newer one may take its name.
+pub fn Folder.still_has(self, ticket: io.Entry) -> Bool {
+  io.stat_no_follow("{@inbox()}/{ticket.name}") == ticket.stat
 }
 
 // Only reads a plain file, so it follows no link and waits on no pipe.
 pub fn Folder.read_ticket(self, name: Str) -> Pot {
   json.decode<Pot>(io.Folder.open_to_read(@inbox()).read(name, max_bytes: max_ticket_bytes))
+}
+
+// Whether a ticket that couldn't be read may yet be good.
+pub fn is_trouble(failure: io.Error) -> Bool {
+  failure.reason is not :too_large | :link | :not_file
+}
+
+// Returns the names of a pot's tickets. One that's malformed only has its name to go by.
+pub fn Folder.tickets_for(self, id: PotId) -> List<Text> {
+  if not io.exists(@inbox()) { return [] }
+
+  @tickets().map(ticket => ticket.name).filter(name => {
+    pot = @read_ticket(name) catch e {
+      if e is io.Error(failure) and is_trouble(failure) { fail failure }
+      return name == ticket_name(id)
+    }
+
+    pot.id == id
+  })
+}
+
+// Removes these tickets, and makes sure of any removal that a killed program didn't sync.
+pub fn Folder.discard_tickets(self, names: [Text]) {
+  for name in names { io.Folder.open_to_edit(@inbox()).remove(name) }
+  io.sync(@inbox())
 }
 
 pub fn Folder.remove_ticket(self, name: Str) { io.remove("{@inbox()}/{name}") }

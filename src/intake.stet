@@ -2,7 +2,7 @@
 // logged, because the pots that are in the fire still have to be pushed through.
 import clock
 import io
-import ./folder { Folder }
+import ./folder { Folder, is_trouble }
 import ./journal { Journal }
 import ./pots { Pot, PotId }
 import ./works { TurnedAway }
@@ -13,7 +13,7 @@ const longest_batch = 250ms  // On a slow disk, a full batch would keep a comman
 
 pub type Intake {
   folder: Folder,
-  unread: Deque<Text> = Deque(),
+  unread: Deque<io.Entry> = Deque(),
   next_listing: MonotonicTime = MonotonicTime.distant_past(),
 }
 
@@ -31,8 +31,8 @@ pub fn Intake.admit(edit self, edit journal: Journal, max_tickets: Size) -> List
   var arrived = List<PotId>()
   for _ in 0..max_tickets {
     if clock.since(began) > longest_batch { break }
-    name = @unread.pop_front() else break
-    pot = @read(name) else continue
+    ticket = @unread.pop_front() else break
+    pot = @read(ticket) else continue
 
     // A ticket is removed after its pot is recorded, so a crash may repeat one but can't lose it.
     is_repeat = journal.works.waiting.get(pot.id)?.pot == pot
@@ -40,11 +40,11 @@ pub fn Intake.admit(edit self, edit journal: Journal, max_tickets: Size) -> List
     if is_new {
       journal.record(:arrived(pot))
     } else if not is_repeat {
-      @reject(name, "there has already been a pot {pot.id}")
+      @reject(ticket.name, "there has already been a pot {pot.id}")
       continue
     }
 
-    @remove(name, pot, journal)
+    @remove(ticket.name, pot, journal)
 
     // This can't wait for the end of the batch, since the next ticket may need the id.
     if is_new and keep_or_turn_away(edit journal, pot.id) { arrived.push(pot.id) }
@@ -75,17 +75,17 @@ fn Intake.remove(edit self, name: Str, pot: Pot, journal: Journal) {
 
 fn Intake.list_tickets(edit self) {
   @next_listing = Clock.monotonic() + listing_interval
-  names = @folder.tickets() catch e { return @report_trouble(e) }
-  for name in take names { @unread.push_back(name) }
+  tickets = @folder.tickets() catch e { return @report_trouble(e) }
+  for ticket in take tickets { @unread.push_back(ticket) }
 }
 
-// Returns none if the ticket can't be used, after rejecting it or saying what went wrong.
-fn Intake.read(edit self, name: Str) -> Pot? {
-  @folder.read_ticket(name) catch e {
-    if e is io.Error(failure) and failure.reason is not :too_large | :link | :not_file {
+// Returns none if the ticket is gone, or after rejecting it or saying what went wrong.
+fn Intake.read(edit self, ticket: io.Entry) -> Pot? {
+  (if @folder.still_has(ticket) { @folder.read_ticket(ticket.name) } else { none }) catch e {
+    if e is io.Error(failure) and is_trouble(failure) {
       @report_trouble(failure)
     } else {
-      @reject(name, "{e}")
+      @reject(ticket.name, "{e}")
     }
 
     none

@@ -2,6 +2,7 @@ import clock { FakeRandom }
 import file_details
 import json
 import system { FakeDisk, FakeLog }
+import tasks
 import ./samples { small_kiln, thick, thin }
 
 with Fs, Disk, FileInfo, FileControl = FakeDisk.new(),
@@ -117,4 +118,29 @@ test "every ticket becomes a pot, repeats one or is kept in rejected" (deliverie
 
   expect journal.works.waiting.values().map(waiting => waiting.pot) == pots
   expect rejected_texts() == set_aside.sorted()
+}
+
+test "a listed ticket that's withdrawn is passed over, and its correction goes to the back" {
+  for pot in [thin("a"), thin("b"), thin("c"), thin("d")] { works_folder().add_ticket(pot) }
+  var journal = Journal.open(works_folder(), small_kiln()), intake = Intake(works_folder())
+  journal.record(:started(small_kiln()))
+  expect intake.admit(edit journal, 1) == ["a"]
+
+  works_folder().discard_tickets(["b.json", "c.json"])
+  works_folder().add_ticket(thick("b"))
+  expect intake.admit(edit journal, 100) == ["d"]
+  _ = tasks.sleep(1s)
+  expect intake.admit(edit journal, 100) == ["b"]
+}
+
+test "a pot's tickets are those with its id, and a bad one with its name" {
+  io.make_folders("w/inbox")
+  io.save("w/inbox/a.json", json.encode(thin("b")))
+  io.save("w/inbox/b.json", "garbled")
+  file_details.make_symlink("../../elsewhere", "w/inbox/c.json")
+  expect works_folder().tickets_for("a").is_empty()
+  expect works_folder().tickets_for("b").sorted() == ["a.json", "b.json"]
+
+  works_folder().discard_tickets(works_folder().tickets_for("c"))
+  expect io.list_names("w/inbox") == ["a.json", "b.json"]
 }

@@ -17,8 +17,10 @@ import ./reports
 import ./waiting_line
 import ./worker
 
-// There's one way to remove a ticket, and one to send an order, and each comes after the journal.
+// The worker has one way to remove a ticket, and one to send an order, and each comes after the
+// journal. Only a withdrawal takes a ticket away unrecorded.
 claim never uses Folder.remove_ticket except [intake.Intake.remove]
+claim never uses Folder.discard_tickets except [waiting_line.withdraw]
 claim never uses crew.request_push except [worker.Worker.send_open_order]
 
 // Feeds a tunnel kiln. FOLDER holds its kiln.json, its inbox and its journal.

@@ -1046,3 +1046,57 @@ test "a pot that doesn't fit can be withdrawn, even with a mistake in kiln.json"
     expect listed_as("doesn't fit").is_empty()
   })
 }
+
+test "a pot is corrected by withdrawing it and adding it again" with scenarios {
+  with_works(() => {
+    stop_in_mid_push()
+    expect_withdrawn("urn")
+    expect run_command("status w").stdout.trim_end() == """
+      push 4 is under way: vase
+      position 1, fire: empty
+      position 2, fire: jar (needs 1m0s)
+      ready: bowl
+      too damp: none
+      to be checked: none
+      fired: 1
+      """
+    expect run_command("add w urn --weight-kg 80 --floor-cm2 6400 --wall-mm 35") == CommandResult {}
+    expect_withdrawn("urn")
+    expect read_file("w/inbox/urn.json") is none
+      and story_of("urn").count(line => line == "withdrawn") == 1
+    expect run_command("withdraw w urn") == refusal("pot urn is not waiting")
+  })
+}
+
+test "no ticket brings a withdrawn pot back, whatever its name and sizes" with scenarios {
+  with_works(() => {
+    deliver("a")
+    if each(false, true) {
+      first = start_command("run w")
+      wait(1s)
+      first.signal(:kill)
+      deliver("a", each(RealPot {}, thick))
+    }
+
+    write_file("w/inbox/slip-7.json", `{"id":"a","weight_kg":10,"floor_cm2":100,"wall_mm":15}`)
+    deliver("b")
+    expect_withdrawn("a")
+    _ = start_command("run w")
+    wait(10s)
+    expect Peers.train() == "b" and not is_waiting("a")
+  })
+}
+
+test "an unread ticket is withdrawn during a drain, and leaves no history" with scenarios {
+  with_works(() => {
+    deliver("a")
+    worker = start_command("run w")
+    wait(10s)
+    expect run_command("drain w").exit_code == 0
+    wait(2s)
+    deliver("b")
+    expect_withdrawn("b")
+    expect worker.wait_for_exit(2m) == 0 and read_file("w/inbox/b.json") is none
+    expect run_command("history w b") == refusal("no pot b has arrived")
+  })
+}

@@ -1,8 +1,8 @@
 // The commands that change the waiting line. Each looks and acts in one turn at the journal, so its
 // answer is true whatever the worker is doing.
 import error
-import ./folder { Folder }
-import ./journal
+import ./folder { Folder, ticket_name }
+import ./journal { Journal }
 import ./pots { Pot, PotId }
 import ./works { Withdrawn }
 
@@ -25,13 +25,27 @@ pub fn add(folder: Folder, pot: Pot) {
   folder.add_ticket(pot)
 }
 
+// Takes out a waiting pot or an unread one, with every ticket that could bring it back.
 pub fn withdraw(folder: Folder, id: PotId) {
+  // The tickets go first, since a crash in between would leave one to be taken for a new pot.
+  claim before Journal.record(_, _) { Folder.discard_tickets returned _ }
+  claim if succeeds {
+    Folder.discard_tickets returned _ and Journal.record never failed
+  }
+
   var turn = journal.visit(folder, patience)
   if edit turn is :journal(journal) {
     if journal.works.tunnel.carries(id) { fail error.other("pot {id} is on a car") }
     if journal.works.loaded.has(id) { fail error.other("pot {id} is fired") }
-    if journal.works.waiting.has(id) { return journal.record(:withdrawn(Withdrawn { pot: id })) }
+    if journal.works.waiting.has(id) {
+      folder.discard_tickets(folder.tickets_for(id))
+      return journal.record(:withdrawn(Withdrawn { pot: id }))
+    }
   }
 
-  fail error.other("pot {id} is not waiting")
+  names = folder.tickets_for(id)
+  if not names.has(ticket_name(id)) { fail error.other("pot {id} is not waiting") }
+
+  // The one with the pot's name goes last, so that a withdrawal that's cut short can be repeated.
+  folder.discard_tickets(names.sorted_by(name => name == ticket_name(id)))
 }
