@@ -2,7 +2,7 @@ import clock { FakeRandom }
 import system { FakeDisk, FakeLog }
 import ./kiln { Wait, Zone }
 import ./pots { Percent, Pot, Weight }
-import ./samples { small_kiln, thin }
+import ./samples { journal_text, small_kiln, thin }
 import ./works { PushOrdered, Reading }
 
 with Fs, Disk, FileInfo, FileControl = FakeDisk.new(),
@@ -107,6 +107,22 @@ test "a visit makes no journal, and leaves a torn line alone" {
   torn = io.read_text("journal") + "92d9"
   io.save("journal", torn)
   expect waiting_at_a_visit() == "a" and io.read_text("journal") == torn
+}
+
+test "the worker takes in what a killed command wrote, and drops what it tore" {
+  var journal = Journal.open(here(), small_kiln())
+  for event in [Event.started(small_kiln()), :arrived(thin("a")), :arrived(thin("b"))] {
+    journal.record(event)
+  }
+
+  unsynced = journal_text([`{"type":"withdrawn","pot":"a"}`])
+  torn = each("", "92d9")
+  expect journal.let_others_in(() => io.open_to_write("journal").add(unsynced + torn)) == ["a"]
+  expect journal.let_others_in(() => {}).is_empty() and io.read_text("journal").ends_with(unsynced)
+
+  _ = take journal
+  Disk.restart(each(0..9))
+  expect reopen_and_add([]) == "b"
 }
 
 type Meddling = replace | cut | remove | repeat_a_line

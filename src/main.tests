@@ -2,8 +2,9 @@
 import json
 import sim
 import server/scenarios {
-  CommandResult, HostProcess, Peers, becomes_true, check_concurrent, peer_address, power_loss,
-  start_command, wait, set_peer, move_clock, read_file, remove_file, run_command, write_file,
+  CommandResult, HostProcess, Peers, becomes_true, check_all_or_nothing, check_concurrent,
+  set_disk_fault, peer_address, power_loss, start_command, wait, set_peer, move_clock, read_file,
+  remove_file, run_command, write_file,
 }
 import ./plant { Plant, RealKiln, RealPot, RealZone }
 import ./samples {
@@ -608,7 +609,9 @@ fn expect_all_fired() {
     for id in car {
       story = run_command("history w {id}").stdout
       expect story.contains("assigned to car {index + 1}\n") and story.ends_with(" fired\n")
-      expect story.count("arrived") == 1 and story.count("position") == Peers.moves[id]
+      expect story.count("arrived") == 1 + story.count("withdrawn")
+      expect story.count("withdrawn") <= (Peers.withdrawals.get(id) else 0)
+      expect story.count("position") == Peers.moves[id]
     }
   }
 }
@@ -775,6 +778,7 @@ type Tenths = Int where 1 <= it <= 10
 
 type Step =
   | deliver(PotPlan)
+  | withdraw(nth_newest: UpTo3)
   | wait(Tenths)
   | kill
   | power_cut
@@ -791,6 +795,7 @@ fn work_a_day(steps: Steps) {
   for index, step in steps {
     match step {
       :deliver(plan) => deliver("p{index}", plan.pot(Peers.kiln))
+      :withdraw(nth) => withdraw_and_check(Peers.pots.keys().reversed().get(nth - 1) else "none")
       :wait(tenths) => wait(6s * tenths)
       :kill => worker.signal(:kill)
       :power_cut => power_loss()
@@ -842,7 +847,7 @@ test "a day's work keeps the rules in any kiln" (plan: KilnPlan, pots: [PotPlan;
 
 // A command for one of two ids, which may come while the worker is stopped, and a pause after it.
 data Chore { stop: Stop?, is_other_id: Bool, action: Action, pause: Tenths }
-type Action = add_thin | add_thick
+type Action = add_thin | add_thick | withdraw
 
 fn add_command(id: Str, pot: RealPot) -> Text {
   "add w {id} --weight-kg {pot.kg} --floor-cm2 {pot.cm2} --wall-mm {pot.wall_mm}"
@@ -866,6 +871,19 @@ fn add_and_check(id: Str, pot: RealPot) {
   }
 }
 
+// A pot that's in the plant is withdrawn, unless a push has won.
+fn withdraw_and_check(id: Str) {
+  ended = run_command("withdraw w {id}")
+  if not Peers.pots.has(id) {
+    expect ended == refusal("pot {id} is not waiting")
+  } else if ended.exit_code == 0 {
+    Peers.take_away(id)
+  } else {
+    expect ended == refusal("pot {id} is on a car") or ended == refusal("pot {id} is fired")
+    expect ordered_pots().has(id) or Peers.entered.has(id)
+  }
+}
+
 test "the pots that are fired are just those that the commands accepted" (chores: [Chore; 6])
     with scenarios {
   set_time_limit(120s)
@@ -877,6 +895,7 @@ test "the pots that are fired are just those that the commands accepted" (chores
       match chore.action {
         :add_thin => add_and_check(id, RealPot {})
         :add_thick => add_and_check(id, thick)
+        :withdraw => withdraw_and_check(id)
       }
 
       if chore.stop is not none { worker = start_command("run w") }
@@ -907,13 +926,11 @@ test "add sees an id that the worker is taking in just then" with scenarios {
   })
 }
 
-// The pot leaves the plant too, which then fails the test if it's ever on a car.
 fn expect_withdrawn(id: Str) {
   began = Clock.monotonic()
   expect run_command("withdraw w {id}") == CommandResult { stdout: "withdrawn: {id}\n" }
   expect Clock.monotonic() - began < 5s and not is_waiting(id)
-  _ = Peers.pots.swap_remove(id)
-  _ = Peers.passed.swap_remove(id)
+  Peers.take_away(id)
 }
 
 // Returns a pot's history without its times.
@@ -1098,5 +1115,103 @@ test "an unread ticket is withdrawn during a drain, and leaves no history" with 
     expect_withdrawn("b")
     expect worker.wait_for_exit(2m) == 0 and read_file("w/inbox/b.json") is none
     expect run_command("history w b") == refusal("no pot b has arrived")
+  })
+}
+
+test "when a push and a withdrawal meet, one wins, and the exit code says which" with scenarios {
+  set_time_limit(120s)
+  with_works(() => {
+    deliver("a")
+    _ = start_command("run w")
+    wait(4.5s)
+
+    // The push comes due while withdraw is paused, before each of its file operations in turn.
+    operation = each(1..=110)
+    (_, paused) =
+      sim.pause_at_file_operation(operation, 1s, () => withdraw_and_check("a"), _ => wait(900ms))
+    if operation == 110 { expect paused is none }
+    wait(1m)
+    expect_all_fired()
+  })
+}
+
+test "commands that change the line at once take turns" with scenarios {
+  set_time_limit(120s)
+  with_works(() => {
+    stop_in_mid_push()
+    other = each<Text>("withdraw w urn", "withdraw w bowl", add_command("urn", thick))
+    check_concurrent("withdraw w urn", other, reads: ["status w"], busy: ["busy"])
+  })
+}
+
+test "a withdrawal happens completely or not at all" with scenarios {
+  set_time_limit(120s)
+  with_works(() => {
+    stop_in_mid_push()
+    check_all_or_nothing("withdraw w urn", reads: ["status w"])
+  })
+}
+
+test "wherever the worker was killed, a withdrawal outlasts a power cut" with scenarios {
+  set_time_limit(120s)
+  with_works(() => {
+    deliver("a")
+    simulate(only: [:crash], () => {
+      worker = start_command("run w")
+      wait(500ms)
+      worker.signal(:kill)
+    })
+
+    expect_withdrawn("a")
+    power_loss()
+    _ = start_command("run w")
+    wait(10s)
+    expect Peers.train() == "" and not is_waiting("a")
+  })
+}
+
+test "whatever fails during a withdrawal, the pot stays out if it exits 0, and no other is lost"
+    with scenarios {
+  set_time_limit(120s)
+  with_works(() => {
+    build(RealKiln { zones: [RealZone { positions: 1, needs: [1s, 1s] }] })
+    for id in ["a", "b"] { deliver(id) }
+    worker = start_command("run w")
+    wait(500ms)
+    ended = simulate(() => {
+      result = run_command("withdraw w a")
+      wait(1s)
+      result
+    })
+
+    worker.signal(:kill)
+    power_loss()
+    if ended.exit_code == 0 or story_of("a").has("withdrawn") { Peers.take_away("a") }
+    _ = start_command("run w")
+    wait(15s)
+    expect_all_fired()
+  })
+}
+
+test "withdraw answers in time while a flood of tickets keeps a slow disk busy" with scenarios {
+  with_works(() => {
+    for index in 0..150 { deliver("p{index}") }
+    set_peer("meter", :stall, optional: true)
+    set_disk_fault(:slow(40ms))
+    _ = start_command("run w")
+    wait(2s)
+    for id in ["p0", "p99"] { expect_withdrawn(id) }
+    expect read_file("w/inbox/p98.json") is not none  // The flood isn't over.
+  })
+}
+
+test "withdraw gives up in time if the worker is frozen in its turn" with scenarios {
+  with_works(() => {
+    deliver("a")
+    set_disk_fault(:stalled("w/inbox"))
+    _ = start_command("run w")
+    wait(1s)
+    command = start_command("withdraw w a")
+    expect command.wait_for_exit(5s) == 1 and command.stderr().contains("busy")
   })
 }

@@ -64,6 +64,7 @@ pub shared type Plant {
   pub check_time: Duration = 0s,  // how long the meter takes over a pot that's there
   pub passed: Set<Text> = Set(),
   pub entered: Set<Text> = Set(),
+  pub withdrawals: Map<Text, Int> = Map(),
   pub moves: Map<Text, Int> = Map(),  // how many positions each pot has left
   pub cars: List<List<Text>> = [],    // every car that has gone in, oldest first
   pub inside: List<List<Text>> = [],  // those that haven't come out, from the entrance
@@ -117,6 +118,14 @@ pub fn Plant.soak(edit self, id: Str) {
   _ = @passed.swap_remove(id)
 }
 
+// A pot that's still outside is withdrawn. The test then fails if it's on a car.
+pub fn Plant.take_away(edit self, id: Str) {
+  expect not @entered.has(id)
+  @pots.retain((each, _) => each != id)
+  _ = @passed.swap_remove(id)
+  @withdrawals.increment(id)
+}
+
 fn Plant.push(edit self, take car: List<Text>) {
   stood = Clock.monotonic() - @stops_at
   var needs = List<Duration>()
@@ -133,6 +142,7 @@ fn Plant.push(edit self, take car: List<Text>) {
   }
 
   expect not (car.is_empty() and @is_empty())  // A tunnel with no pots rests.
+  expect car.all(id => @pots.has(id))
   expect car.sum(id => @pots[id].kg) <= @kiln.kg and car.sum(id => @pots[id].cm2) <= @kiln.cm2
   for id in car {
     expect @passed.has(id) and not @entered.has(id)

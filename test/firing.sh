@@ -1,5 +1,6 @@
 #!/bin/sh
-# Fires a flood of pots through the built program, in real time, and kills it on the way.
+# Fires a flood of pots through the built program, in real time, and kills it on the way. Some
+# withdrawals race with the flood and with each other.
 set -eu
 
 demo="$(dirname "$0")/../demo"
@@ -34,12 +35,21 @@ for i in $(seq "$pots"); do
 done
 
 start_worker
+racers=
+for i in $(seq 1 $((pots / 20)) "$pots"); do
+  (sleep "$((i % 3)).$((i % 7))"; timeout 5 "$PROGRAM" withdraw works "p$i" >> answers 2>&1 || true) &
+  racers="$racers $!"
+done
+wait $racers
+test "$(grep -cE '^withdrawn: |is on a car$|is fired$' answers)" = "$(echo $racers | wc -w)"
+withdrawn=$(sed -n 's/^withdrawn: //p' answers)
+
 await_status '^fired: [1-9]'
 kill -9 "$worker"
 wait "$worker" || true
 
 start_worker
-await_status "^fired: $((pots + 1))$"
+await_status "^fired: $((pots + 1 - $(echo $withdrawn | wc -w)))$"
 "$PROGRAM" drain works
 wait "$worker"
 worker=
@@ -48,4 +58,7 @@ worker=
 grep -q 'too damp' story
 test "$(grep -c position story)" = 5
 tail -n 1 story | grep -q ' fired$'
+for id in $withdrawn; do
+  if grep -qE "a car with.* $id( |$)" log; then exit 1; fi
+done
 test -z "$(ls works/inbox)"
