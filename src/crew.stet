@@ -42,7 +42,7 @@ pub unique type Queues {
   verdicts: Map<Check, Bool> = Map(),
 }
 
-// The queues need no limit, since a pot is in only one of them at a time. So a `put` never waits,
+// The queues need no limit, since a check is in only one of them at a time. So a `put` never waits,
 // and only fails when the worker is stopping.
 pub fn Queues.new() -> Queues {
   Queues {

@@ -91,6 +91,8 @@ fn read_and_begin_turn(folder: Folder, patience: Duration) -> (io.Appender, Repl
 // Ends the worker's turn, calls `wait`, and begins the next. Returns the pots that were withdrawn
 // in between, which is the only thing that a command records.
 pub fn Journal.let_others_in(edit self, wait: fn()) -> List<PotId> {
+  claim before Works.apply(_, event) { event is :withdrawn(_) }
+
   bookmark = (@turn.take() else panic("the worker has its turn")).into_bookmark()
   wait()
 
@@ -157,9 +159,12 @@ data Place { lines: Size = 0, end: Size = 0 }
 fn Place.read_on(edit self, file: io.File, size: Size, accept: fn(Entry) -> Bool fails io.Error) {
   start = @end
   var at = start, lines = streams.LineReader.new(system.no_limit)
-  while lines.next(() => file.next_at(edit at)) catch streams.LineTooLong(_) {
-    panic("there's no limit")
-  } {
+  loop {
+    has_line = lines.next(() => file.next_at(edit at)) catch streams.LineTooLong(_) {
+      panic("a line has no limit")
+    }
+
+    if not has_line { break }
     (number, end) = (@lines + 1, start + lines.at)
 
     // Each line is synced before the next is written, so a crash can only spoil the last one.
