@@ -21,7 +21,7 @@ None.
 - The train isn't pushed by hand.
 - A damaged last line of the journal is dropped, with a line in the log.
 - `withdraw` takes out any waiting pot, or one whose ticket `inbox/POT.json` is unread, and prints `withdrawn: POT`. It works whether the worker is feeding, draining or stopped, and answers within five seconds, even while a device hangs.
-- Once a pot is withdrawn, `status` doesn't list it, the meter gets no new call for it, and no ticket that a crash left brings it back. If it had arrived, its history says `withdrawn`. Other pots keep their places and passes, the train's stay goes on, and an empty tunnel with no ready pot rests.
+- Once a pot is withdrawn, `status` doesn't list it, the meter gets no new call for it (one that's under way runs out), and no ticket that a crash left brings it back. If it had arrived, its history says `withdrawn`. Other pots keep their places and passes, the train's stay goes on, and an empty tunnel with no ready pot rests, and gathers anew for the next.
 - `withdraw` removes every ticket in the inbox that has the pot's id, whatever its name and sizes, and `inbox/POT.json` if that's malformed. It fails if it can't tell what a ticket holds.
 - A withdrawn pot's id is free. The new pot goes to the back of the line and needs a reading that was asked for after it arrived. Its history follows the old one's.
 - `withdraw` refuses with exit 1 and changes nothing if the pot is "on a car" (even if that push is only ordered), "fired" or else "not waiting". If it meets a push, one wins, and the exit code says which.
@@ -34,8 +34,9 @@ None.
 - A damp pot is checked again for as long as it takes. A failed call to a device is tried again after 5 seconds, without end. While checks keep failing, they take turns, at most four every 5 seconds, and other pots don't wait in their line.
 - A pot that's too heavy or wide for a car when it arrives, or thicker than every band, is turned away. Its id may be used again. Pots that old journals turned away stay so.
 - A waiting pot that new settings don't fit keeps its place. It isn't checked or loaded until they fit it again, and holds up no other. `status` lists such pots, oldest first, only on a line `doesn't fit:` just before `fired:`, which is left out if there are none.
-- Any other id is used only once. It has 1 to 200 letters, digits, `-` or `_`. A ticket that exactly repeats a waiting pot's is dropped.
-- `add` exits 1, says "already" and leaves no ticket if the id is waiting, on a car or fired, or if `inbox/ID.json` is unread. An exact repeat of a waiting pot exits 0 and changes nothing. It works with no journal, and fails with a damaged one.
+- Unless its pot is turned away or withdrawn, an id is used only once. It has 1 to 200 letters, digits, `-` or `_`. A ticket that exactly repeats a waiting pot's is dropped.
+- `add` exits 1, says "already" and leaves no ticket if the id is waiting, on a car or fired, or if `inbox/ID.json` is unread. An exact repeat of a waiting pot exits 0 and changes nothing. It works with no journal, and fails with a damaged one. It doesn't look into unread tickets with other names.
+- `add` and `withdraw` take turns at the journal with the worker, so they need leave to write it. The train stands while a command is frozen in its turn. If the worker is, `add` waits, and `withdraw` fails with "busy" and changes nothing.
 - A ticket that's malformed, is over 1 MiB, is a link or a pipe, or reuses an id is moved to `rejected/`, and the log says why. If its name is taken there, it gets a number, as in `a.json.2`. Only files named `*.json` are tickets.
 - Weights have at most three decimal places. Floor space and walls are whole numbers.
 - The worker stops if it can't write the journal, and won't start if the journal is damaged before its last line or another worker has it.

@@ -24,6 +24,8 @@ tmp/main history tmp/works damp-urn
 kill $devices
 ```
 
+`add` refuses an id that's waiting, on a car or fired, but lets an exact repeat of a waiting pot pass. `withdraw FOLDER POT` takes out a pot that isn't on a car yet, whether or not the worker is running, and frees its id. So to correct a pot, withdraw it and add it again. It then goes to the back of the line, and is checked anew.
+
 `drain` has the worker push empty cars until the last pot is out, and then exit with 0. Any other stop, such as Ctrl-C, leaves the train standing until the worker is started again. A command that fails exits with 1, or with 2 for a wrong command line.
 
 ## The kiln's folder
@@ -37,6 +39,8 @@ You write `kiln.json`, as in [demo/kiln.json](demo/kiln.json). The worker keeps 
 | `gather_seconds` | How long an empty kiln waits for more pots to join the first dry one |
 | `wall_bands_mm` | The thickest wall of each band, thinnest first. A car carries pots of one band |
 | `zones` | From entrance to exit: each has a `name`, 1 to 1,000 `positions`, and the `seconds` that each band needs at each of those positions |
+
+A waiting pot that new settings don't fit keeps its place until they fit it again, and `status` lists it under `doesn't fit:`.
 
 The drying room can run `add`, or write a ticket under another name and rename it to `inbox/ID.json`:
 
@@ -52,7 +56,8 @@ The drying room can run `add`, or write a ticket under another name and rename i
 ## Limits
 - **A pass lasts until a restart, and an ordered push is never taken back.** So the pots of a push that was ordered before a stop go in with no new check, however long the stop was, even after a drain or a lower limit in kiln.json.
 - **The train mustn't be pushed by hand.** The worker can take an empty car that was pushed under the next number for its own, and the history then shows a stay that the pots didn't get.
-- **A damaged last line of the journal is dropped,** since it looks just like a write that a power cut tore. What it recorded is forgotten, even a pot's arrival.
+- **A damaged last line of the journal is dropped,** since it looks just like a write that a power cut tore. What it recorded is forgotten, even a pot's arrival or its withdrawal.
+- **`add` and `withdraw` read the whole journal,** so `withdraw`'s five seconds only hold up to some size. It took 2 s after a million pots, and 3 s after 7,000 pushes with up to 30,000 pots waiting.
 
 ## What's proved, and what's tested
 The worker keeps a picture of the tunnel and the waiting pots, which only the journal's events change. Most proofs are about that picture. That the real tunnel matches it is only tested.
@@ -62,16 +67,17 @@ The worker keeps a picture of the tunnel and the waiting pots, which only the jo
 - *The wait* between pushes is the shortest that gives every pot its band's time in the zone where it stands. Measuring how long the train has stood is only tested.
 - *A push* is accepted exactly when it comes with a stay of at least that wait, no other is under way, and its pots are different waiting pots that have passed and fit on one car. The car and its order then have just those pots.
 - *Every car* in the tunnel, or ordered into it, is within its weight and floor space.
-- *A pot is put on a car* on its own latest recorded reading, which has to be a pass, from after it arrived and after the latest recorded start. Getting that reading from the meter is only tested.
+- *A pot is put on a car* on its own latest recorded reading, which has to be a pass, from after it arrived and after the latest recorded start. Getting that reading from the meter, and that it was asked for after the pot arrived, are only tested.
 - *The train* only moves when a push is confirmed. Then every car moves one place, and only the last comes out.
 - *An order's number* is one more than the count of confirmed pushes, and nothing else changes that count, not even new settings. So a repeated order has the same number and pots. That stops a second push only if the pusher ignores a number that it has seen.
-- *No event loses a pot.* One that has arrived keeps its place in line until it's on a car, or is turned away because it could never be fired. No pot is loaded twice.
+- *No event loses a pot.* Once the settings have fitted a waiting pot, it keeps its place in line until it's on a car or withdrawn, whatever settings come later. The worker only turns away a pot that they haven't fitted since it arrived, and never withdraws one itself. Old journals are read as they stand. No pot is loaded twice.
+- *A withdrawal* is only accepted for a waiting pot. It frees the id, so no push can take that pot unless it arrives again, and it leaves the tunnel and the other pots' places and readings alone. `withdraw` clears the tickets that it found before it records anything, and doesn't succeed after a failed write. Finding those tickets, and that it records the right pot, are only tested.
 - *The next car* has the dry pot that has waited longest, and only pots of its band. It leaves none of them behind that's dry and would still fit, and its load is never refused. That the rest of its room goes to older pots first, and that the worker orders this car, are only tested.
-- *The journal comes first.* A run records its start before it feeds or drains the kiln. An event is written and synced before the worker goes on, a new order is recorded before it's sent, and a ticket is only removed while the pot that it's removed for is waiting. No run ends as a success after a failed write. What the lines hold, reading them back, and that the right ticket is removed are only tested.
+- *The journal comes first.* A run records its start before it feeds or drains the kiln. An event is written and synced before the worker goes on, a new order is recorded before it's sent, and the worker only removes a ticket while the pot that it's removed for is waiting. No run ends as a success after a failed write. What the lines hold, reading them back, and that the right ticket is removed are only tested.
 - *A drain:* a car with pots is only ordered if the worker's latest look for a drain found none. The request is only cleared, and the worker only ends as a success, when the tunnel is empty. The look itself is only tested.
 
-These rules are applied when a push is ordered. An order is never taken back, so its pots still go in after a restart, a drain or a change to kiln.json, with no new check.
+These rules are applied when a push is ordered, and not again when it goes in.
 
 **Checked at run time:** the worker puts each event to those rules before it's written, and stops if one is refused, as a push that came too soon would be. The same check runs on each line that's read back, along with its checksum. It isn't proved that the worker never makes such an event.
 
-**Only tested,** besides those: that the worker gets on with it, so that each push comes when it's due and every pot is fired in the end, the inbox, the calls to the devices, the reports, and that no pot is lost and no push repeated when something fails. The tests run the whole program against a fake plant that enforces the spec's rules by itself. They use generated kilns of up to 12 positions and three bands, and one of 40 positions, with kills, power cuts, disk faults, lost answers, jumps of the date, pots that the meter can't find, and pots that get wet while the worker is stopped.
+**Only tested,** besides those: that the worker gets on with it, so that each push comes when it's due and every pot is fired in the end, the inbox, `add`'s refusals, that the commands and the worker take turns, the calls to the devices, the reports, and that no pot is lost, no withdrawn pot comes back and no push is repeated when something fails. The tests run the whole program against a fake plant that enforces the spec's rules by itself. They use generated kilns of up to 12 positions and three bands, and one of 40 positions, with kills, power cuts, disk faults, lost answers, jumps of the date, withdrawals, limits that change, pots that the meter can't find, and pots that get wet while the worker is stopped.
