@@ -12,9 +12,11 @@ None.
 6. Once I ask for a drain, no new car is loaded, and every pot in the tunnel comes out fully fired.
 7. Once `withdraw` has exited 0, that pot never enters the kiln unless I add it again, whatever crashes.
 8. A pot that has joined the line leaves it only on a car or because I withdrew it.
+9. Holding never strands a pot. While a ready pot is due, no campaign starts for a later arrival, and no car goes in empty except for a drain or new settings.
+10. If nothing else happens, the worker orders exactly the cars that `plan` printed.
 
 ## Other rules
-- There's no maximum time in a zone. Thin pots wait as long as the thick ones that share the tunnel, and no empty cars are put between them.
+- There's no maximum time in a zone. Thin pots wait as long as the thick ones that share the tunnel, and no empty cars are put in to keep them apart.
 - Floor space is an area, and shapes aren't packed. So a pot's figure has to include the room that's wasted around it.
 - The meter, the pusher and the drying room keep the interfaces that README.md gives.
 - A pass lasts until the worker is started again. A push that has been ordered is never taken back.
@@ -27,10 +29,17 @@ None.
 - `withdraw` refuses with exit 1 and changes nothing if the pot is "on a car" (even if that push is only ordered), "fired" or else "not waiting". If it meets a push, one wins, and the exit code says which.
 - After a restart, the train's present stay begins again, since the date can't be trusted to say how long it has stood.
 - A stay is timed from when the pusher confirms that the push has finished.
-- While there are pots in the tunnel, a push that's due takes whatever is ready, and doesn't wait for a full car.
+- While there are pots in the tunnel, a push never waits for a full car or for a hold. When the tunnel empties with pots ready, the next car goes in within `gather_seconds`.
+- `hold_pushes` has a whole number of 0 or more for each band. Left out, all are 0, and the journal's `started` line leaves it out too. Any other list, even `[]` or `null`, is refused by name.
+- A waiting pot is due once its band's hold of pushes have been ordered since it arrived. Empty cars count, and so do pushes while it was damp or didn't fit, but not one that was already under way. Only withdrawing and adding it begins the count again. `status` lists a held pot as ready.
+- The next car is led by the oldest ready pot of the running campaign, or else the oldest ready pot that's due, or else, if the tunnel has no pots, the oldest ready pot. It's filled, oldest first, with ready pots of the leader's band, due or not. With no leader it's empty.
+- A car that no campaign leads starts one if its band's hold is above 0. The campaign is that band's pots that are waiting then, ready or not. Later arrivals may fill its cars, but don't join it.
+- A campaign ends at the first push that takes none of its pots, and when any setting changes. It outlasts a restart, but its pots need new passes, so it ends if none has one by the next push.
+- `plan` prints every push that's to come if no pot arrives, is checked or is withdrawn, until the tunnel is empty and no ready pot is left, or else `nothing to push`. During a drain its cars are empty, and it ends at an empty tunnel. Its times add up the stays that the train needs, from the whole of its present stay, and a push that's already ordered comes after `0s`.
+- Like `status`, `plan` goes by the journal's settings and readings, changes nothing, needs no worker, and fails if the journal is missing, empty or damaged. It takes under five seconds with 5,000 pots ready.
 - A push that was ordered before a drain was asked for still goes in, with its pots.
 - A drain outlasts a restart. Pots and tickets that it leaves are taken up by the next run. Removing the file `drain` calls it off.
-- kiln.json is read at the start. If it has changed, the tunnel is first emptied under the old settings.
+- kiln.json is read at the start. If only its holds have changed, they take effect at once. If anything else has, the tunnel is first emptied under the old settings.
 - A damp pot is checked again for as long as it takes. A failed call to a device is tried again after 5 seconds, without end. While checks keep failing, they take turns, at most four every 5 seconds, and other pots don't wait in their line.
 - A pot that's too heavy or wide for a car when it arrives, or thicker than every band, is turned away. Its id may be used again. Pots that old journals turned away stay so.
 - A waiting pot that new settings don't fit keeps its place. It isn't checked or loaded until they fit it again, and holds up no other. `status` lists such pots, oldest first, only on a line `doesn't fit:` just before `fired:`, which is left out if there are none.
