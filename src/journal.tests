@@ -1,6 +1,6 @@
 import clock { FakeRandom }
 import system { FakeDisk, FakeLog }
-import ./kiln { Wait, Zone }
+import ./kiln { Hold, Wait, Zone }
 import ./pots { Percent, Pot, Weight }
 import ./samples { journal_text, small_kiln, thin }
 import ./works { PushOrdered, Reading }
@@ -67,12 +67,19 @@ test "an event reads back exactly" (pot: Pot, reading: Reading, push: PushOrdere
 }
 
 // If it didn't, the worker would take its settings to have changed.
-test "a kiln reads back exactly" (zone: Zone, weight: Weight, percent: Percent, wait: Wait) {
+test "a kiln reads back exactly" (
+  zone: Zone,
+  weight: Weight,
+  percent: Percent,
+  wait: Wait,
+  hold: Hold?,
+) {
   kiln = Kiln {
     ..small_kiln(),
     car_weight_kg: weight,
     max_moisture_percent: percent,
     zones: [Zone { ..zone, seconds: [wait, 1us] }],
+    hold_pushes: if hold is some(pushes) { [0, pushes] } else { none },
   }
 
   expect read_back(:started(kiln)) == :started(kiln)

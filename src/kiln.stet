@@ -6,6 +6,7 @@ import ./pots { Percent, Positive, Pot, Weight }
 pub type Wait = time.Seconds where it >= 0s, "can't be negative"
 pub type Interval = time.Seconds where it > 0s, "must be more than 0"
 pub type Positions = Int where 1 <= it <= 1000
+pub type Hold = Int where it >= 0, "can't be negative"
 
 // A stretch of the tunnel. `seconds` has a time for each band, which a pot of that band has to
 // spend at each of the zone's positions.
@@ -20,13 +21,16 @@ pub data Kiln {
   gather_seconds: Wait,       // how long an empty kiln waits for more pots to join the first
   wall_bands_mm: List<Positive>,
   zones: List<Zone>,
+  hold_pushes: List<Hold>? = none,  // how many pushes each band's pots wait for a campaign
 }
   where not zones.is_empty(), "there has to be a zone",
     is_rising(wall_bands_mm), "wall_bands_mm has to list one or more walls, thinnest first",
     zones.all(zone => zone.seconds.size == wall_bands_mm.size),
-    "each zone's seconds has to list a time for each of wall_bands_mm"
+    "each zone's seconds has to list a time for each of wall_bands_mm",
+    hold_pushes is none or hold_pushes?.size == wall_bands_mm.size,
+    "hold_pushes has to list a number for each of wall_bands_mm"
 
-pub Kiln is Json
+pub Kiln is Json { null_is_none = false }
 
 fn is_rising(walls: [Positive]) -> Bool {
   not walls.is_empty() and every i in 1..walls.size { walls[i - 1] < walls[i] }
@@ -67,6 +71,11 @@ pub fn Kiln.misfit(self, pot: Pot) -> Misfit? {
 }
 
 pub fn Kiln.passes(self, moisture: Percent) -> Bool { moisture <= @max_moisture_percent }
+
+// Whether these settings are the same, apart from their holds, which don't affect a loaded pot.
+pub fn Kiln.fires_like(self, other: Kiln) -> Bool {
+  Kiln { ..self, hold_pushes: none } == Kiln { ..other, hold_pushes: none }
+}
 
 spec fn length(zones: [Zone]) -> Int { zones.sum(zone => zone.positions) }
 

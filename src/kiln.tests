@@ -1,4 +1,4 @@
-import ./samples { small_kiln, small_kiln_json, thick, thin }
+import ./samples { small_kiln, small_kiln_json, thick, thin, with_holds }
 
 test "a wall at a band's limit is in that band" {
   expect small_kiln().band(thin("a")) == 0
@@ -29,4 +29,17 @@ test "settings that make no sense are refused" {
     (`"max_moisture_percent": 2`, `"max_moisture_percent": 101`),
   )
   expect json.try_decode<Kiln>(small_kiln_json.replace(right, wrong)) is none
+}
+
+test "a wrong list of holds is refused by name" {
+  holds =
+    each("[]", "[0]", "[0, 1, 2]", "[0, -1]", "[0, 1.5]", `[0, "1"]`, "[0, null]", "3", "null")
+  message = {
+    _ = json.decode_strict<Kiln>(with_holds(small_kiln_json, holds))
+    "accepted"
+  } catch e {
+    "{e}"
+  }
+
+  expect message.contains("hold_pushes")
 }

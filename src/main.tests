@@ -8,7 +8,7 @@ import server/scenarios {
 }
 import ./plant { Plant, RealKiln, RealPot, RealZone }
 import ./samples {
-  arrived, checked, journal_text, ordered, short_kiln_json, small_kiln_json, started,
+  arrived, checked, journal_text, ordered, short_kiln_json, small_kiln_json, started, with_holds,
 }
 
 with Peers = Plant {}
@@ -1213,5 +1213,37 @@ test "withdraw gives up in time if the worker is frozen in its turn" with scenar
     wait(1s)
     command = start_command("withdraw w a")
     expect command.wait_for_exit(5s) == 1 and command.stderr().contains("busy")
+  })
+}
+
+fn add_holds(holds: Str) {
+  settings = read_file("w/kiln.json") else panic("the kiln has its settings")
+  write_file("w/kiln.json", with_holds(settings, holds))
+}
+
+test "a wrong list of holds stops add and run" with scenarios {
+  with_works(() => {
+    build(RealKiln { walls_mm: [15, 25, 40], zones: [RealZone { positions: 1, needs: [1s; 3] }] })
+    add_holds("[0, 100]")
+    expect run_command(each("add w urn --weight-kg 80 --floor-cm2 640 --wall-mm 35", "run w"))
+      == refusal("kiln.json: hold_pushes has to list a number for each of wall_bands_mm")
+  })
+}
+
+test "new holds take effect at the next start, without emptying the tunnel" with scenarios {
+  with_works(() => {
+    deliver("a", thick)
+    deliver("b")
+    worker = start_command("run w")
+    wait(10s)
+    worker.signal(:kill)
+    expect read_file("w/journal")?.contains("hold_pushes") == false
+
+    add_holds("[0, 7]")
+    _ = start_command("run w")
+    wait(40s)
+    expect Peers.train() == "a b"
+    expect read_file("w/journal")?.contains(`]}],"hold_pushes":[0,7]}}`) == true
+    expect story_of("a").count(line => line == "the worker was restarted") == 1
   })
 }

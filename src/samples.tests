@@ -22,6 +22,11 @@ pub fn small_kiln() -> Kiln {
   json.try_decode<Kiln>(small_kiln_json) else panic("the sample is a valid kiln")
 }
 
+// Adds `hold_pushes` to the text of a kiln.json.
+pub fn with_holds(settings: Str, holds: Str) -> Text {
+  settings.trim_end().trim_suffix("}") + ",\"hold_pushes\":{holds}}"
+}
+
 pub fn thin(id: PotId, weight_kg: Weight = 10, floor_cm2: Positive = 100) -> Pot {
   Pot { id, weight_kg, floor_cm2, wall_mm: 15 }
 }

@@ -41,13 +41,24 @@ pub fn Tunnel.carries(self, id: PotId) -> Bool {
   (@entering is some(car) and car.ids().has(id)) or @train.any(each => each.ids().has(id))
 }
 
+// Only the holds can change while there are pots in the tunnel.
 pub fn Tunnel.change_kiln(edit self, kiln: Kiln) {
-  claim succeeds == (old self).is_empty()
-  claim if succeeds { identical(@kiln, kiln) and @is_empty() } else { identical(self, old self) }
+  claim succeeds == (kiln.fires_like(old @kiln) or (old self).is_empty())
+  claim if succeeds { @kiln == kiln } else { identical(self, old self) }
+  claim if kiln.fires_like(old @kiln) {
+    identical(self, Tunnel { ..old self, kiln: @kiln })
+  } else if succeeds {
+    @is_empty()
+  }
+
   claim @pushes == old @pushes
 
-  if not @is_empty() { fail Refusal.not_empty }
-  self = Tunnel { ..Tunnel.new(kiln), pushes: @pushes }
+  if kiln.fires_like(@kiln) {
+    @kiln.hold_pushes = kiln.hold_pushes
+  } else {
+    if not @is_empty() { fail Refusal.not_empty }
+    self = Tunnel { ..Tunnel.new(kiln), pushes: @pushes }
+  }
 }
 
 // Whether a stay of this length in this zone is enough for every pot on the car.

@@ -45,3 +45,13 @@ test "the kiln can only be changed while it's empty, and pushes keep their numbe
   tunnel.change_kiln(smaller)
   expect tunnel.kiln == smaller and tunnel.pushes == 5
 }
+
+test "new holds leave the cars where they are, unless another setting changes with them" {
+  var tunnel = Tunnel(small_kiln())
+  held = Kiln { ..small_kiln(), hold_pushes: [0, 3] }
+  _ = tunnel.push([dry(thin("a"))])
+  tunnel.order_push([dry(thin("b"))], 1h)
+  expect tunnel.change_kiln(Kiln { ..held, gather_seconds: 6s }) fails :not_empty
+  tunnel.change_kiln(held)
+  expect tunnel.kiln == held and tunnel.carries("a") and tunnel.open_order()?.pots == ["b"]
+}

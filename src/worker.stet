@@ -68,7 +68,9 @@ fn Worker.work(edit self, folder: Folder, kiln: Kiln) {
   // No failed write is passed over, since the journal in memory may then be ahead of the file.
   claim if succeeds { Journal.record never failed }
 
-  @journal.record(:started(@journal.works.tunnel.kiln))
+  // New holds take effect with this line, since a second one would read as a second restart.
+  in_force = @journal.works.tunnel.kiln
+  @journal.record(:started(if kiln.fires_like(in_force) { kiln } else { in_force }))
   @send_open_order()
 
   // The last run may have stopped between a pot's arrival and turning it away.

@@ -127,7 +127,7 @@ spec fn Works.with_readings(self, ids: [PotId]) -> [CheckedPot] {
 
 spec fn Works.allows(self, event: Event) -> Bool {
   match event {
-    :started(kiln) => kiln == @tunnel.kiln or @tunnel.is_empty()
+    :started(kiln) => kiln.fires_like(@tunnel.kiln) or @tunnel.is_empty()
     :arrived(pot) => not @waiting.has(pot.id) and not @loaded.has(pot.id)
     :turned_away(away) =>
       @waiting.get(away.pot) is some(waiting) and @tunnel.kiln.misfit(waiting.pot) == away.reason
@@ -186,7 +186,11 @@ pub fn Works.apply(edit self, event: Event) {
         and @tunnel.entering is none
       :push_ordered(_) => was.entering is none and identical(@tunnel.train, was.train)
       :started(kiln) => @tunnel.kiln == kiln
-        and (identical(@tunnel, was) or (was.is_empty() and @tunnel.is_empty()))
+        and if kiln.fires_like(was.kiln) {
+          identical(@tunnel.train, was.train) and identical(@tunnel.entering, was.entering)
+        } else {
+          was.is_empty() and @tunnel.is_empty()
+        }
       :arrived(_) | :turned_away(_) | :checked(_) | :withdrawn(_) => identical(@tunnel, was)
     }
   }
