@@ -78,29 +78,25 @@ pub fn is_ready(kiln: Kiln, item: CheckedPot) -> Bool {
   kiln.passes(item.moisture) and kiln.misfit(item.pot) is none
 }
 
-// Loads the first pot that's ready, and others of its band. The pots are given oldest first, so a
-// rare kind of pot isn't passed over for a common one. The car is empty if no pot is ready.
-pub fn next_car(kiln: Kiln, waiting: [CheckedPot]) -> Car {
+// Loads the ready pots of the leader's band, which are given oldest first.
+pub fn next_car(kiln: Kiln, leader: Pot, waiting: [CheckedPot]) -> Car {
   claim is_safe(kiln, result.load)
-  claim result.is_empty() == not waiting.any(item => is_ready(kiln, item))
-  claim if waiting.first_where(item => is_ready(kiln, item)) is some(first) {
+  claim if waiting.first_where(
+    item => is_ready(kiln, item) and kiln.band(item.pot) == kiln.band(leader)
+  ) is some(first) {
     result.load.has(first)
   }
 
-  claim every a in result.load {
-    every b in result.load { kiln.band(a.pot) == kiln.band(b.pot) }
-  }
-
+  claim every item in result.load { kiln.band(item.pot) == kiln.band(leader) }
   claim is_drawn_from(result.load, waiting)
 
   // A pot of the car's band is only left behind if the car couldn't safely take it too.
   claim every item in waiting {
-    if result.load.any(other => kiln.band(other.pot) == kiln.band(item.pot)) {
+    if kiln.band(item.pot) == kiln.band(leader) {
       result.load.has(item) or not is_safe(kiln, result.load + [item])
     }
   }
 
-  oldest = waiting.first_where(item => is_ready(kiln, item)) else return Car {}
-  band = kiln.band(oldest.pot)
+  band = kiln.band(leader)
   fill(kiln, waiting.filter(item => kiln.band(item.pot) == band))
 }

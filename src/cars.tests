@@ -1,10 +1,12 @@
 import ./samples { damp, dry, small_kiln, thick, thin }
 
-fn loaded(waiting: [CheckedPot]) -> Text { next_car(small_kiln(), waiting).ids().join(" ") }
+fn loaded(waiting: [CheckedPot], leader: Pot = thin("a")) -> Text {
+  next_car(small_kiln(), leader, waiting).ids().join(" ")
+}
 
-test "the oldest dry pot chooses the band" {
+test "the leader chooses the band" {
   expect loaded([dry(thin("a")), dry(thick("b")), dry(thin("c"))]) == "a c"
-  expect loaded([damp(thin("a")), dry(thick("b")), dry(thin("c"))]) == "b"
+  expect loaded([damp(thin("a")), dry(thick("b")), dry(thin("c"))], thick("b")) == "b"
 }
 
 test "a car is empty when nothing is ready" {
@@ -20,5 +22,5 @@ test "a car is filled to its limits, past pots that don't fit" {
 test "the largest sizes don't overflow" {
   kiln = Kiln { ..small_kiln(), car_floor_cm2: Int.max_value() }
   huge = [dry(thin("a", 1, Int.max_value())), dry(thin("b", 1, Int.max_value()))]
-  expect next_car(kiln, huge).ids() == ["a"]
+  expect next_car(kiln, thin("a"), huge).ids() == ["a"]
 }

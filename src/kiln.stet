@@ -72,6 +72,12 @@ pub fn Kiln.misfit(self, pot: Pot) -> Misfit? {
 
 pub fn Kiln.passes(self, moisture: Percent) -> Bool { moisture <= @max_moisture_percent }
 
+pub fn Kiln.hold(self, band: Size) -> Hold {
+  require band < @wall_bands_mm.size
+
+  if @hold_pushes is some(holds) { holds[band] } else { 0 }
+}
+
 // Whether these settings are the same, apart from their holds, which don't affect a loaded pot.
 pub fn Kiln.fires_like(self, other: Kiln) -> Bool {
   Kiln { ..self, hold_pushes: none } == Kiln { ..other, hold_pushes: none }

@@ -1247,3 +1247,21 @@ test "new holds take effect at the next start, without emptying the tunnel" with
     expect story_of("a").count(line => line == "the worker was restarted") == 1
   })
 }
+
+test "a hold delays no push, and its pot goes in soon after the tunnel empties" with scenarios {
+  with_works(() => {
+    add_holds("[0, 100]")
+    deliver("a")
+    _ = start_command("run w")
+    wait(7s)
+    deliver("b", thick)
+    deliver("c", thick)
+    wait(10s)
+    expect listed_as("ready") == ["b", "c"]
+
+    // Neither the empty cars nor a withdrawal make the worker forget that b is ready.
+    expect_withdrawn("c")
+    wait(44s)
+    expect Peers.train() == "a - - - - b" and whole_seconds_stood() == [10, 10, 20, 10, 0]
+  })
+}

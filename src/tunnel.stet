@@ -36,6 +36,9 @@ pub fn Tunnel.is_empty(self) -> Bool {
   @entering is none and @train.all(car => car.is_empty())
 }
 
+// Returns how many pushes have been ordered, with one that's under way.
+pub fn Tunnel.orders(self) -> Int { @pushes + Int(@entering is not none) }
+
 // Whether the pot is on a car that's in the tunnel, or is ordered into it.
 pub fn Tunnel.carries(self, id: PotId) -> Bool {
   (@entering is some(car) and car.ids().has(id)) or @train.any(each => each.ids().has(id))

@@ -110,7 +110,7 @@ fn Worker.feed_round(edit self) {
 
   if @is_push_due() {
     pots = @journal.works.next_load()
-    if pots.is_empty() { @ready_since = none }
+    if not @journal.works.has_ready_pot() { @ready_since = none }
 
     // A drain that was called off can leave `ready_since` set, with no pot left to fire.
     if not pots.is_empty() or not @journal.works.tunnel.is_empty() { @order_push(pots) }
@@ -138,7 +138,7 @@ fn Worker.await_news(edit self, patience: Duration) {
   var heard = List<News>()
   withdrawn = @journal.let_others_in(() => heard = crew.news(patience, batch_size))
   for id in withdrawn { Log.line("pot {id} is withdrawn") }
-  if not withdrawn.is_empty() and @journal.works.next_load().is_empty() { @ready_since = none }
+  if not withdrawn.is_empty() and not @journal.works.has_ready_pot() { @ready_since = none }
 
   for news in heard { @hear(news) }
 }

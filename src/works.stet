@@ -26,7 +26,13 @@ pub Event is Json { tag = :member("type") }
 
 // A pot has joined the line once the settings have fitted it, whatever they are now. `arrival`
 // tells it from an earlier pot with the same id.
-pub data WaitingPot { pot: Pot, arrival: Int, has_joined: Bool, moisture: Percent? = none }
+pub data WaitingPot {
+  pot: Pot,
+  arrival: Int,
+  earlier_orders: Int,  // how many pushes had been ordered when it arrived
+  has_joined: Bool,
+  moisture: Percent? = none,
+}
 
 // A request for a reading, which is only good for the pot that it was made for.
 pub data Check { pot: PotId, arrival: Int }
@@ -65,19 +71,44 @@ pub fn Works.next_load(self) -> List<PotId> {
   // Once the train has had its time, a push of these pots is never refused.
   claim @is_fit_to_load(result)
 
-  // The dry pot that has waited longest is never passed over.
-  claim if @waiting.values().first_where(each => @is_ready(each)) is some(oldest) {
-    result.has(oldest.pot.id)
-  }
+  // The leader is never passed over, and without one the car is empty.
+  claim if @leader() is some(leader) { result.has(leader.id) } else { result.is_empty() }
 
   // So next_car's claims hold here too: the car has one band, and all of it that fits.
-  claim result == cars.next_car(@tunnel.kiln, @checked_pots()).load.map(item => item.pot.id)
+  claim if @leader() is some(leader) {
+    result == cars.next_car(@tunnel.kiln, leader, @checked_pots()).load.map(item => item.pot.id)
+  }
 
-  car = cars.next_car(@tunnel.kiln, @checked_pots())
+  leader = @leader() else return []
+  car = cars.next_car(@tunnel.kiln, leader, @checked_pots())
   ids = car.ids()
   proof readings_match(self, ids, car.load)
   proof safe_load_is_fit(self, ids, car.load)
   ids
+}
+
+// Whether any pot is ready, even one that's held.
+pub fn Works.has_ready_pot(self) -> Bool { @oldest_ready(_ => true) is not none }
+
+// Returns the pot that decides the next car's band.
+fn Works.leader(self) -> Pot? {
+  if @oldest_ready(each => @is_due(each)) is some(pot) { return pot }
+  if @tunnel.is_empty() { @oldest_ready(_ => true) } else { none }
+}
+
+fn Works.oldest_ready(self, is_wanted: fn(WaitingPot) -> Bool) -> Pot? {
+  kiln = @tunnel.kiln
+  for _, each in @waiting {
+    has_passed = each.moisture is some(moisture) and kiln.passes(moisture)
+    if has_passed and kiln.misfit(each.pot) is none and is_wanted(each) { return each.pot }
+  }
+
+  none
+}
+
+fn Works.is_due(self, waiting: WaitingPot) -> Bool {
+  @tunnel.kiln.band(waiting.pot) is some(band)
+    and @tunnel.orders() - waiting.earlier_orders >= @tunnel.kiln.hold(band)
 }
 
 // Returns the waiting pots that have a reading, oldest first.
@@ -224,7 +255,13 @@ pub fn Works.apply(edit self, event: Event) {
     :arrived(pot) => {
       if @knows(pot.id) { fail Mismatch.id_in_use }
       has_joined = @tunnel.kiln.misfit(pot) is none
-      @waiting[pot.id] = WaitingPot { pot, arrival: @arrivals, has_joined }
+      @waiting[pot.id] = WaitingPot {
+        pot,
+        arrival: @arrivals,
+        earlier_orders: @tunnel.orders(),
+        has_joined,
+      }
+
       @arrivals += 1
     }
     :turned_away(away) => {

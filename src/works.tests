@@ -1,3 +1,4 @@
+import ./kiln { Hold }
 import ./samples { small_kiln, thick, thin }
 
 fn reading(pot: PotId, moisture_percent: Percent) -> Event {
@@ -61,4 +62,86 @@ test "a new start forgets the checks of waiting pots, and keeps the tunnel" {
   works.apply(order(["a"]))
   works.apply(:started(small_kiln()))
   expect works.next_load().is_empty() and works.tunnel.open_order()?.pots == ["a"]
+}
+
+fn holding(holds: List<Hold>) -> Kiln { Kiln { ..small_kiln(), hold_pushes: holds } }
+
+fn Works.take_in(edit self, pots: [Pot], moisture: Percent = 1.0) {
+  for pot in pots {
+    @apply(:arrived(pot))
+    @apply(reading(pot.id, moisture))
+  }
+}
+
+// Makes the next pushes, and lists their cars as in "a+b c -", where "-" is an empty one.
+fn Works.push(edit self, count: Int = 1) -> Text {
+  var loads = List<Text>()
+  for _ in 0..count {
+    pots = @next_load()
+    loads.push(if pots.is_empty() { "-" } else { pots.join("+") })
+    @apply(order(pots))
+    @apply(:pushed)
+  }
+
+  loads.join(" ")
+}
+
+// The thin pot "first" has just gone in, and keeps the tunnel busy for four more pushes.
+fn busy(holds: List<Hold>) -> Works {
+  var works = Works(holding(holds))
+  works.take_in([thin("first")])
+  _ = works.push()
+  works
+}
+
+test "with no holds, the oldest dry pot chooses the band" {
+  var works = Works(each(small_kiln(), holding([0, 0])))
+  works.take_in([thin("a")], 3.0)
+  works.take_in([thick("b"), thin("c"), thick("d")])
+  expect works.push(3) == "b+d c -"
+}
+
+test "a held pot lets later ones by until it's due, and then takes its band along" {
+  var works = busy([0, 2])
+  works.take_in([thick("a"), thin("b", 100)])
+  expect works.push() == "b"
+  works.take_in([thin("c", 100), thin("d", 100), thick("e")])
+  expect works.push(3) == "c a+e d"
+}
+
+test "empty cars count towards a hold, and so do pushes while the pot was damp" {
+  var works = busy([0, 3])
+  works.take_in([thick("a")], 3.0)
+  expect works.push(2) == "- -"
+  works.apply(reading("a", 1.0))
+  expect works.push(2) == "- a"
+}
+
+test "a push that was under way when a pot arrived doesn't count" {
+  var works = busy([0, 1])
+  works.apply(order([]))
+  works.take_in([thick("a")])
+  works.apply(:pushed)
+  expect works.push(2) == "- a"
+}
+
+test "a hold's count outlasts a restart and new holds, but not a withdrawal" {
+  var works = busy([0, each(3, 9)])
+  works.take_in([thick("a")])
+  expect works.push(2) == "- -"
+  works.apply(:started(holding([0, 3])))
+  works.apply(reading("a", 1.0))
+  if each(false, true) {
+    works.apply(:withdrawn(Withdrawn { pot: "a" }))
+    works.take_in([thick("a")])
+    expect works.push(3) == "- - a"
+  } else {
+    expect works.push(2) == "- a"
+  }
+}
+
+test "an empty tunnel takes the oldest ready pot, however long its hold" {
+  var works = busy([Int.max_value(), Int.max_value()])
+  works.take_in([thick("a"), thin("b")])
+  expect works.push(10) == "- - - - a - - - - b"
 }
