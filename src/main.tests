@@ -1265,3 +1265,24 @@ test "a hold delays no push, and its pot goes in soon after the tunnel empties" 
     expect Peers.train() == "a - - - - b" and whole_seconds_stood() == [10, 10, 20, 10, 0]
   })
 }
+
+test "a campaign goes on after a crash, and ends with a drain's empty car" with scenarios {
+  with_works(() => {
+    add_holds("[100, 100]")
+    worker = start_command("run w")
+    for id in ["a", "t", "b", "c"] {
+      deliver(id, if id == "t" { RealPot {} } else { RealPot { ..thick, kg: 60 } })
+      wait(1.2s)
+    }
+
+    wait(5s)
+    stop_by(each(Stop.all), worker)
+    _ = start_command("run w")
+    wait(35s)
+    expect Peers.train() == "a b" and run_command("drain w").exit_code == 0
+    wait(30s)
+    remove_file("w/drain")
+    wait(6m)
+    expect Peers.train() == "a b - - - - t - - - - c - - - -"
+  })
+}

@@ -37,11 +37,15 @@ pub data WaitingPot {
 // A request for a reading, which is only good for the pot that it was made for.
 pub data Check { pot: PotId, arrival: Int }
 
+// A campaign's pots are those of its band that were among the first `arrivals` to arrive.
+data Campaign { band: Size, arrivals: Int }
+
 pub type Works {
   pub readonly tunnel: Tunnel,
   pub readonly waiting: Map<PotId, WaitingPot> = Map(),  // in order of arrival
   pub readonly loaded: Set<PotId> = Set(),               // every pot that has ever gone on a car
   pub readonly arrivals: Int = 0,
+  campaign: Campaign? = none,
 }
   // A pot that has been loaded can't be loaded again.
   claim every id, _ in @waiting { not @loaded.has(id) }
@@ -92,6 +96,7 @@ pub fn Works.has_ready_pot(self) -> Bool { @oldest_ready(_ => true) is not none 
 
 // Returns the pot that decides the next car's band.
 fn Works.leader(self) -> Pot? {
+  if @oldest_ready(each => @is_in_campaign(each)) is some(pot) { return pot }
   if @oldest_ready(each => @is_due(each)) is some(pot) { return pot }
   if @tunnel.is_empty() { @oldest_ready(_ => true) } else { none }
 }
@@ -109,6 +114,21 @@ fn Works.oldest_ready(self, is_wanted: fn(WaitingPot) -> Bool) -> Pot? {
 fn Works.is_due(self, waiting: WaitingPot) -> Bool {
   @tunnel.kiln.band(waiting.pot) is some(band)
     and @tunnel.orders() - waiting.earlier_orders >= @tunnel.kiln.hold(band)
+}
+
+fn Works.is_in_campaign(self, waiting: WaitingPot) -> Bool {
+  @campaign is some(campaign)
+    and waiting.arrival < campaign.arrivals
+    and @tunnel.kiln.band(waiting.pot) == campaign.band
+}
+
+// Returns the campaign that runs once these pots are ordered in. The journal has no line for it.
+fn Works.campaign_after(self, ids: [PotId]) -> Campaign? {
+  if ids.any(id => @waiting.get(id) is some(each) and @is_in_campaign(each)) { return @campaign }
+
+  first = try @waiting.get(try ids.first())
+  band = try @tunnel.kiln.band(first.pot)
+  if @tunnel.kiln.hold(band) > 0 { Campaign { band, arrivals: @arrivals } } else { none }
 }
 
 // Returns the waiting pots that have a reading, oldest first.
@@ -273,7 +293,11 @@ pub fn Works.apply(edit self, event: Event) {
       edit waiting = @waiting.get(reading.pot) else fail Mismatch.not_waiting
       waiting.moisture = reading.moisture_percent
     }
-    :push_ordered(push) => @order_push(push)
+    :push_ordered(push) => {
+      campaign = @campaign_after(push.pots)
+      @order_push(push)
+      @campaign = campaign
+    }
     :pushed => _ = @tunnel.confirm_push()
     :withdrawn(withdrawn) => {
       if not @waiting.has(withdrawn.pot) { fail Mismatch.not_waiting }
@@ -284,7 +308,11 @@ pub fn Works.apply(edit self, event: Event) {
 
 // The worker may have been stopped for weeks, so the waiting pots have to be checked again.
 fn Works.start(edit self, kiln: Kiln) {
-  if kiln != @tunnel.kiln { @tunnel.change_kiln(kiln) }
+  if kiln != @tunnel.kiln {
+    @tunnel.change_kiln(kiln)
+    @campaign = none
+  }
+
   for _, edit waiting in @waiting {
     waiting.moisture = none
     if kiln.misfit(waiting.pot) is none { waiting.has_joined = true }

@@ -145,3 +145,59 @@ test "an empty tunnel takes the oldest ready pot, however long its hold" {
   works.take_in([thick("a"), thin("b")])
   expect works.push(10) == "- - - - a - - - - b"
 }
+
+// A thick pot that leaves room for a light one, but not for another like itself.
+fn vat(id: PotId) -> Pot { Pot { ..thick(id), weight_kg: 60 } }
+
+// Pot a has just started a campaign, with b and c. The thin pot t is older than those, and due.
+fn in_campaign() -> Works {
+  var works = busy([0, 2])
+  works.take_in([vat("a")])
+  _ = works.push(2)
+  works.take_in([thin("t"), vat("b"), vat("c")])
+  expect works.push() == "a"
+  works
+}
+
+test "later arrivals fill a campaign's spare room, but don't join it" {
+  var works = in_campaign()
+  works.take_in([vat("d"), thick("e")])
+  expect works.push(4) == "b+e c t d"
+}
+
+test "a campaign has the pots that were damp when it started" {
+  var works = busy([0, 1])
+  works.take_in([vat("a"), thin("s", 100), thin("t", 100)])
+  works.take_in([vat("b")], 3.0)
+  expect works.push(2) == "s a"
+  works.apply(reading("b", 1.0))
+  expect works.push(2) == "b t"
+}
+
+test "a band with no hold has no campaigns" {
+  var works = busy([1, 0])
+  works.take_in([vat("a"), thin("t"), vat("b")])
+  expect works.push(3) == "a t b"
+}
+
+test "a campaign ends at the first push that takes none of its pots" {
+  var works = in_campaign()
+  works.apply(order([]))
+  works.apply(:pushed)
+  expect works.push(3) == "t b c"
+}
+
+test "a pot that's withdrawn and added again has left its campaign" {
+  var works = in_campaign()
+  works.apply(:withdrawn(Withdrawn { pot: "b" }))
+  works.take_in([vat("b")])
+  expect works.push(3) == "c t b"
+}
+
+test "a campaign outlasts a restart, but not new holds" {
+  var works = in_campaign()
+  (kiln, expected) = each((holding([0, 2]), "b c t"), (holding([0, 1]), "t b c"))
+  works.apply(:started(kiln))
+  for id in ["t", "b", "c"] { works.apply(reading(id, 1.0)) }
+  expect works.push(3) == expected
+}
