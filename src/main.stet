@@ -11,11 +11,13 @@ import ./folder { Folder }
 import ./intake
 import ./journal
 import ./meter { Meter }
+import ./plan
 import ./pots { Positive, Pot, PotId, Weight }
 import ./pusher { Pusher }
 import ./reports
 import ./waiting_line
 import ./worker
+import ./works { Works }
 
 // The worker has one way to remove a ticket, and one to send an order, and each comes after the
 // journal. Only a withdrawal takes a ticket away unrecorded.
@@ -32,6 +34,7 @@ type Command =
   | withdraw(folder: cli.File, pot: PotId)  // take a pot out of the waiting line
   | drain(folder: cli.File)  // tell the worker to empty the tunnel and stop
   | status(folder: cli.File)  // show what's in the tunnel and what's waiting
+  | plan(folder: cli.File)  // show every push that's to come
   | history(folder: cli.File, pot: PotId)  // show a pot's firing history
 
 data Sizes {
@@ -66,11 +69,21 @@ fn drain(folder: Folder) {
   Console.print("Drain requested. If no worker is running, it begins when one is started.")
 }
 
-fn status(folder: Folder) {
-  works = journal.replay(io.open(folder.journal()), (_, _) => {})
+fn read_works(folder: Folder) -> Works {
+  journal.replay(io.open(folder.journal()), (_, _) => {})
     else fail error.other("the journal is empty")
+}
+
+fn status(folder: Folder) {
+  works = read_works(folder)
   if folder.is_drain_requested() { Console.print("draining") }
   for line in reports.status(works) { Console.print(line) }
+}
+
+fn show_plan(folder: Folder) {
+  // This comes first, since a drain may end, and clear its request, while a long journal is read.
+  is_draining = folder.is_drain_requested()
+  for line in reports.plan(plan.pushes(read_works(folder), is_draining)) { Console.print(line) }
 }
 
 fn history(folder: Folder, id: PotId) {
@@ -86,6 +99,7 @@ fn carry_out(command: Command) {
     :withdraw(top, id) => withdraw(Folder { top: top.path() }, id)
     :drain(top) => drain(Folder { top: top.path() })
     :status(top) => status(Folder { top: top.path() })
+    :plan(top) => show_plan(Folder { top: top.path() })
     :history(top, id) => history(Folder { top: top.path() }, id)
   }
 }

@@ -1286,3 +1286,181 @@ test "a campaign goes on after a crash, and ends with a drain's empty car" with 
     expect Peers.train() == "a b - - - - t - - - - c - - - -"
   })
 }
+
+// The settings of the kiln that the plans below are for, which has three bands and two positions.
+fn plan_kiln_json(holds: Str?) -> Text {
+  settings = `{"car_weight_kg":400,"car_floor_cm2":20000,"max_moisture_percent":2,`
+    + `"recheck_seconds":3600,"gather_seconds":600,"wall_bands_mm":[15,25,40],"zones":[`
+    + `{"name":"warm","positions":1,"seconds":[60,90,120]},`
+    + `{"name":"fire","positions":1,"seconds":[30,45,180]}]}`
+  if holds is some(list) { with_holds(settings, list) } else { settings }
+}
+
+fn start_with(holds: Str?) -> List<Text> { [`{"type":"started",` + plan_kiln_json(holds)[1..]] }
+
+// These pots arrive and pass. A car takes two thin ones, or three thick ones.
+fn thin_pots(ids: Str) -> List<Text> {
+  ids.words().list().flat_map(id => [arrived(id, "10", 10000, 10), checked(id)])
+}
+
+fn thick_pots(ids: Str) -> List<Text> {
+  ids.words().list().flat_map(id => [arrived(id, "80", 6400, 35), checked(id)])
+}
+
+fn middling_pot(id: Str) -> List<Text> { [arrived(id, "20", 2500, 20), checked(id)] }
+fn passes(ids: Str) -> List<Text> { ids.words().map(id => checked(id)) }
+
+fn push_of(ids: List<Text>, stood_seconds: Int = 600) -> List<Text> {
+  [ordered(ids, stood_seconds), `{"type":"pushed"}`]
+}
+
+// Returns the plan for a journal of these events. It ignores kiln.json, which is for another kiln.
+fn plan_after(events: [Text]) -> Text {
+  journal = journal_text(events)
+  write_file("w/journal", journal)
+  ended = run_command("plan w")
+  expect ended.exit_code == 0 and ended.stderr == "" and read_file("w/journal") == journal
+  ended.stdout.trim_suffix("\n")
+}
+
+test "with no holds, the plan loads the oldest ready pot first" with scenarios {
+  with_works(() => {
+    events = start_with(none)
+      + thin_pots("jar")
+      + push_of(["jar"])
+      + thick_pots("urn")
+      + thin_pots("a b c")
+      + thick_pots("vat")
+      + [arrived("damp", "10", 10000, 10), checked("damp", 5), arrived("new", "10", 10000, 10)]
+    expect plan_after(events) == """
+      push 2 after 1m0s: in urn vat; out none
+      push 3 after 3m0s: in a b; out jar
+      push 4 after 6m0s: in c; out urn vat
+      push 5 after 7m0s: in none; out a b
+      push 6 after 7m30s: in none; out c
+      """
+  })
+}
+
+test "the plan starts a campaign when a held pot comes due" with scenarios {
+  with_works(() => {
+    events = start_with("[0,0,2]")
+      + thin_pots("jar")
+      + push_of(["jar"])
+      + thick_pots("u1")
+      + thin_pots("a b")
+      + push_of(["a", "b"], 60)
+      + thin_pots("c d e f")
+      + thick_pots("u2 u3 u4")
+    expect plan_after(events) == """
+      push 3 after 1m0s: in c d; out jar
+      push 4 after 2m0s: in u1 u2 u3; out a b
+      push 5 after 4m0s: in u4; out c d
+      push 6 after 7m0s: in e f; out u1 u2 u3
+      push 7 after 10m0s: in none; out u4
+      push 8 after 10m30s: in none; out e f
+      """
+  })
+}
+
+test "the plan has empty cars until a pot is due or the tunnel is empty" with scenarios {
+  with_works(() => {
+    events = start_with("[0,9,4]")
+      + thin_pots("jar")
+      + push_of(["jar"])
+      + middling_pot("bowl")
+      + thick_pots("urn")
+    expect plan_after(events) == """
+      push 2 after 1m0s: in none; out none
+      push 3 after 1m30s: in none; out jar
+      push 4 after 1m30s: in bowl; out none
+      push 5 after 3m0s: in none; out none
+      push 6 after 3m45s: in urn; out bowl
+      push 7 after 5m45s: in none; out none
+      push 8 after 8m45s: in none; out urn
+      """
+  })
+}
+
+// The worker was restarted in a campaign, and has ordered its second car.
+fn in_mid_campaign() -> List<Text> {
+  start_with("[0,0,9]")
+    + thick_pots("u1 u2 u3 u4 u5 u6 u7")
+    + push_of(["u1", "u2", "u3"])
+    + thin_pots("a")
+    + thick_pots("v1 v2 v3")
+    + start_with("[0,0,9]")
+    + passes("u4 u5 u6 u7 a v1 v2 v3")
+    + [ordered(["u4", "u5", "u6"], 120)]
+}
+
+test "the plan begins with an ordered push, and carries on its campaign" with scenarios {
+  with_works(() => {
+    expect plan_after(in_mid_campaign()) == """
+      push 2 after 0s: in u4 u5 u6; out none
+      push 3 after 3m0s: in u7 v1 v2; out u1 u2 u3
+      push 4 after 6m0s: in a; out u4 u5 u6
+      push 5 after 9m0s: in none; out u7 v1 v2
+      push 6 after 9m30s: in none; out a
+      push 7 after 9m30s: in v3; out none
+      push 8 after 11m30s: in none; out none
+      push 9 after 14m30s: in none; out v3
+      """
+  })
+}
+
+test "a drain's plan has empty cars, and ends at an empty tunnel" with scenarios {
+  with_works(() => {
+    write_file("w/drain", "")
+    expect plan_after(in_mid_campaign()) == """
+      push 2 after 0s: in u4 u5 u6; out none
+      push 3 after 3m0s: in none; out u1 u2 u3
+      push 4 after 6m0s: in none; out u4 u5 u6
+      """
+    expect plan_after(start_with(none) + thin_pots("a")) == "nothing to push"
+  })
+}
+
+test "the plan follows new holds, and a pot that was withdrawn and added again" with scenarios {
+  with_works(() => {
+    events = start_with("[0,9,9]")
+      + thick_pots("u1 u2 u3 u4")
+      + middling_pot("bowl")
+      + push_of(["u1", "u2", "u3"])
+      + [`{"type":"withdrawn","pot":"bowl"}`]
+      + middling_pot("bowl")
+      + start_with("[0,9,9]")
+      + start_with("[0,2,3]")
+      + passes("u4 bowl")
+    expect plan_after(events) == """
+      push 2 after 2m0s: in none; out none
+      push 3 after 5m0s: in none; out u1 u2 u3
+      push 4 after 5m0s: in u4; out none
+      push 5 after 7m0s: in bowl; out none
+      push 6 after 10m0s: in none; out u4
+      push 7 after 10m45s: in none; out bowl
+      """
+  })
+}
+
+test "there's nothing to push for pots that are damp, unchecked or unread" with scenarios {
+  with_works(() => {
+    deliver("late")
+    events = start_with("[0,100,200]") + [
+      arrived("damp", "80", 6400, 35),
+      `{"type":"checked","pot":"damp","moisture_percent":2.1}`,
+      arrived("new", "10", 10000, 10),
+    ]
+    expect plan_after(events) == "nothing to push"
+  })
+}
+
+test "plan fails if the journal is missing, empty or damaged" with scenarios {
+  with_works(() => {
+    expect run_command("plan w") == refusal(`"w/journal": no such file or folder`)
+    write_file("w/journal", "")
+    expect run_command("plan w") == refusal("the journal is empty")
+    write_file("w/journal", "nonsense\n" + journal_text(start_with(none)))
+    expect run_command("plan w") == refusal("line 1 of w/journal is damaged")
+  })
+}

@@ -2,6 +2,7 @@
 import io
 import time { format_duration }
 import ./journal { Entry }
+import ./plan { Push }
 import ./pots { Pot, PotId }
 import ./tunnel { Tunnel }
 import ./works { Works }
@@ -41,6 +42,15 @@ pub fn status(works: Works) -> List<Text> {
   if not misfits.is_empty() { lines.push("doesn't fit: {misfits.join(" ")}") }
   lines.push("fired: {works.loaded.size - on_cars}")
   lines
+}
+
+pub fn plan(pushes: [Push]) -> List<Text> {
+  if pushes.is_empty() { return ["nothing to push"] }
+
+  pushes.map(push => {
+    cars = "in {listed(push.entering, "none")}; out {listed(push.leaving, "none")}"
+    "push {push.number} after {format_duration(push.after)}: {cars}"
+  })
 }
 
 fn listed(ids: [PotId], if_none: Str) -> Text {

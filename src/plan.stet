@@ -1,0 +1,27 @@
+// The pushes that are to come. They're played out on a copy of the works, with the worker's own
+// choice of cars and its own events.
+import ./pots { PotId }
+import ./works { PushOrdered, Works }
+
+// `after` is the sum of the stays that the train needs before this push.
+pub data Push { number: Int, after: Duration, entering: List<PotId>, leaving: List<PotId> }
+
+// Returns every push that the worker will make if no pot arrives, is checked or is withdrawn.
+pub fn pushes(take works: Works, is_draining: Bool) -> List<Push> {
+  var planned = List<Push>(), after = 0s
+  while not works.tunnel.is_empty() or (not is_draining and works.has_ready_pot()) {
+    if works.tunnel.entering is none {
+      pots: List<PotId> = if is_draining { [] } else { works.next_load() }
+      stay = works.tunnel.pace()
+      works.apply(:push_ordered(PushOrdered { pots, stood_seconds: stay }))
+      after += stay
+    }
+
+    order = works.tunnel.open_order() else panic("a push has been ordered")
+    last = works.tunnel.train.last() else panic("a tunnel has a position")
+    planned.push(Push { number: order.number, after, entering: order.pots, leaving: last.ids() })
+    works.apply(:pushed)
+  }
+
+  planned
+}
