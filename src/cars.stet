@@ -1,4 +1,4 @@
-// What a car may carry, and which pots go on the next one.
+// What a car may carry, and how one is filled.
 import ./kiln { Kiln }
 import ./pots { Kilograms, Percent, Pot, PotId }
 
@@ -76,27 +76,4 @@ pub fn is_ready(kiln: Kiln, item: CheckedPot) -> Bool {
   claim result == is_safe(kiln, [item])
 
   kiln.passes(item.moisture) and kiln.misfit(item.pot) is none
-}
-
-// Loads the ready pots of the leader's band, which are given oldest first.
-pub fn next_car(kiln: Kiln, leader: Pot, waiting: [CheckedPot]) -> Car {
-  claim is_safe(kiln, result.load)
-  claim if waiting.first_where(
-    item => is_ready(kiln, item) and kiln.band(item.pot) == kiln.band(leader)
-  ) is some(first) {
-    result.load.has(first)
-  }
-
-  claim every item in result.load { kiln.band(item.pot) == kiln.band(leader) }
-  claim is_drawn_from(result.load, waiting)
-
-  // A pot of the car's band is only left behind if the car couldn't safely take it too.
-  claim every item in waiting {
-    if kiln.band(item.pot) == kiln.band(leader) {
-      result.load.has(item) or not is_safe(kiln, result.load + [item])
-    }
-  }
-
-  band = kiln.band(leader)
-  fill(kiln, waiting.filter(item => kiln.band(item.pot) == band))
 }

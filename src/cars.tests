@@ -1,13 +1,6 @@
-import ./samples { damp, dry, small_kiln, thick, thin }
+import ./samples { damp, dry, small_kiln, thin }
 
-fn loaded(waiting: [CheckedPot], leader: Pot = thin("a")) -> Text {
-  next_car(small_kiln(), leader, waiting).ids().join(" ")
-}
-
-test "the leader chooses the band" {
-  expect loaded([dry(thin("a")), dry(thick("b")), dry(thin("c"))]) == "a c"
-  expect loaded([damp(thin("a")), dry(thick("b")), dry(thin("c"))], thick("b")) == "b"
-}
+fn loaded(offered: [CheckedPot]) -> Text { fill(small_kiln(), offered).ids().join(" ") }
 
 test "a car is empty when nothing is ready" {
   expect loaded([]) == ""
@@ -22,5 +15,5 @@ test "a car is filled to its limits, past pots that don't fit" {
 test "the largest sizes don't overflow" {
   kiln = Kiln { ..small_kiln(), car_floor_cm2: Int.max_value() }
   huge = [dry(thin("a", 1, Int.max_value())), dry(thin("b", 1, Int.max_value()))]
-  expect next_car(kiln, thin("a"), huge).ids() == ["a"]
+  expect fill(kiln, huge).ids() == ["a"]
 }

@@ -78,13 +78,13 @@ pub fn Works.next_load(self) -> List<PotId> {
   // The leader is never passed over, and without one the car is empty.
   claim if @leader() is some(leader) { result.has(leader.id) } else { result.is_empty() }
 
-  // So next_car's claims hold here too: the car has one band, and all of it that fits.
+  // So fill's claims hold here too: the car has one band, and all of it that fits.
   claim if @leader() is some(leader) {
-    result == cars.next_car(@tunnel.kiln, leader, @checked_pots()).load.map(item => item.pot.id)
+    result == cars.fill(@tunnel.kiln, @offer_for(leader)).load.map(item => item.pot.id)
   }
 
   leader = @leader() else return []
-  car = cars.next_car(@tunnel.kiln, leader, @checked_pots())
+  car = cars.fill(@tunnel.kiln, @offer_for(leader))
   ids = car.ids()
   proof readings_match(self, ids, car.load)
   proof safe_load_is_fit(self, ids, car.load)
@@ -131,17 +131,28 @@ fn Works.campaign_after(self, ids: [PotId]) -> Campaign? {
   if @tunnel.kiln.hold(band) > 0 { Campaign { band, arrivals: @arrivals } } else { none }
 }
 
-// Returns the waiting pots that have a reading, oldest first.
-fn Works.checked_pots(self) -> List<CheckedPot> {
+// Returns the pots of the leader's band that have passed, oldest first.
+fn Works.offer_for(self, leader: Pot) -> List<CheckedPot> {
   claim result.all_distinct(item => item.pot.id) and every item in result { @holds(item) }
+  claim every item in result { @tunnel.kiln.band(item.pot) == @tunnel.kiln.band(leader) }
   claim every id, each in @waiting {
-    each.moisture is none or result.any(item => item.pot.id == id)
+    not @is_ready_like(each, leader) or result.any(item => item.pot.id == id)
   }
 
   claim result.first_where(item => cars.is_ready(@tunnel.kiln, item))?.pot
-    == @waiting.values().first_where(each => @is_ready(each))?.pot
+    == @waiting.values().first_where(each => @is_ready_like(each, leader))?.pot
 
-  @waiting.filter_map((_, each) => CheckedPot { pot: each.pot, moisture: try each.moisture })
+  kiln = @tunnel.kiln
+  band = kiln.band(leader)
+  @waiting.filter_map((_, each) => {
+    moisture = try each.moisture
+    if not kiln.passes(moisture) or kiln.band(each.pot) != band { return none }
+    CheckedPot { pot: each.pot, moisture }
+  })
+}
+
+spec fn Works.is_ready_like(self, waiting: WaitingPot, leader: Pot) -> Bool {
+  @is_ready(waiting) and @tunnel.kiln.band(waiting.pot) == @tunnel.kiln.band(leader)
 }
 
 spec fn Works.is_ready(self, waiting: WaitingPot) -> Bool {

@@ -96,9 +96,10 @@ fn busy(holds: List<Hold>) -> Works {
 
 test "with no holds, the oldest dry pot chooses the band" {
   var works = Works(each(small_kiln(), holding([0, 0])))
-  works.take_in([thin("a")], 3.0)
+  (moisture, expected) = each<(Percent, Text)>((2.0, "a+c b+d -"), (2.1, "b+d c -"))
+  works.take_in([thin("a")], moisture)
   works.take_in([thick("b"), thin("c"), thick("d")])
-  expect works.push(3) == "b+d c -"
+  expect works.push(3) == expected
 }
 
 test "a held pot lets later ones by until it's due, and then takes its band along" {
