@@ -1464,3 +1464,64 @@ test "plan fails if the journal is missing, empty or damaged" with scenarios {
     expect run_command("plan w") == refusal("line 1 of w/journal is damaged")
   })
 }
+
+type ShortHold = Int where 0 <= it <= 8
+
+// Builds the kiln, with a hold for each of its bands.
+fn build_with_holds(kiln: RealKiln, holds: [ShortHold; 3]) {
+  build(kiln)
+  add_holds("{holds[..kiln.walls_mm.size]}")
+}
+
+test "if nothing else happens, the worker orders just the cars that plan printed" (
+  layout: KilnPlan,
+  holds: [ShortHold; 3],
+  pots: [(PotPlan, HalfSeconds); 6],
+  is_draining: Bool,
+) with scenarios {
+  set_time_limit(120s)
+  sim.set_max_delay(0ms)
+  with_works(() => {
+    kiln = layout.kiln()
+    build_with_holds(kiln, holds)
+    _ = start_command("run w")
+    for index, (pot, pause) in pots {
+      wait(500ms * pause)
+      deliver("p{index}", RealPot { ..pot.pot(kiln), damp_checks: 1000 * Int(pot.is_damp) })
+    }
+
+    wait(1.1s)
+    if is_draining { expect run_command("drain w").exit_code == 0 }
+    earlier = (read_file("w/journal") else "").count(`"type":"pushed"`)
+    planned = run_command("plan w").stdout.lines().filter_map(line => {
+      (push, rest) = line.cut_text(" after ")
+      "{push}:{try (try rest).cut(':').1}"
+    })
+
+    // The last wait is longer than any stay, so a push that wasn't planned would show.
+    expect becomes_true(10m, () => Peers.cars.size >= earlier + planned.size)
+    wait(15s)
+
+    var made = List<Text>()
+    for index in earlier..Peers.cars.size {
+      (entering, leaving) = (Peers.car_in_words(index), Peers.car_in_words(index - kiln.length()))
+      made.push("push {index + 1}: in {entering}; out {leaving}")
+    }
+
+    expect made == planned and Peers.is_empty() and Peers.longest_delay <= 10ms
+    expect is_draining or Peers.entered == Peers.passed
+  })
+}
+
+test "a day's work strands no pot, whatever the holds" (
+  holds: [ShortHold; 3],
+  pots: [PotPlan; 3],
+  steps: Steps,
+) with scenarios {
+  set_time_limit(120s)
+  with_works(() => {
+    build_with_holds(RealKiln {}, holds)
+    for index, pot in pots { deliver("early{index}", pot.pot(Peers.kiln)) }
+    work_a_day(steps)
+  })
+}

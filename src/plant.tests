@@ -21,7 +21,7 @@ pub data RealKiln {
   ],
 }
 
-fn RealKiln.length(self) -> Int { @zones.sum(zone => zone.positions) }
+pub fn RealKiln.length(self) -> Int { @zones.sum(zone => zone.positions) }
 
 fn RealKiln.band(self, pot: RealPot) -> Int { @walls_mm.count(wall => wall < pot.wall_mm) }
 
@@ -166,6 +166,11 @@ fn Plant.latest_finished(self) -> FakeResponse {
 // Lists the cars that have gone in, as in "a+b c - -", where "-" is an empty one.
 pub fn Plant.train(self) -> Text {
   @cars.map(car => if car.is_empty() { "-" } else { car.join("+") }).join(" ")
+}
+
+// Lists the pots of a car that has gone in. Those that the tunnel began with had none.
+pub fn Plant.car_in_words(self, index: Int) -> Text {
+  if index < 0 or @cars[index].is_empty() { "none" } else { @cars[index].join(" ") }
 }
 
 pub fn Plant.is_empty(self) -> Bool { @inside.all(car => car.is_empty()) }
