@@ -8,6 +8,8 @@ pub data Push { number: Int, after: Duration, entering: List<PotId>, leaving: Li
 
 // Returns every push that the worker will make if no pot arrives, is checked or is withdrawn.
 pub fn pushes(take works: Works, is_draining: Bool) -> List<Push> {
+  claim succeeds  // The rules allow every push that's planned.
+
   var planned = List<Push>(), after = 0s
   while not works.tunnel.is_empty() or (not is_draining and works.has_ready_pot()) {
     if works.tunnel.entering is none {

@@ -12,7 +12,7 @@ pub type Tunnel {
   pub readonly pushes: Int = 0,        // how many have been confirmed
 }
   claim @kiln.is_laid_out_as(@zones)
-  claim @train.size == @zones.size
+  claim @train.size == @zones.size and @pushes >= 0
   claim every zone in @zones { zone.seconds.size == @kiln.wall_bands_mm.size }
   claim every car in @train { is_safe(@kiln, car.load) }
   claim if @entering is some(car) { is_safe(@kiln, car.load) }

@@ -53,9 +53,26 @@ pub type Works {
   claim every _, waiting in @waiting {
     waiting.has_joined or @tunnel.kiln.misfit(waiting.pot) is not none
   }
+  claim every _, waiting in @waiting { 0 <= waiting.earlier_orders <= @tunnel.orders() }
+  claim is_oldest_first(@waiting.values())
+  claim if @campaign is some(campaign) {
+    campaign.arrivals <= @arrivals
+      and campaign.band < @tunnel.kiln.wall_bands_mm.size
+      and @tunnel.kiln.hold(campaign.band) > 0
+  }
   claim every method {
     every id in old @loaded { @loaded.has(id) }
   }
+
+spec fn is_oldest_first(line: [WaitingPot]) -> Bool {
+  every i, earlier in line {
+    every j, later in line {
+      if i < j {
+        earlier.arrival < later.arrival and earlier.earlier_orders <= later.earlier_orders
+      }
+    }
+  }
+}
 
 pub type Mismatch = id_in_use | not_waiting | loaded_twice | wrong_reason
 
@@ -78,6 +95,26 @@ pub fn Works.next_load(self) -> List<PotId> {
   // The leader is never passed over, and without one the car is empty.
   claim if @leader() is some(leader) { result.has(leader.id) } else { result.is_empty() }
 
+  // With no holds, that's the dry pot that has waited longest.
+  claim if @tunnel.kiln.hold_pushes is none
+      and @waiting.values().first_where(each => @is_ready(each)) is some(oldest) {
+    result.has(oldest.pot.id)
+  }
+
+  // Holding strands no pot. While one is ready and due, or the tunnel is empty, the car has a pot.
+  claim every _, each in @waiting {
+    if @is_ready(each) and (@has_waited(each) or @tunnel.is_empty()) { not result.is_empty() }
+  }
+
+  // Nor does a campaign start for a later arrival: the car carries on one, or has a pot as old.
+  claim every _, due in @waiting {
+    if @is_ready(due) and @has_waited(due) {
+      any id, each in @waiting {
+        result.has(id) and (@is_in_campaign(each) or each.arrival <= due.arrival)
+      }
+    }
+  }
+
   // So fill's claims hold here too: the car has one band, and all of it that fits.
   claim if @leader() is some(leader) {
     result == cars.fill(@tunnel.kiln, @offer_for(leader)).load.map(item => item.pot.id)
@@ -92,16 +129,33 @@ pub fn Works.next_load(self) -> List<PotId> {
 }
 
 // Whether any pot is ready, even one that's held.
-pub fn Works.has_ready_pot(self) -> Bool { @oldest_ready(_ => true) is not none }
+pub fn Works.has_ready_pot(self) -> Bool {
+  claim result == @waiting.values().any(each => @is_ready(each))
+
+  @oldest_ready(_ => true) is not none
+}
 
 // Returns the pot that decides the next car's band.
 fn Works.leader(self) -> Pot? {
+  spec line = @waiting.values()
+  spec in_campaign = line.first_where(each => @is_ready(each) and @is_in_campaign(each))
+  spec due = line.first_where(each => @is_ready(each) and @has_waited(each))
+  spec oldest = line.first_where(each => @is_ready(each))
+  claim result == (in_campaign else due else if @tunnel.is_empty() { oldest } else { none })?.pot
+
+  // No older pot of its band is ready, so it's the first onto the car.
+  claim if result is some(pot) {
+    line.first_where(each => @is_ready_like(each, pot))?.pot == pot
+  }
+
   if @oldest_ready(each => @is_in_campaign(each)) is some(pot) { return pot }
   if @oldest_ready(each => @is_due(each)) is some(pot) { return pot }
   if @tunnel.is_empty() { @oldest_ready(_ => true) } else { none }
 }
 
 fn Works.oldest_ready(self, is_wanted: fn(WaitingPot) -> Bool) -> Pot? {
+  claim result == @waiting.values().first_where(each => @is_ready(each) and is_wanted(each))?.pot
+
   kiln = @tunnel.kiln
   for _, each in @waiting {
     has_passed = each.moisture is some(moisture) and kiln.passes(moisture)
@@ -124,6 +178,15 @@ fn Works.is_in_campaign(self, waiting: WaitingPot) -> Bool {
 
 // Returns the campaign that runs once these pots are ordered in. The journal has no line for it.
 fn Works.campaign_after(self, ids: [PotId]) -> Campaign? {
+  // A campaign that has a pot on the car goes on. A new one has all of its band's waiting pots.
+  claim if @carries_on_campaign(ids) {
+    result == @campaign
+  } else {
+    every _, each in @waiting {
+      Works { ..self, campaign: result }.is_in_campaign(each) == @starts_campaign_for(ids, each.pot)
+    }
+  }
+
   if ids.any(id => @waiting.get(id) is some(each) and @is_in_campaign(each)) { return @campaign }
 
   first = try @waiting.get(try ids.first())
@@ -149,6 +212,28 @@ fn Works.offer_for(self, leader: Pot) -> List<CheckedPot> {
     if not kiln.passes(moisture) or kiln.band(each.pot) != band { return none }
     CheckedPot { pot: each.pot, moisture }
   })
+}
+
+// Whether its band's hold of pushes have been ordered since the pot arrived.
+spec fn Works.has_waited(self, waiting: WaitingPot) -> Bool {
+  @tunnel.kiln.hold_pushes is not some(holds)
+    or (@tunnel.kiln.band(waiting.pot) is some(band)
+      and waiting.earlier_orders + holds[band]
+        <= @tunnel.pushes + Int(@tunnel.entering is not none))
+}
+
+spec fn Works.carries_on_campaign(self, ids: [PotId]) -> Bool {
+  any id, each in @waiting { ids.has(id) and @is_in_campaign(each) }
+}
+
+// Whether a car with these pots is of this pot's band, and that has a hold.
+spec fn Works.starts_campaign_for(self, ids: [PotId], pot: Pot) -> Bool {
+  ids.first() is some(id)
+    and @waiting.get(id) is some(first)
+    and @tunnel.kiln.band(first.pot) is some(band)
+    and @tunnel.kiln.band(pot) == band
+    and @tunnel.kiln.hold_pushes is some(holds)
+    and holds[band] > 0
 }
 
 spec fn Works.is_ready_like(self, waiting: WaitingPot, leader: Pot) -> Bool {
@@ -231,6 +316,23 @@ pub fn Works.apply(edit self, event: Event) {
   claim every id, waiting in @waiting {
     waiting.arrival == ((old @waiting).get(id)?.arrival else old @arrivals)
   }
+
+  // Each order counts towards every waiting pot's hold, and only a new arrival starts from nothing.
+  claim @tunnel.orders() == (old @tunnel).orders() + Int(succeeds and event is :push_ordered(_))
+  claim every id, waiting in @waiting {
+    waiting.earlier_orders == ((old @waiting).get(id)?.earlier_orders else @tunnel.orders())
+  }
+
+  // Only an order or new settings start or end a campaign, and a later arrival doesn't join it.
+  claim if succeeds {
+    match event {
+      :push_ordered(push) => @campaign == (old self).campaign_after(push.pots)
+      :started(kiln) if kiln != old @tunnel.kiln => @campaign is none
+      else => @campaign == old @campaign
+    }
+  }
+
+  claim if succeeds and event is :arrived(pot) { not @is_in_campaign(@waiting[pot.id]) }
 
   // The waiting pots keep their order, and a new one goes to the back.
   claim if succeeds and event is :arrived(pot) {
