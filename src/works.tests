@@ -1,4 +1,4 @@
-import ./kiln { Hold }
+import ./kiln { Hold, Zone }
 import ./samples { small_kiln, thick, thin }
 
 fn reading(pot: PotId, moisture_percent: Percent) -> Event {
@@ -201,4 +201,38 @@ test "a campaign outlasts a restart, but not new holds" {
   works.apply(:started(kiln))
   for id in ["t", "b", "c"] { works.apply(reading(id, 1.0)) }
   expect works.push(3) == expected
+}
+
+// Runs README.md's month, in which a pot arrives every 144 seconds and every 50th is thick. Returns
+// how many are fired, and the most hours that a thin and a thick one took from arriving to leaving.
+fn month(hold: Hold) -> (Int, Int, Int) {
+  zones: List<Zone> = [Zone { name: "fire", positions: 40, seconds: [10m, 20m] }]
+  var works = Works(Kiln { ..holding([0, hold]), zones })
+  var now = 0s, fired = 0, longest = [0s, 0s]
+  while now < 30 * 24h {
+    while 144s * works.arrivals <= now {
+      id: PotId = "{works.arrivals}"
+      works.take_in([
+        Pot { ..thin(id, 20), wall_mm: if works.arrivals % 50 == 49 { 16 } else { 15 } },
+      ])
+    }
+
+    for item in works.tunnel.train[39].load {
+      number = item.pot.id.to_int() else panic("the id is a number")
+      edit most = longest[Int(number % 50 == 49)]
+      most = max(most, now - 144s * number)
+      fired += 1
+    }
+
+    _ = works.push()
+    now += works.tunnel.pace()
+  }
+
+  (fired, longest[0].round_up(1h) / 1h, longest[1].round_up(1h) / 1h)
+}
+
+test "holds pay off in a busy month, as README.md's table says" {
+  set_time_limit(120s)
+  expect [0, 40, 100, 200, 400].map(hold => month(hold))
+    == [(11758, 251, 251), (16641, 56, 55), (16777, 55, 54), (17465, 24, 54), (17737, 16, 87)]
 }
