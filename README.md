@@ -74,7 +74,7 @@ Here is a month of 18,000 pots that arrive evenly, with every 50th thick and fiv
 | `[0, 200]` | 17,465 | 24 h | 54 h |
 | `[0, 400]` | 17,737 | 16 h | 87 h |
 
-Up to 200, the hold costs thick pots nothing here, since it shortens the line that they stand in. Beyond that they pay for it. In a kiln that keeps up without holds, a hold only makes them later.
+Up to 200, the hold costs thick pots nothing here, since it shortens the line that they stand in. Beyond that they pay for it. In a kiln that keeps up without holds, there's no line to shorten, so expect a hold to make them later.
 
 ## The plan
 `plan FOLDER` prints every push that's to come if no pot arrives, is checked or is withdrawn, until the tunnel is empty and no ready pot is left. A pot comes out at the push that lists it after `out`:

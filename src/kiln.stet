@@ -80,6 +80,15 @@ pub fn Kiln.hold(self, band: Size) -> Hold {
 
 // Whether these settings are the same, apart from their holds, which don't affect a loaded pot.
 pub fn Kiln.fires_like(self, other: Kiln) -> Bool {
+  claim result
+    == (@car_weight_kg == other.car_weight_kg
+      and @car_floor_cm2 == other.car_floor_cm2
+      and @max_moisture_percent == other.max_moisture_percent
+      and @recheck_seconds == other.recheck_seconds
+      and @gather_seconds == other.gather_seconds
+      and @wall_bands_mm == other.wall_bands_mm
+      and @zones == other.zones)
+
   Kiln { ..self, hold_pushes: none } == Kiln { ..other, hold_pushes: none }
 }
 
