@@ -421,6 +421,9 @@ pub fn Works.apply(edit self, event: Event) {
 
 // The worker may have been stopped for weeks, so the waiting pots have to be checked again.
 fn Works.start(edit self, kiln: Kiln) {
+  claim succeeds == (old self).allows(:started(kiln))
+  claim if fails { identical(self, old self) }
+
   if kiln != @tunnel.kiln {
     @tunnel.change_kiln(kiln)
     @campaign = none
