@@ -1490,8 +1490,12 @@ test "if nothing else happens, the worker orders just the cars that plan printed
       deliver("p{index}", RealPot { ..pot.pot(kiln), damp_checks: 1000 * Int(pot.is_damp) })
     }
 
-    wait(1.1s)
-    if is_draining { expect run_command("drain w").exit_code == 0 }
+    wait(2.1s)  // The worker may take two seconds to see a ticket.
+    expect read_file("w/inbox/p5.json") is none and listed_as("to be checked").is_empty()
+
+    // The drain command takes a moment, in which a drain of an empty tunnel could be over.
+    if is_draining { write_file("w/drain", "") }
+    stays_begun = Peers.cars.size
     earlier = (read_file("w/journal") else "").count(`"type":"pushed"`)
     planned = run_command("plan w").stdout.lines().filter_map(line => {
       (push, rest) = line.cut_text(" after ")
@@ -1508,8 +1512,13 @@ test "if nothing else happens, the worker orders just the cars that plan printed
       made.push("push {index + 1}: in {entering}; out {leaving}")
     }
 
-    expect made == planned and Peers.is_empty() and Peers.longest_delay <= 10ms
+    expect made == planned and Peers.is_empty()
     expect is_draining or Peers.entered == Peers.passed
+
+    // A stay that began before the tickets were all in may be longer by the writing of a batch.
+    expect Peers.delays.all(
+      (number, delay) => delay <= if number - 1 <= stays_begun { 250ms } else { 10ms }
+    )
   })
 }
 

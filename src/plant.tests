@@ -66,10 +66,11 @@ pub shared type Plant {
   pub entered: Set<Text> = Set(),
   pub withdrawals: Map<Text, Int> = Map(),
   pub moves: Map<Text, Int> = Map(),  // how many positions each pot has left
-  pub cars: List<List<Text>> = [],    // every car that has gone in, oldest first
+  pub cars: List<List<Text>> = [],  // every car that has gone in, oldest first
   pub inside: List<List<Text>> = [],  // those that haven't come out, from the entrance
-  pub stays: List<Duration> = [],     // how long the train stood between pushes
-  pub longest_delay: Duration = 0s,   // the most that a train with pots stood beyond their needs
+  pub stays: List<Duration> = [],  // how long the train stood between pushes
+  pub longest_delay: Duration = 0s,  // the most that a train with pots stood beyond their needs
+  pub delays: Map<Int, Duration> = Map(),  // the same for each push, by its number
   pub push_time: Duration = 0s,
   pub search_time: Duration = 0s,  // how long the meter takes to say that a pot is missing
   pub searched_for: Set<Text> = Set(),
@@ -139,6 +140,7 @@ fn Plant.push(edit self, take car: List<Text>) {
   if needs.max() is some(longest) {
     expect stood >= longest
     @longest_delay = max(@longest_delay, stood - longest)
+    @delays[@cars.size + 1] = stood - longest
   }
 
   expect not (car.is_empty() and @is_empty())  // A tunnel with no pots rests.
