@@ -1,7 +1,7 @@
 # Notes
 
 ## Open questions
-None.
+- Should a rushed pot also go first at the meter? For now it doesn't, since a rush only names the order of loading. It can't go in without a pass, so after a restart it waits for its new check in order of arrival, and older pots may go in meanwhile.
 
 ## Rules that must always hold
 1. The train never moves until every pot has had the time that it needs where it stands.
@@ -14,6 +14,8 @@ None.
 8. A pot that has joined the line leaves it only on a car or because I withdrew it.
 9. Holding never strands a pot. While a ready pot is due, no campaign starts for a later arrival, and no car goes in empty except for a drain or new settings.
 10. If nothing else happens, the worker orders exactly the cars that `plan` printed.
+11. Once `rush` has exited 0, no crash forgets it.
+12. A rush never takes away another pot's place among the unrushed, or its count towards its hold.
 
 ## Other rules
 - There's no maximum time in a zone. Thin pots wait as long as the thick ones that share the tunnel, and no empty cars are put in to keep them apart.
@@ -27,15 +29,20 @@ None.
 - `withdraw` removes every ticket in the inbox that has the pot's id, whatever its name and sizes, and `inbox/POT.json` if that's malformed. It fails if it can't tell what a ticket holds.
 - A withdrawn pot's id is free. The new pot goes to the back of the line and needs a reading that was asked for after it arrived. Its history follows the old one's.
 - `withdraw` refuses with exit 1 and changes nothing if the pot is "on a car" (even if that push is only ordered), "fired" or else "not waiting". If it meets a push, one wins, and the exit code says which.
+- `rush` marks any waiting pot, and prints `rushed: POT`. Like `withdraw`, it works whether the worker is feeding, draining or stopped, answers within five seconds, and refuses a pot that's "on a car", "fired" or else "not waiting". A pot whose ticket is unread isn't waiting. Rushing a pot again prints the same and changes nothing.
+- A rush lasts until its pot is on a car or withdrawn, through restarts and new settings. It also ends if the pot never fitted and is turned away, which a crash can delay. A pot that's added again isn't rushed.
+- A rushed pot that's damp, unchecked or doesn't fit keeps its rush and holds up no other. No rushed pot is loaded during a drain, or while the tunnel is emptied for new settings. A rush cuts short neither a stay nor `gather_seconds`.
+- `status` lists rushed pots where it would anyway, and also, in the order that they were rushed, on a line `rushed:` just before `ready:`, which is left out if there are none. The pot's history says `rushed`, once.
 - After a restart, the train's present stay begins again, since the date can't be trusted to say how long it has stood.
 - A stay is timed from when the pusher confirms that the push has finished.
 - While there are pots in the tunnel, a push never waits for a full car or for a hold. When the tunnel empties with pots ready, the next car goes in within `gather_seconds`.
 - `hold_pushes` has a whole number of 0 or more for each band. Left out, all are 0, and the journal's `started` line leaves it out too. Any other list, even `[]` or `null`, is refused by name.
 - A waiting pot is due once its band's hold of pushes have been ordered since it arrived. Empty cars count, and so do pushes while it was damp or didn't fit, but not one that was already under way. Only withdrawing and adding it begins the count again. `status` lists a held pot as ready.
-- The next car is led by the oldest ready pot of the running campaign, or else the oldest ready pot that's due, or else, if the tunnel has no pots, the oldest ready pot. It's filled, oldest first, with ready pots of the leader's band, due or not. With no leader it's empty.
-- A car that no campaign leads starts one if its band's hold is above 0. The campaign is that band's pots that are waiting then, ready or not. Later arrivals may fill its cars, but don't join it.
-- A campaign ends at the first push that takes none of its pots, and when any setting changes. It outlasts a restart, but its pots need new passes, so it ends if none has one by the next push.
-- `plan` prints every push that's to come if no pot arrives, is checked or is withdrawn, until the tunnel is empty and no ready pot is left, or else `nothing to push`. During a drain its cars are empty, and it ends at an empty tunnel. Its times add up the stays that the train needs, from the whole of its present stay, and a push that's already ordered comes after `0s`.
+- The next car is led by the ready pot that was rushed first, or else the oldest ready pot of the running campaign, or else the oldest ready pot that's due, or else, if the tunnel has no pots, the oldest ready pot. It's filled with ready pots of the leader's band, due or not: the rushed ones in the order that they were rushed, and then the rest, oldest first. One with no room is left for a later car. With no leader it's empty.
+- A car that a rushed pot leads neither starts nor ends a campaign, and counts towards holds like any other.
+- Any other car that no campaign leads starts one if its band's hold is above 0. The campaign is that band's pots that are waiting then, ready or not. Later arrivals may fill its cars, but don't join it.
+- A campaign ends at the first push that takes none of its pots and isn't led by a rushed pot, and when any setting changes. It outlasts a restart, but its pots need new passes, so it ends if none has one by the next push that no rushed pot leads.
+- `plan` prints every push that's to come if no pot arrives, is checked, is rushed or is withdrawn, until the tunnel is empty and no ready pot is left, or else `nothing to push`. During a drain its cars are empty, and it ends at an empty tunnel. Its times add up the stays that the train needs, from the whole of its present stay, and a push that's already ordered comes after `0s`.
 - Like `status`, `plan` goes by the journal's settings and readings, changes nothing, needs no worker, and fails if the journal is missing, empty or damaged. It takes under five seconds with 5,000 pots ready.
 - A push that was ordered before a drain was asked for still goes in, with its pots.
 - A drain outlasts a restart. Pots and tickets that it leaves are taken up by the next run. Removing the file `drain` calls it off.
@@ -45,7 +52,7 @@ None.
 - A waiting pot that new settings don't fit keeps its place. It isn't checked or loaded until they fit it again, and holds up no other. `status` lists such pots, oldest first, only on a line `doesn't fit:` just before `fired:`, which is left out if there are none.
 - Unless its pot is turned away or withdrawn, an id is used only once. It has 1 to 200 letters, digits, `-` or `_`. A ticket that exactly repeats a waiting pot's is dropped.
 - `add` exits 1, says "already" and leaves no ticket if the id is waiting, on a car or fired, or if `inbox/ID.json` is unread. An exact repeat of a waiting pot exits 0 and changes nothing. It works with no journal, and fails with a damaged one. It doesn't look into unread tickets with other names.
-- `add` and `withdraw` take turns at the journal with the worker, so they need leave to write it. The train stands while a command is frozen in its turn. If the worker is, `add` waits, and `withdraw` fails with "busy" and changes nothing.
+- `add`, `withdraw` and `rush` take turns at the journal with the worker, so they need leave to write it. The train stands while a command is frozen in its turn. If the worker is, `add` waits, and the other two fail with "busy" and change nothing.
 - A ticket that's malformed, is over 1 MiB, is a link or a pipe, or reuses an id is moved to `rejected/`, and the log says why. If its name is taken there, it gets a number, as in `a.json.2`. Only files named `*.json` are tickets.
 - Weights have at most three decimal places. Floor space and walls are whole numbers.
 - The worker stops if it can't write the journal, and won't start if the journal is damaged before its last line or another worker has it.
