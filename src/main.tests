@@ -1534,3 +1534,23 @@ test "a day's work strands no pot, whatever the holds" (
     work_a_day(steps)
   })
 }
+
+test "status and history show which pots are rushed" with scenarios {
+  with_works(() => {
+    events = start_with(none)
+      + thin_pots("a b")
+      + [arrived("damp", "10", 10000, 10), checked("damp", 5)]
+      + [`{"type":"rushed","pot":"damp"}`, `{"type":"rushed","pot":"b"}`]
+    write_file("w/journal", journal_text(events))
+    expect run_command("status w").stdout.trim_end() == """
+      position 1, warm: empty
+      position 2, fire: empty
+      rushed: damp b
+      ready: a b
+      too damp: damp
+      to be checked: none
+      fired: 0
+      """
+    expect story_of("b") == story_of("a") + ["rushed"]
+  })
+}

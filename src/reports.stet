@@ -36,6 +36,7 @@ pub fn status(works: Works) -> List<Text> {
   }
 
   on_cars = tunnel.train.sum(car => car.load.size) + (tunnel.entering?.load.size else 0)
+  if not works.rushed.is_empty() { lines.push("rushed: {works.rushed.keys().join(" ")}") }
   lines.push("ready: {listed(dry, "none")}")
   lines.push("too damp: {listed(damp, "none")}")
   lines.push("to be checked: {listed(unchecked, "none")}")
@@ -81,6 +82,7 @@ fn Story.follow(edit self, entry: Entry, tunnel: Tunnel) {
     }
     :turned_away(away) => if away.pot == @id { @tell(entry, "turned away: {away.reason.text}") }
     :withdrawn(withdrawn) => if withdrawn.pot == @id { @tell(entry, "withdrawn") }
+    :rushed(rushed) => if rushed.pot == @id { @tell(entry, "rushed") }
     :checked(reading) => if reading.pot == @id {
       verdict = if tunnel.kiln.passes(reading.moisture_percent) { "passed" } else { "too damp" }
       @tell(entry, "moisture {reading.moisture_percent}%: {verdict}")

@@ -16,9 +16,11 @@ pub type Event =
   | push_ordered(PushOrdered)
   | pushed
   | withdrawn(Withdrawn)
+  | rushed(Rushed)
 
 pub data TurnedAway { pot: PotId, reason: Misfit }
 pub data Withdrawn { pot: PotId }
+pub data Rushed { pot: PotId }
 pub data Reading { pot: PotId, moisture_percent: Percent }
 pub data PushOrdered { pots: List<PotId>, stood_seconds: Wait }
 
@@ -43,6 +45,7 @@ data Campaign { band: Size, arrivals: Int }
 pub type Works {
   pub readonly tunnel: Tunnel,
   pub readonly waiting: Map<PotId, WaitingPot> = Map(),  // in order of arrival
+  pub readonly rushed: Set<PotId> = Set(),               // in the order that they were rushed
   pub readonly loaded: Set<PotId> = Set(),               // every pot that has ever gone on a car
   pub readonly arrivals: Int = 0,
   campaign: Campaign? = none,
@@ -55,6 +58,7 @@ pub type Works {
   }
   claim every _, waiting in @waiting { 0 <= waiting.earlier_orders <= @tunnel.orders() }
   claim is_oldest_first(@waiting.values())
+  claim every id in @rushed { @waiting.has(id) }
   claim if @campaign is some(campaign) {
     campaign.arrivals <= @arrivals
       and campaign.band < @tunnel.kiln.wall_bands_mm.size
@@ -74,7 +78,7 @@ spec fn is_oldest_first(line: [WaitingPot]) -> Bool {
   }
 }
 
-pub type Mismatch = id_in_use | not_waiting | loaded_twice | wrong_reason
+pub type Mismatch = id_in_use | not_waiting | loaded_twice | rushed_twice | wrong_reason
 
 pub fn Works.new(kiln: Kiln) -> Works { Works { tunnel: Tunnel(kiln) } }
 
@@ -283,6 +287,7 @@ spec fn Works.allows(self, event: Event) -> Bool {
       @is_fit_to_load(push.pots) and @tunnel.may_push(@with_readings(push.pots), push.stood_seconds)
     :pushed => @tunnel.entering is not none
     :withdrawn(withdrawn) => @waiting.has(withdrawn.pot)
+    :rushed(rushed) => @waiting.has(rushed.pot) and not @rushed.has(rushed.pot)
   }
 }
 
@@ -355,7 +360,8 @@ pub fn Works.apply(edit self, event: Event) {
         } else {
           was.is_empty() and @tunnel.is_empty()
         }
-      :arrived(_) | :turned_away(_) | :checked(_) | :withdrawn(_) => identical(@tunnel, was)
+      :arrived(_) | :turned_away(_) | :checked(_) | :withdrawn(_) | :rushed(_) =>
+        identical(@tunnel, was)
     }
   }
 
@@ -400,7 +406,7 @@ pub fn Works.apply(edit self, event: Event) {
     :turned_away(away) => {
       waiting = @waiting.get(away.pot) else fail Mismatch.not_waiting
       if @tunnel.kiln.misfit(waiting.pot) != away.reason { fail Mismatch.wrong_reason }
-      @waiting.retain((id, _) => id != away.pot)
+      @remove(away.pot)
     }
     :checked(reading) => {
       edit waiting = @waiting.get(reading.pot) else fail Mismatch.not_waiting
@@ -414,9 +420,18 @@ pub fn Works.apply(edit self, event: Event) {
     :pushed => _ = @tunnel.confirm_push()
     :withdrawn(withdrawn) => {
       if not @waiting.has(withdrawn.pot) { fail Mismatch.not_waiting }
-      @waiting.retain((id, _) => id != withdrawn.pot)
+      @remove(withdrawn.pot)
+    }
+    :rushed(rushed) => {
+      if not @waiting.has(rushed.pot) { fail Mismatch.not_waiting }
+      if not @rushed.add(rushed.pot) { fail Mismatch.rushed_twice }
     }
   }
+}
+
+fn Works.remove(edit self, id: PotId) {
+  @waiting.retain((each, _) => each != id)
+  @rushed.retain(each => each != id)
 }
 
 // The worker may have been stopped for weeks, so the waiting pots have to be checked again.
@@ -473,5 +488,6 @@ fn Works.order_push(edit self, push: PushOrdered) {
   @waiting.retain((id, _) => not ids.has(id))
   prove @waiting.keys() == before.filter(id => not ids.has(id))
   proof filter_same(before, id => not ids.has(id), id => @waiting.has(id))
+  @rushed.retain(id => not ids.has(id))
   @loaded.add_all(ids)
 }

@@ -203,6 +203,41 @@ test "a campaign outlasts a restart, but not new holds" {
   expect works.push(3) == expected
 }
 
+fn Works.rush(edit self, ids: [PotId]) {
+  for pot in ids { @apply(:rushed(Rushed { pot })) }
+}
+
+test "only a waiting pot is rushed, and only once" {
+  var works = sample()
+  works.apply(order(["a"]))
+  works.rush(["d", "b", "c"])
+  expect works.rush([each("a", "z")]) fails Mismatch(:not_waiting)
+  expect works.rush(["d"]) fails Mismatch(:rushed_twice)
+  expect works.rushed.keys() == ["d", "b", "c"] and works.waiting.keys() == ["b", "c", "d"]
+}
+
+test "a rush outlasts a restart and any new settings" {
+  var works = sample()
+  works.rush(["d", "a"])
+  works.apply(:started(each(small_kiln(), holding([1, 2]), Kiln {
+    ..small_kiln(),
+    car_weight_kg: 1,
+  })))
+
+  expect works.rushed.keys() == ["d", "a"]
+}
+
+test "a rush ends when its pot leaves the line, and the others keep their order" {
+  var works = sample()
+  works.apply(:arrived(thin("e", 101)))
+  works.rush(["e", "b", "a", "d", "c"])
+  works.apply(turn_away("e", :too_heavy))
+  works.apply(:withdrawn(Withdrawn { pot: "b" }))
+  works.apply(order(["a"]))
+  works.take_in([thin("b"), thin("e")])
+  expect works.rushed.keys() == ["d", "c"]
+}
+
 // Runs README.md's month, in which a pot arrives every 144 seconds and every 50th is thick. Returns
 // how many are fired, and the most hours that a thin and a thick one took from arriving to leaving.
 fn month(hold: Hold) -> (Int, Int, Int) {
