@@ -6,7 +6,7 @@ import ./works { PushOrdered, Works }
 // `after` is the sum of the stays that the train needs before this push.
 pub data Push { number: Int, after: Duration, entering: List<PotId>, leaving: List<PotId> }
 
-// Returns every push that the worker will make if no pot arrives, is checked or is withdrawn.
+// Returns the worker's coming pushes, if no pot arrives or is checked, rushed or withdrawn.
 pub fn pushes(take works: Works, is_draining: Bool) -> List<Push> {
   claim succeeds  // The rules allow every push that's planned.
 

@@ -2,7 +2,7 @@
 import ./kiln { Hold, Kiln, Positions, Zone }
 import ./pots { Kilograms, Pot }
 import ./samples { small_kiln }
-import ./works { Reading, Withdrawn }
+import ./works { Reading, Rushed, Withdrawn }
 
 data ModelPot {
   id: PotId,
@@ -11,10 +11,16 @@ data ModelPot {
   is_ready: Bool = false,
   pushes_waited: Int = 0,
   is_in_campaign: Bool = false,
+  rushed_at: Int? = none,
 }
 
 // `cars` are those in the tunnel, from the entrance.
-data Model { holds: List<Hold>, cars: List<List<ModelPot>>, line: List<ModelPot> = [] }
+data Model {
+  holds: List<Hold>,
+  cars: List<List<ModelPot>>,
+  line: List<ModelPot> = [],
+  rushes: Int = 0,
+}
 
 fn Model.has_pots_inside(self) -> Bool { @cars.any(car => not car.is_empty()) }
 
@@ -26,25 +32,28 @@ fn Model.stay(self) -> Duration {
 // Makes a push, and returns the pots that go in and those that come out.
 fn Model.push(edit self, is_draining: Bool) -> (List<PotId>, List<PotId>) {
   ready = @line.filter(pot => pot.is_ready and not is_draining)
+  rushed = ready.filter(pot => pot.rushed_at is not none).sorted_by(pot => pot.rushed_at else 0)
   by_rule_1 = ready.filter(pot => pot.is_in_campaign)
   by_rule_2 = ready.filter(pot => pot.pushes_waited >= @holds[pot.band])
   by_rule_3 = ready.filter(_ => not @has_pots_inside())
-  leaders = by_rule_1 + by_rule_2 + by_rule_3
+  leaders = rushed + by_rule_1 + by_rule_2 + by_rule_3
 
   var car = List<ModelPot>()
   if leaders.first() is some(leader) {
-    for pot in ready {
+    for pot in rushed + ready.filter(each => each.rushed_at is none) {
       if pot.band == leader.band and car.sum(each => each.kg) + pot.kg <= 100 { car.push(pot) }
     }
 
     expect car[0] == leader
   }
 
-  if not car.any(pot => pot.is_in_campaign) {
+  if rushed.is_empty() and not car.any(pot => pot.is_in_campaign) {
     for edit pot in @line { pot.is_in_campaign = false }
   }
 
-  if by_rule_1.is_empty() and leaders.first() is some(leader) and @holds[leader.band] > 0 {
+  if (rushed + by_rule_1).is_empty()
+      and leaders.first() is some(leader)
+      and @holds[leader.band] > 0 {
     for edit pot in @line { pot.is_in_campaign = pot.band == leader.band }
   }
 
@@ -66,12 +75,14 @@ fn kiln_with(positions: Positions, holds: List<Hold>) -> Kiln {
 
 type Band = Int where 0 <= it <= 2
 type Few = Int where 1 <= it <= 4
+type Place = Int where 1 <= it <= 8
 type ShortHold = Int where 0 <= it <= 6
 
 type Step =
   | arrive(Band, quarters_of_a_car: Few)
   | check(nth_oldest: Few, is_dry: Bool)
   | withdraw_and_add(nth_oldest: Few)
+  | rush(nth_oldest: Place)
   | push
   | drain_push
   | restart
@@ -104,6 +115,14 @@ fn Trial.withdraw_and_add(edit self, place: Int) {
   pot = @model.line.remove(place)
   @works.apply(:withdrawn(Withdrawn { pot: pot.id }))
   @arrive(pot.id, pot.band, pot.kg)
+}
+
+fn Trial.rush(edit self, place: Int) {
+  edit pot = @model.line.get(place) else return
+  if pot.rushed_at is not none { return }
+  pot.rushed_at = @model.rushes
+  @works.apply(:rushed(Rushed { pot: pot.id }))
+  @model.rushes += 1
 }
 
 fn Trial.restart(edit self, holds: List<Hold>) {
@@ -150,6 +169,7 @@ test "the cars and the plan are the model's, whatever has happened" (
       :arrive(band, quarters) => trial.arrive("p{index}", band, 25 * quarters)
       :check(nth, is_dry) => trial.check(nth - 1, is_dry)
       :withdraw_and_add(nth) => trial.withdraw_and_add(nth - 1)
+      :rush(nth) => trial.rush(nth - 1)
       :push => trial.push(false)
       :drain_push => trial.push(true)
       :restart => trial.restart(trial.model.holds)

@@ -152,21 +152,36 @@ fn Works.leader(self) -> Pot? {
     line.first_where(each => @is_ready_like(each, pot))?.pot == pot
   }
 
+  if @first_rushed() is some(pot) { return pot }
   if @oldest_ready(each => @is_in_campaign(each)) is some(pot) { return pot }
   if @oldest_ready(each => @is_due(each)) is some(pot) { return pot }
   if @tunnel.is_empty() { @oldest_ready(_ => true) } else { none }
 }
 
-fn Works.oldest_ready(self, is_wanted: fn(WaitingPot) -> Bool) -> Pot? {
-  claim result == @waiting.values().first_where(each => @is_ready(each) and is_wanted(each))?.pot
-
-  kiln = @tunnel.kiln
-  for _, each in @waiting {
-    has_passed = each.moisture is some(moisture) and kiln.passes(moisture)
-    if has_passed and kiln.misfit(each.pot) is none and is_wanted(each) { return each.pot }
+// A rushed pot that isn't ready keeps its rush, and holds up no other.
+fn Works.first_rushed(self) -> Pot? {
+  for id in @rushed {
+    if @may_go_in(@waiting[id]) { return @waiting[id].pot }
   }
 
   none
+}
+
+fn Works.oldest_ready(self, is_wanted: fn(WaitingPot) -> Bool) -> Pot? {
+  claim result == @waiting.values().first_where(each => @is_ready(each) and is_wanted(each))?.pot
+
+  for _, each in @waiting {
+    if @may_go_in(each) and is_wanted(each) { return each.pot }
+  }
+
+  none
+}
+
+fn Works.may_go_in(self, waiting: WaitingPot) -> Bool {
+  claim result == @is_ready(waiting)
+
+  kiln = @tunnel.kiln
+  waiting.moisture is some(moisture) and kiln.passes(moisture) and kiln.misfit(waiting.pot) is none
 }
 
 fn Works.is_due(self, waiting: WaitingPot) -> Bool {
@@ -191,6 +206,7 @@ fn Works.campaign_after(self, ids: [PotId]) -> Campaign? {
     }
   }
 
+  if ids.first() is some(leader) and @rushed.has(leader) { return @campaign }
   if ids.any(id => @waiting.get(id) is some(each) and @is_in_campaign(each)) { return @campaign }
 
   first = try @waiting.get(try ids.first())
@@ -198,7 +214,7 @@ fn Works.campaign_after(self, ids: [PotId]) -> Campaign? {
   if @tunnel.kiln.hold(band) > 0 { Campaign { band, arrivals: @arrivals } } else { none }
 }
 
-// Returns the pots of the leader's band that have passed, oldest first.
+// Returns the pots of the leader's band that have passed: the rushed, and then the rest by age.
 fn Works.offer_for(self, leader: Pot) -> List<CheckedPot> {
   claim result.all_distinct(item => item.pot.id) and every item in result { @holds(item) }
   claim every item in result { @tunnel.kiln.band(item.pot) == @tunnel.kiln.band(leader) }
@@ -209,13 +225,21 @@ fn Works.offer_for(self, leader: Pot) -> List<CheckedPot> {
   claim result.first_where(item => cars.is_ready(@tunnel.kiln, item))?.pot
     == @waiting.values().first_where(each => @is_ready_like(each, leader))?.pot
 
-  kiln = @tunnel.kiln
-  band = kiln.band(leader)
-  @waiting.filter_map((_, each) => {
-    moisture = try each.moisture
-    if not kiln.passes(moisture) or kiln.band(each.pot) != band { return none }
-    CheckedPot { pot: each.pot, moisture }
+  band = @tunnel.kiln.band(leader)
+  rushed = @rushed.filter_map(id => @passed_in(band, @waiting[id]))
+  others = @waiting.filter_map((id, each) => {
+    item = try @passed_in(band, each)
+    if @rushed.has(id) { none } else { item }
   })
+
+  rushed + others
+}
+
+// Returns the pot with its reading, if that's a pass and the pot is of this band.
+fn Works.passed_in(self, band: Size?, waiting: WaitingPot) -> CheckedPot? {
+  moisture = try waiting.moisture
+  if not @tunnel.kiln.passes(moisture) or @tunnel.kiln.band(waiting.pot) != band { return none }
+  CheckedPot { pot: waiting.pot, moisture }
 }
 
 // Whether its band's hold of pushes have been ordered since the pot arrived.

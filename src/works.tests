@@ -238,6 +238,48 @@ test "a rush ends when its pot leaves the line, and the others keep their order"
   expect works.rushed.keys() == ["d", "c"]
 }
 
+test "rushed pots lead in the order of their rushes, and the rest keep theirs" {
+  var works = busy([0, 0])
+  works.take_in([thin("a", 30), thick("b"), thin("c", 30), thick("d")])
+  works.take_in([thin("e", 20), thin("f", 60), thin("g", 50)])
+  works.rush(["g", "d", "f", "e"])
+  expect works.push(3) == "g+e+a d+b f+c"
+}
+
+test "a rushed pot that isn't ready holds up no other, and goes first once it is" {
+  var works = busy([0, 0])
+  works.take_in([thin("a", 100), thin("b", 100), thin("c", 100)])
+  works.apply(:arrived(thick("d")))
+  if each(false, true) { works.apply(reading("d", 2.1)) }
+  works.rush(["d", "c"])
+  expect works.push(2) == "c a"
+  works.apply(reading("d", 2.0))
+  expect works.push(2) == "d b"
+}
+
+test "a rushed pot that doesn't fit stays out, even with a pass" {
+  var works = sample()
+  works.apply(:started(Kiln { ..small_kiln(), wall_bands_mm: [1, 15] }))
+  works.take_in([thin("e", 101)])
+  for id in ["a", "d"] { works.apply(reading(id, 1.0)) }
+  works.rush(["d", "e"])
+  expect works.push(2) == "a -" and works.rushed.keys() == ["d", "e"]
+}
+
+test "a rushed car starts no campaign, and counts towards holds" {
+  var works = busy([0, 2])
+  works.take_in([vat("a"), vat("b"), thin("s", 100), thin("t", 100)])
+  works.rush(["b"])
+  expect works.push(4) == "b s a t"
+}
+
+test "a rushed car doesn't end a campaign, whichever band it has" {
+  var works = in_campaign()
+  works.take_in([vat("d"), thin("u", 100)])
+  works.rush(["u", "d"])
+  expect works.push(5) == "u d b c t"
+}
+
 // Runs README.md's month, in which a pot arrives every 144 seconds and every 50th is thick. Returns
 // how many are fired, and the most hours that a thin and a thick one took from arriving to leaving.
 fn month(hold: Hold) -> (Int, Int, Int) {
