@@ -88,10 +88,10 @@ fn read_and_begin_turn(folder: Folder, patience: Duration) -> (io.Appender, Repl
   (turn, replayed)
 }
 
-// Ends the worker's turn, calls `wait`, and begins the next. Returns the pots that were withdrawn
-// in between, which is the only thing that a command records.
+// Ends the worker's turn, calls `wait`, and begins the next. Takes in the withdrawals and rushes
+// that commands recorded in between, and returns the pots that were withdrawn.
 pub fn Journal.let_others_in(edit self, wait: fn()) -> List<PotId> {
-  claim before Works.apply(_, event) { event is :withdrawn(_) }
+  claim before Works.apply(_, event) { event is :withdrawn(_) | :rushed(_) }
 
   bookmark = (@turn.take() else panic("the worker has its turn")).into_bookmark()
   wait()
@@ -99,16 +99,17 @@ pub fn Journal.let_others_in(edit self, wait: fn()) -> List<PotId> {
   turn = begin_turn(@folder, bookmark, forever)
   if turn.change is :other { fail turn.file.error(:changed) }
 
+  known = @place
   var ids = List<PotId>()
   @place.read_on(turn.file, turn.size, entry => {
-    :withdrawn(withdrawn) = entry.event else fail turn.file.error(:changed)
+    if entry.event is not :withdrawn(_) | :rushed(_) { fail turn.file.error(:changed) }
     @works.apply(entry.event) catch _ { return false }
-    ids.push(withdrawn.pot)
+    if entry.event is :withdrawn(withdrawn) { ids.push(withdrawn.pot) }
     true
   })
 
   // The command may have been killed before it synced its line, or in the middle of it.
-  if not ids.is_empty() { turn.file.sync() }
+  if @place != known { turn.file.sync() }
   @turn = turn
   @drop_torn_end()
   ids

@@ -132,6 +132,19 @@ test "the worker takes in what a killed command wrote, and drops what it tore" {
   expect reopen_and_add([]) == "b"
 }
 
+test "a rush that the worker has taken in outlasts a power cut, even if its command was killed" {
+  var journal = Journal.open(here(), small_kiln())
+  for event in [Event.started(small_kiln()), :arrived(thin("a"))] { journal.record(event) }
+
+  unsynced = journal_text([`{"type":"rushed","pot":"a"}`])
+  expect journal.let_others_in(() => io.open_to_write("journal").add(unsynced)).is_empty()
+  expect journal.works.rushed.keys() == ["a"]
+
+  _ = take journal
+  Disk.restart(each(0..9))
+  expect io.read_text("journal").ends_with(unsynced)
+}
+
 type Meddling = replace | cut | remove | repeat_a_line
 
 test "the worker stops if the journal is meddled with between its turns" {

@@ -32,6 +32,7 @@ type Command =
   | run(folder: cli.File)  // feed the kiln, with the devices at METER_URL and PUSHER_URL
   | add(folder: cli.File, pot: PotId, Sizes)  // announce a pot from the drying room
   | withdraw(folder: cli.File, pot: PotId)  // take a pot out of the waiting line
+  | rush(folder: cli.File, pot: PotId)  // put a waiting pot on the next car
   | drain(folder: cli.File)  // tell the worker to empty the tunnel and stop
   | status(folder: cli.File)  // show what's in the tunnel and what's waiting
   | plan(folder: cli.File)  // show every push that's to come
@@ -62,6 +63,11 @@ fn add(folder: Folder, id: PotId, sizes: Sizes) {
 fn withdraw(folder: Folder, id: PotId) {
   waiting_line.withdraw(folder, id)
   Console.print("withdrawn: {id}")
+}
+
+fn rush(folder: Folder, id: PotId) {
+  waiting_line.rush(folder, id)
+  Console.print("rushed: {id}")
 }
 
 fn drain(folder: Folder) {
@@ -97,6 +103,7 @@ fn carry_out(command: Command) {
     :run(top) => run(Folder { top: top.path() })
     :add(top, id, sizes) => add(Folder { top: top.path() }, id, sizes)
     :withdraw(top, id) => withdraw(Folder { top: top.path() }, id)
+    :rush(top, id) => rush(Folder { top: top.path() }, id)
     :drain(top) => drain(Folder { top: top.path() })
     :status(top) => status(Folder { top: top.path() })
     :plan(top) => show_plan(Folder { top: top.path() })

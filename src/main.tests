@@ -1554,3 +1554,181 @@ test "status and history show which pots are rushed" with scenarios {
     expect story_of("b") == story_of("a") + ["rushed"]
   })
 }
+
+fn expect_rushed(id: Str) {
+  began = Clock.monotonic()
+  expect run_command("rush w {id}") == CommandResult { stdout: "rushed: {id}\n" }
+  expect Clock.monotonic() - began < 5s
+}
+
+// Writes a journal of these events, in a kiln that holds its thick pots.
+fn start_holding(events: [Text]) {
+  start = `{"type":"started",` + with_holds(short_kiln_json(400), "[0,100]")[1..]
+  write_file("w/journal", journal_text([start] + events))
+}
+
+fn dry_pot(id: Str, kg: Str, wall_mm: Int) -> List<Text> {
+  [arrived(id, kg, 900, wall_mm), checked(id)]
+}
+
+test "a rushed pot goes in ahead of its hold, and starts no campaign" with scenarios {
+  with_works(() => {
+    start_holding(
+      dry_pot("jar", "10", 10)
+        + push_of(["jar"])
+        + dry_pot("vat", "250", 35)
+        + dry_pot("bowl", "10", 10)
+        + dry_pot("urn", "200", 35)
+        + dry_pot("tub", "150", 35)
+    )
+    expect_rushed("urn")
+    expect run_command("plan w").stdout.trim_end() == """
+      push 2 after 1m0s: in urn tub; out none
+      push 3 after 3m0s: in bowl; out jar
+      push 4 after 5m0s: in none; out urn tub
+      push 5 after 6m0s: in none; out bowl
+      push 6 after 6m0s: in vat; out none
+      push 7 after 8m0s: in none; out none
+      push 8 after 10m0s: in none; out vat
+      """
+    expect run_command("rush w jar") == refusal("pot jar is on a car")
+  })
+}
+
+test "rushed pots interrupt a campaign, and a second rush changes nothing" with scenarios {
+  with_works(() => {
+    start_holding(
+      ["urn", "vat", "tub"].flat_map(id => dry_pot(id, "300", 35))
+        + push_of(["urn"])
+        + dry_pot("cup", "10", 10)
+        + dry_pot("jar", "300", 10)
+        + dry_pot("pan", "300", 10)
+    )
+    for id in ["pan", "jar"] { expect_rushed(id) }
+    before = read_file("w/journal")
+    expect_rushed("pan")
+    expect read_file("w/journal") == before
+    expect run_command("plan w").stdout.trim_end() == """
+      push 2 after 2m0s: in pan cup; out none
+      push 3 after 4m0s: in jar; out urn
+      push 4 after 5m0s: in vat; out pan cup
+      push 5 after 7m0s: in tub; out jar
+      push 6 after 9m0s: in none; out vat
+      push 7 after 11m0s: in none; out tub
+      """
+    expect run_command("status w").stdout.trim_end() == """
+      position 1, fire: urn (needs 2m0s)
+      position 2, fire: empty
+      rushed: pan jar
+      ready: vat tub cup jar pan
+      too damp: none
+      to be checked: none
+      fired: 0
+      """
+  })
+}
+
+test "rush refuses a pot that isn't waiting, and changes nothing" with scenarios {
+  with_works(() => {
+    deliver("unread")
+    expect run_command("rush w unread") == refusal("pot unread is not waiting")
+    expect read_file("w/journal") is none
+    write_file("w/journal", "")
+    expect run_command("rush w unread") == refusal("pot unread is not waiting")
+
+    stop_in_mid_push()
+    before = read_file("w/journal")
+    (id, why) = each(
+      ("vase", "on a car"),
+      ("jar", "on a car"),
+      ("old", "fired"),
+      ("unread", "not waiting"),
+      ("z", "not waiting"),
+    )
+    expect run_command("rush w {id}") == refusal("pot {id} is {why}")
+    expect read_file("w/journal") == before and read_file("w/inbox/unread.json") is not none
+  })
+}
+
+test "a rushed pot is on the next car, unless that's a drain's, and the stay goes on"
+    with scenarios {
+  with_works(() => {
+    deliver("a", RealPot { ..thick, kg: 100 })
+    deliver("b")
+    deliver("c", thick)
+    worker = start_command("run w")
+    wait(10s)
+    mood = each(Mood.all)
+    match mood {
+      :feeding => {}
+      :draining => { expect run_command("drain w").exit_code == 0 }
+      :stopped => worker.signal(:kill)
+      :meter_hangs => {
+        set_peer("meter", :stall)
+        deliver("e")
+      }
+    }
+
+    wait(10.5s)
+    expect_rushed("c")
+    if mood is :stopped { _ = start_command("run w") }
+    wait(31s)
+    expect Peers.train() == if mood is :draining { "a -" } else { "a c" }
+    expect listed_as("rushed") == if mood is :draining { ["c"] } else { [] }
+    expect whole_seconds_stood() == if mood is :stopped { [45] } else { [30] }
+  })
+}
+
+test "a pot that's withdrawn and added again isn't rushed" with scenarios {
+  with_works(() => {
+    deliver("a")
+    deliver("b", thick)
+    _ = start_command("run w")
+    wait(1s)
+    expect_rushed("b")
+    expect_withdrawn("b")
+    add_and_check("b", thick)
+    wait(20s)
+    expect Peers.train() == "a b"
+    expect story_of("b")[2..5] == ["rushed", "withdrawn", "arrived: 10 kg, 100 cm2, wall 16 mm"]
+  })
+}
+
+test "a rush doesn't cut short the gathering" with scenarios {
+  with_works(() => {
+    deliver("a")
+    _ = start_command("run w")
+    wait(1s)
+    expect_rushed("a")
+    deliver("b")
+    wait(6s)
+    expect Peers.train() == "a+b"
+  })
+}
+
+test "a rush outlasts settings that don't fit its pot, and a failed check" with scenarios {
+  with_works(() => {
+    set_peer("meter", :stall)
+    deliver("a")
+    deliver("urn", RealPot { kg: 80, damp_checks: 1 })
+    first = start_command("run w")
+    wait(1s)
+    expect_rushed("urn")
+    stop_by(each(Stop.all), first)
+
+    set_peer("meter", :ok)
+    write_file("w/kiln.json", RealKiln { kg: 40 }.settings())
+    second = start_command("run w")
+    wait(1m)
+    expect Peers.train() == "a - - - -"
+    expect listed_as("rushed") == ["urn"] and listed_as("doesn't fit") == ["urn"]
+    second.signal(:kill)
+
+    write_file("w/kiln.json", small_kiln_json)
+    for id in ["b", "c", "d", "e"] { deliver(id, RealPot { ..thick, kg: 100 }) }
+    _ = start_command("run w")
+    wait(6m)
+    expect Peers.train() == "a - - - - b c urn d e - - - -"
+    expect_all_fired()
+  })
+}

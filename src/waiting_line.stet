@@ -4,9 +4,9 @@ import error
 import ./folder { Folder, ticket_name }
 import ./journal { Journal }
 import ./pots { Pot, PotId }
-import ./works { Withdrawn }
+import ./works { Rushed, Withdrawn, Works }
 
-// A withdrawal waits for a turn twice, and has to answer within five seconds.
+// A withdrawal or a rush waits for a turn twice, and has to answer within five seconds.
 const patience = 2s
 
 // Leaves a ticket for a new pot, and does nothing for an exact repeat of a waiting one.
@@ -35,8 +35,7 @@ pub fn withdraw(folder: Folder, id: PotId) {
 
   var turn = journal.visit(folder, patience)
   if edit turn is :journal(journal) {
-    if journal.works.tunnel.carries(id) { fail error.other("pot {id} is on a car") }
-    if journal.works.loaded.has(id) { fail error.other("pot {id} is fired") }
+    refuse_if_loaded(journal.works, id)
     if journal.works.waiting.has(id) {
       folder.discard_tickets(folder.tickets_for(id))
       return journal.record(:withdrawn(Withdrawn { pot: id }))
@@ -44,8 +43,26 @@ pub fn withdraw(folder: Folder, id: PotId) {
   }
 
   names = folder.tickets_for(id)
-  if not names.has(ticket_name(id)) { fail error.other("pot {id} is not waiting") }
+  if not names.has(ticket_name(id)) { fail not_waiting(id) }
 
   // The one with the pot's name goes last, so that a withdrawal that's cut short can be repeated.
   folder.discard_tickets(names.sorted_by(name => name == ticket_name(id)))
 }
+
+// Puts a waiting pot ahead of the unrushed ones, and does nothing if it's rushed already.
+pub fn rush(folder: Folder, id: PotId) {
+  var turn = journal.visit(folder, patience)
+  :journal(journal) = edit turn else fail not_waiting(id)
+  refuse_if_loaded(journal.works, id)
+  if not journal.works.waiting.has(id) { fail not_waiting(id) }
+
+  // The visit has synced the journal, so even a killed command's rush is safely on the disk.
+  if not journal.works.rushed.has(id) { journal.record(:rushed(Rushed { pot: id })) }
+}
+
+fn refuse_if_loaded(works: Works, id: PotId) {
+  if works.tunnel.carries(id) { fail error.other("pot {id} is on a car") }
+  if works.loaded.has(id) { fail error.other("pot {id} is fired") }
+}
+
+fn not_waiting(id: PotId) -> error.Error { error.other("pot {id} is not waiting") }

@@ -62,8 +62,8 @@ fn Worker.work(edit self, folder: Folder, kiln: Kiln) {
     pots.is_empty() or last Folder.is_drain_requested returned false
   }
 
-  // Only the owner withdraws a pot.
-  claim before Journal.record(_, event) { event is not :withdrawn(_) }
+  // Only the owner withdraws or rushes a pot.
+  claim before Journal.record(_, event) { event is not :withdrawn(_) | :rushed(_) }
 
   // No failed write is passed over, since the journal in memory may then be ahead of the file.
   claim if succeeds { Journal.record never failed }
