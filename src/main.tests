@@ -779,6 +779,7 @@ type Tenths = Int where 1 <= it <= 10
 type Step =
   | deliver(PotPlan)
   | withdraw(nth_newest: UpTo3)
+  | rush(nth_newest: UpTo3)
   | wait(Tenths)
   | kill
   | power_cut
@@ -796,6 +797,7 @@ fn work_a_day(steps: Steps) {
     match step {
       :deliver(plan) => deliver("p{index}", plan.pot(Peers.kiln))
       :withdraw(nth) => withdraw_and_check(Peers.pots.keys().reversed().get(nth - 1) else "none")
+      :rush(nth) => rush_and_check(Peers.pots.keys().reversed().get(nth - 1) else "none")
       :wait(tenths) => wait(6s * tenths)
       :kill => worker.signal(:kill)
       :power_cut => power_loss()
@@ -878,6 +880,20 @@ fn withdraw_and_check(id: Str) {
     expect ended == refusal("pot {id} is not waiting")
   } else if ended.exit_code == 0 {
     Peers.take_away(id)
+  } else {
+    expect ended == refusal("pot {id} is on a car") or ended == refusal("pot {id} is fired")
+    expect ordered_pots().has(id) or Peers.entered.has(id)
+  }
+}
+
+// A pot that's in the plant is rushed, unless a push has won or its ticket is unread.
+fn rush_and_check(id: Str) {
+  is_unread = read_file("w/inbox/{id}.json") is not none
+  ended = run_command("rush w {id}")
+  if ended.exit_code == 0 {
+    expect story_of(id).count(line => line == "rushed") == 1
+  } else if ended == refusal("pot {id} is not waiting") {
+    expect is_unread or not Peers.pots.has(id)
   } else {
     expect ended == refusal("pot {id} is on a car") or ended == refusal("pot {id} is fired")
     expect ordered_pots().has(id) or Peers.entered.has(id)
@@ -1205,13 +1221,13 @@ test "withdraw answers in time while a flood of tickets keeps a slow disk busy" 
   })
 }
 
-test "withdraw gives up in time if the worker is frozen in its turn" with scenarios {
+test "withdraw and rush give up in time if the worker is frozen in its turn" with scenarios {
   with_works(() => {
     deliver("a")
     set_disk_fault(:stalled("w/inbox"))
     _ = start_command("run w")
     wait(1s)
-    command = start_command("withdraw w a")
+    command = start_command(each("withdraw w a", "rush w a"))
     expect command.wait_for_exit(5s) == 1 and command.stderr().contains("busy")
   })
 }
@@ -1466,6 +1482,8 @@ test "plan fails if the journal is missing, empty or damaged" with scenarios {
 }
 
 type ShortHold = Int where 0 <= it <= 8
+type PotNumber = Int where 0 <= it <= 5
+type Rushes = List<PotNumber> where it.size <= 3
 
 // Builds the kiln, with a hold for each of its bands.
 fn build_with_holds(kiln: RealKiln, holds: [ShortHold; 3]) {
@@ -1477,6 +1495,7 @@ test "if nothing else happens, the worker orders just the cars that plan printed
   layout: KilnPlan,
   holds: [ShortHold; 3],
   pots: [(PotPlan, HalfSeconds); 6],
+  rushes: Rushes,
   is_draining: Bool,
 ) with scenarios {
   set_time_limit(120s)
@@ -1492,6 +1511,7 @@ test "if nothing else happens, the worker orders just the cars that plan printed
 
     wait(2.1s)  // The worker may take two seconds to see a ticket.
     expect read_file("w/inbox/p5.json") is none and listed_as("to be checked").is_empty()
+    for number in rushes { rush_and_check("p{number}") }
 
     // The drain command takes a moment, in which a drain of an empty tunnel could be over.
     if is_draining { write_file("w/drain", "") }
@@ -1730,5 +1750,78 @@ test "a rush outlasts settings that don't fit its pot, and a failed check" with 
     wait(6m)
     expect Peers.train() == "a - - - - b c urn d e - - - -"
     expect_all_fired()
+  })
+}
+
+test "a pot is rushed while the pusher hangs, and the ordered car stays as it is" with scenarios {
+  with_works(() => {
+    set_peer("pusher", :stall)
+    deliver("a", thick)
+    deliver("b")
+    _ = start_command("run w")
+    wait(7s)
+    expect_rushed("b")
+    expect run_command("rush w a") == refusal("pot a is on a car") and ordered_pots() == ["a"]
+  })
+}
+
+test "when a push and a rush meet, the pot is on the first car that's ordered after it"
+    with scenarios {
+  set_time_limit(120s)
+  with_works(() => {
+    build(RealKiln { zones: [RealZone { positions: 1, needs: [3s, 3s] }] })
+    for id in ["a", "b", "c"] { deliver(id, RealPot { kg: 100 }) }
+    _ = start_command("run w")
+    wait(4.5s)
+
+    // The push comes due while rush is paused, before each of its file operations in turn.
+    operation = each(1..=80)
+    (_, paused) =
+      sim.pause_at_file_operation(operation, 1s, () => expect_rushed("c"), _ => wait(900ms))
+    if operation == 80 { expect paused is none }
+    wait(15s)
+
+    (before_rush, _) = (read_file("w/journal") else "").cut_text(`"type":"rushed"`)
+    expect Peers.train() == if before_rush.contains("push_ordered") { "a c b -" } else { "c a b -" }
+  })
+}
+
+test "a rush takes turns with the other commands" with scenarios {
+  set_time_limit(120s)
+  with_works(() => {
+    stop_in_mid_push()
+    other = each("rush w urn", "rush w bowl", "withdraw w urn")
+    check_concurrent("rush w urn", other, reads: ["status w"], busy: ["busy"])
+  })
+}
+
+test "a rush happens completely or not at all" with scenarios {
+  set_time_limit(120s)
+  with_works(() => {
+    stop_in_mid_push()
+    check_all_or_nothing("rush w urn", reads: ["status w"])
+  })
+}
+
+test "whatever fails during a rush, the pot goes first if it exits 0, and the rest keep their order"
+    with scenarios {
+  set_time_limit(120s)
+  with_works(() => {
+    build(RealKiln { zones: [RealZone { positions: 1, needs: [1s, 1s] }] })
+    for id in ["a", "b", "c"] { deliver(id, RealPot { kg: 100 }) }
+    worker = start_command("run w")
+    wait(500ms)
+    ended = simulate(() => {
+      result = run_command("rush w c")
+      wait(1s)
+      result
+    })
+
+    worker.signal(:kill)
+    power_loss()
+    is_rushed = ended.exit_code == 0 or story_of("c").has("rushed")
+    _ = start_command("run w")
+    wait(15s)
+    expect Peers.train() == if is_rushed { "c a b -" } else { "a b c -" }
   })
 }

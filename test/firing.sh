@@ -1,6 +1,6 @@
 #!/bin/sh
 # Fires a flood of pots through the built program, in real time, and kills it on the way. Some
-# withdrawals race with the flood and with each other.
+# withdrawals and rushes race with the flood and with each other.
 set -eu
 
 demo="$(dirname "$0")/../demo"
@@ -36,11 +36,15 @@ done
 
 start_worker
 racers=
+rushers=
 for i in $(seq 1 $((pots / 20)) "$pots"); do
   (sleep "$((i % 3)).$((i % 7))"; timeout 5 "$PROGRAM" withdraw works "p$i" >> answers 2>&1 || true) &
   racers="$racers $!"
+  (sleep "$((i % 3)).$((i % 5))"; timeout 5 "$PROGRAM" rush works "p$((i + 1))" >> rushes 2>&1 || true) &
+  rushers="$rushers $!"
 done
-wait $racers
+wait $racers $rushers
+test "$(grep -cE '^rushed: |is on a car$|is fired$|is not waiting$' rushes)" = "$(echo $rushers | wc -w)"
 test "$(grep -cE '^withdrawn: |is on a car$|is fired$' answers)" = "$(echo $racers | wc -w)"
 withdrawn=$(sed -n 's/^withdrawn: //p' answers)
 
@@ -60,5 +64,8 @@ test "$(grep -c position story)" = 5
 tail -n 1 story | grep -q ' fired$'
 for id in $withdrawn; do
   if grep -qE "a car with.* $id( |$)" log; then exit 1; fi
+done
+for id in $(sed -n 's/^rushed: //p' rushes); do
+  "$PROGRAM" history works "$id" | grep -q ' rushed$'
 done
 test -z "$(ls works/inbox)"
