@@ -30,7 +30,7 @@ pub fn fill(kiln: Kiln, offered: [CheckedPot]) -> Car {
   claim is_safe(kiln, result.load)
   claim result.is_empty() == not offered.any(item => is_ready(kiln, item))
   claim if offered.first_where(item => is_ready(kiln, item)) is some(first) {
-    result.load.has(first)
+    result.load.first() == first
   }
 
   claim is_drawn_from(result.load, offered)
@@ -53,6 +53,7 @@ pub fn fill(kiln: Kiln, offered: [CheckedPot]) -> Car {
       == kiln.car_weight_kg.units - load.sum(each => each.pot.weight_kg.units)
     invariant floor_left == kiln.car_floor_cm2 - load.sum(each => each.pot.floor_cm2)
     invariant is_drawn_from(load, offered[..at])
+    invariant load.first() == offered[..at].first_where(each => is_ready(kiln, each))
     invariant every seen in offered[..at] {
       load.has(seen)
         or not is_ready(kiln, seen)

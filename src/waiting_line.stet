@@ -1,6 +1,7 @@
 // The commands that change the waiting line. Each looks and acts in one turn at the journal, so its
 // answer is true whatever the worker is doing.
 import error
+import io
 import ./folder { Folder, ticket_name }
 import ./journal { Journal }
 import ./pots { Pot, PotId }
@@ -51,6 +52,9 @@ pub fn withdraw(folder: Folder, id: PotId) {
 
 // Puts a waiting pot ahead of the unrushed ones, and does nothing if it's rushed already.
 pub fn rush(folder: Folder, id: PotId) {
+  claim before Journal.record(_, event) { event is :rushed(rushed) and rushed.pot == id }
+  claim if succeeds { io.File.sync returned _ and Journal.record never failed }
+
   var turn = journal.visit(folder, patience)
   :journal(journal) = edit turn else fail not_waiting(id)
   refuse_if_loaded(journal.works, id)

@@ -97,10 +97,14 @@ pub fn Works.next_load(self) -> List<PotId> {
   claim @is_fit_to_load(result)
 
   // The leader is never passed over, and without one the car is empty.
-  claim if @leader() is some(leader) { result.has(leader.id) } else { result.is_empty() }
+  claim if @leader() is some(leader) { result.first() == leader.id } else { result.is_empty() }
 
-  // With no holds, that's the dry pot that has waited longest.
+  // No campaign, hold or older pot keeps a ready rushed pot from leading.
+  claim @is_led_by_rush(result) == @has_ready_rush()
+
+  // With no holds and no ready rushed pot, the car has the dry pot that has waited longest.
   claim if @tunnel.kiln.hold_pushes is none
+      and not @has_ready_rush()
       and @waiting.values().first_where(each => @is_ready(each)) is some(oldest) {
     result.has(oldest.pot.id)
   }
@@ -110,9 +114,10 @@ pub fn Works.next_load(self) -> List<PotId> {
     if @is_ready(each) and (@has_waited(each) or @tunnel.is_empty()) { not result.is_empty() }
   }
 
-  // Nor does a campaign start for a later arrival: the car carries on one, or has a pot as old.
+  // Nor does a campaign start for a later arrival: the car is led by a rushed pot, which starts
+  // none, or it carries on a campaign, or it has a pot as old.
   claim every _, due in @waiting {
-    if @is_ready(due) and @has_waited(due) {
+    if @is_ready(due) and @has_waited(due) and not @is_led_by_rush(result) {
       any id, each in @waiting {
         result.has(id) and (@is_in_campaign(each) or each.arrival <= due.arrival)
       }
@@ -141,18 +146,31 @@ pub fn Works.has_ready_pot(self) -> Bool {
 
 // Returns the pot that decides the next car's band.
 fn Works.leader(self) -> Pot? {
+  claim result == (@first_rushed() else @usual_leader())
+
+  // No pot of its band is ready and ahead of it, so it's the first onto the car.
+  claim if result is some(pot) { @first_like(pot) == pot }
+
+  if @first_rushed() is some(pot) { return pot }
+
+  pot = try @usual_leader()
+  proof oldest_is_first(self, pot)
+  pot
+}
+
+// Returns the leader of a car for which no rushed pot is ready.
+fn Works.usual_leader(self) -> Pot? {
   spec line = @waiting.values()
   spec in_campaign = line.first_where(each => @is_ready(each) and @is_in_campaign(each))
   spec due = line.first_where(each => @is_ready(each) and @has_waited(each))
   spec oldest = line.first_where(each => @is_ready(each))
   claim result == (in_campaign else due else if @tunnel.is_empty() { oldest } else { none })?.pot
 
-  // No older pot of its band is ready, so it's the first onto the car.
+  // No older pot of its band is ready.
   claim if result is some(pot) {
     line.first_where(each => @is_ready_like(each, pot))?.pot == pot
   }
 
-  if @first_rushed() is some(pot) { return pot }
   if @oldest_ready(each => @is_in_campaign(each)) is some(pot) { return pot }
   if @oldest_ready(each => @is_due(each)) is some(pot) { return pot }
   if @tunnel.is_empty() { @oldest_ready(_ => true) } else { none }
@@ -160,6 +178,11 @@ fn Works.leader(self) -> Pot? {
 
 // A rushed pot that isn't ready keeps its rush, and holds up no other.
 fn Works.first_rushed(self) -> Pot? {
+  claim result
+    == @rushed.keys().first_where(id => @is_ready(@waiting[id])).map(id => @waiting[id].pot)
+  claim (result is not none) == @has_ready_rush()
+  claim if result is some(pot) { @first_rushed_like(pot) == pot }
+
   for id in @rushed {
     if @may_go_in(@waiting[id]) { return @waiting[id].pot }
   }
@@ -197,8 +220,9 @@ fn Works.is_in_campaign(self, waiting: WaitingPot) -> Bool {
 
 // Returns the campaign that runs once these pots are ordered in. The journal has no line for it.
 fn Works.campaign_after(self, ids: [PotId]) -> Campaign? {
-  // A campaign that has a pot on the car goes on. A new one has all of its band's waiting pots.
-  claim if @carries_on_campaign(ids) {
+  // A rushed car changes nothing, and a campaign that has a pot on the car goes on. A new one has
+  // all of its band's waiting pots.
+  claim if @is_led_by_rush(ids) or @carries_on_campaign(ids) {
     result == @campaign
   } else {
     every _, each in @waiting {
@@ -216,27 +240,86 @@ fn Works.campaign_after(self, ids: [PotId]) -> Campaign? {
 
 // Returns the pots of the leader's band that have passed: the rushed, and then the rest by age.
 fn Works.offer_for(self, leader: Pot) -> List<CheckedPot> {
-  claim result.all_distinct(item => item.pot.id) and every item in result { @holds(item) }
-  claim every item in result { @tunnel.kiln.band(item.pot) == @tunnel.kiln.band(leader) }
+  claim @is_offer_like(result, leader)
   claim every id, each in @waiting {
     not @is_ready_like(each, leader) or result.any(item => item.pot.id == id)
   }
 
+  claim result.first_where(item => cars.is_ready(@tunnel.kiln, item))?.pot == @first_like(leader)
+
+  rushed = @rushed_offer(leader)
+  others = @unrushed_offer(leader)
+  proof find_join(rushed, others, item => cars.is_ready(@tunnel.kiln, item))
+  rushed + others
+}
+
+fn Works.rushed_offer(self, leader: Pot) -> List<CheckedPot> {
+  claim @is_offer_like(result, leader) and every item in result { @rushed.has(item.pot.id) }
+  claim every id in @rushed {
+    not @is_ready_like(@waiting[id], leader) or result.any(item => item.pot.id == id)
+  }
+
   claim result.first_where(item => cars.is_ready(@tunnel.kiln, item))?.pot
-    == @waiting.values().first_where(each => @is_ready_like(each, leader))?.pot
+    == @first_rushed_like(leader)
 
   band = @tunnel.kiln.band(leader)
-  rushed = @rushed.filter_map(id => @passed_in(band, @waiting[id]))
-  others = @waiting.filter_map((id, each) => {
-    item = try @passed_in(band, each)
-    if @rushed.has(id) { none } else { item }
-  })
+  var offer = List<CheckedPot>()
+  for at in 0..@rushed.size {
+    invariant @is_offer_like(offer, leader)
+    invariant every item in offer { @rushed.keys()[..at].has(item.pot.id) }
+    invariant every id in @rushed.keys()[..at] {
+      not @is_ready_like(@waiting[id], leader) or offer.any(item => item.pot.id == id)
+    }
 
-  rushed + others
+    invariant offer.first_where(item => cars.is_ready(@tunnel.kiln, item))?.pot.id
+      == @rushed.keys()[..at].first_where(id => @is_ready_like(@waiting[id], leader))
+
+    if @passed_in(band, @waiting[@rushed.key_at(at)]) is some(item) { offer.push(item) }
+  }
+
+  offer
+}
+
+fn Works.unrushed_offer(self, leader: Pot) -> List<CheckedPot> {
+  claim @is_offer_like(result, leader) and every item in result { not @rushed.has(item.pot.id) }
+  claim every id, each in @waiting {
+    @rushed.has(id) or not @is_ready_like(each, leader) or result.any(item => item.pot.id == id)
+  }
+
+  claim result.first_where(item => cars.is_ready(@tunnel.kiln, item))?.pot
+    == @oldest_unrushed_like(leader)
+
+  band = @tunnel.kiln.band(leader)
+  var offer = List<CheckedPot>()
+  for at in 0..@waiting.size {
+    invariant @is_offer_like(offer, leader)
+    invariant every item in offer {
+      @waiting.keys()[..at].has(item.pot.id) and not @rushed.has(item.pot.id)
+    }
+
+    invariant every id in @waiting.keys()[..at] {
+      @rushed.has(id)
+        or not @is_ready_like(@waiting[id], leader)
+        or offer.any(item => item.pot.id == id)
+    }
+
+    invariant offer.first_where(item => cars.is_ready(@tunnel.kiln, item))?.pot
+      == @waiting.values()[..at]
+        .first_where(each => @is_ready_like(each, leader) and not @rushed.has(each.pot.id))?.pot
+
+    if @passed_in(band, @waiting.value_at(at)) is some(item) and not @rushed.has(item.pot.id) {
+      offer.push(item)
+    }
+  }
+
+  offer
 }
 
 // Returns the pot with its reading, if that's a pass and the pot is of this band.
 fn Works.passed_in(self, band: Size?, waiting: WaitingPot) -> CheckedPot? {
+  claim (result is some(item) and cars.is_ready(@tunnel.kiln, item))
+    == (@is_ready(waiting) and @tunnel.kiln.band(waiting.pot) == band)
+
   moisture = try waiting.moisture
   if not @tunnel.kiln.passes(moisture) or @tunnel.kiln.band(waiting.pot) != band { return none }
   CheckedPot { pot: waiting.pot, moisture }
@@ -248,6 +331,33 @@ spec fn Works.has_waited(self, waiting: WaitingPot) -> Bool {
     or (@tunnel.kiln.band(waiting.pot) is some(band)
       and waiting.earlier_orders + holds[band]
         <= @tunnel.pushes + Int(@tunnel.entering is not none))
+}
+
+spec fn Works.has_ready_rush(self) -> Bool {
+  any id in @rushed { @is_ready(@waiting[id]) }
+}
+
+spec fn Works.is_led_by_rush(self, ids: [PotId]) -> Bool { ids.size > 0 and @rushed.has(ids[0]) }
+
+// Whether these are different waiting pots of the leader's band, each with its reading.
+spec fn Works.is_offer_like(self, offer: [CheckedPot], leader: Pot) -> Bool {
+  offer.all_distinct(item => item.pot.id) and every item in offer {
+    @holds(item) and @tunnel.kiln.band(item.pot) == @tunnel.kiln.band(leader)
+  }
+}
+
+// Returns the ready pot of the leader's band that has the first right to a car.
+spec fn Works.first_like(self, leader: Pot) -> Pot? {
+  @first_rushed_like(leader) else @oldest_unrushed_like(leader)
+}
+
+spec fn Works.first_rushed_like(self, leader: Pot) -> Pot? {
+  @waiting[try @rushed.keys().first_where(id => @is_ready_like(@waiting[id], leader))].pot
+}
+
+spec fn Works.oldest_unrushed_like(self, leader: Pot) -> Pot? {
+  @waiting.values()
+    .first_where(each => @is_ready_like(each, leader) and not @rushed.has(each.pot.id))?.pot
 }
 
 spec fn Works.carries_on_campaign(self, ids: [PotId]) -> Bool {
@@ -370,6 +480,15 @@ pub fn Works.apply(edit self, event: Event) {
     @waiting.keys() == (old @waiting).keys().filter(id => @waiting.has(id))
   }
 
+  // A rush goes behind the earlier ones, and changes nothing else, such as a place or a hold's
+  // count. It lasts for as long as its pot is waiting, and no other event rushes a pot.
+  claim if succeeds and event is :rushed(rushed) {
+    @rushed.keys() == (old @rushed).keys() + [rushed.pot]
+      and identical(self, Works { ..old self, rushed: @rushed })
+  } else {
+    @rushed.keys() == (old @rushed).keys().filter(id => @waiting.has(id))
+  }
+
   // Only a confirmed push moves the train or uses up a number, and only the last car leaves.
   claim if succeeds {
     was = old @tunnel
@@ -430,7 +549,7 @@ pub fn Works.apply(edit self, event: Event) {
     :turned_away(away) => {
       waiting = @waiting.get(away.pot) else fail Mismatch.not_waiting
       if @tunnel.kiln.misfit(waiting.pot) != away.reason { fail Mismatch.wrong_reason }
-      @remove(away.pot)
+      @remove(id => id == away.pot)
     }
     :checked(reading) => {
       edit waiting = @waiting.get(reading.pot) else fail Mismatch.not_waiting
@@ -444,7 +563,7 @@ pub fn Works.apply(edit self, event: Event) {
     :pushed => _ = @tunnel.confirm_push()
     :withdrawn(withdrawn) => {
       if not @waiting.has(withdrawn.pot) { fail Mismatch.not_waiting }
-      @remove(withdrawn.pot)
+      @remove(id => id == withdrawn.pot)
     }
     :rushed(rushed) => {
       if not @waiting.has(rushed.pot) { fail Mismatch.not_waiting }
@@ -453,15 +572,48 @@ pub fn Works.apply(edit self, event: Event) {
   }
 }
 
-fn Works.remove(edit self, id: PotId) {
-  @waiting.retain((each, _) => each != id)
-  @rushed.retain(each => each != id)
+// Takes pots out of the line, which ends their rushes.
+fn Works.remove(edit self, is_leaving: fn(PotId) -> Bool) {
+  claim every id: PotId {
+    identical(@waiting.get(id), if is_leaving(id) { none } else { (old @waiting).get(id) })
+  }
+
+  claim @waiting.keys() == (old @waiting).keys().filter(id => @waiting.has(id))
+  claim @rushed.keys() == (old @rushed).keys().filter(id => @waiting.has(id))
+
+  spec line = @waiting.keys()
+  spec rushed = @rushed.keys()
+  @rushed.retain(id => not is_leaving(id))
+  prove @rushed.keys() == rushed.filter(id => not is_leaving(id))
+  proof filter_commutes_with_map(
+    @waiting.entry_list(),
+    entry => entry.key,
+    id => not is_leaving(id),
+  )
+  @waiting.retain((id, _) => not is_leaving(id))
+  prove @waiting.keys() == line.filter(id => not is_leaving(id))
+  proof filter_same(line, id => not is_leaving(id), id => @waiting.has(id))
+  proof filter_same(rushed, id => not is_leaving(id), id => @waiting.has(id))
 }
 
 // The worker may have been stopped for weeks, so the waiting pots have to be checked again.
 fn Works.start(edit self, kiln: Kiln) {
   claim succeeds == (old self).allows(:started(kiln))
   claim if fails { identical(self, old self) }
+  claim @tunnel.orders() == (old @tunnel).orders() and @tunnel.pushes == old @tunnel.pushes
+  claim @waiting.keys() == (old @waiting).keys() and identical(@rushed, old @rushed)
+  claim if succeeds {
+    @tunnel.kiln == kiln
+      and @campaign == if kiln == old @tunnel.kiln { old @campaign } else { none }
+  }
+
+  claim if succeeds {
+    every id, waiting in @waiting {
+      (old @waiting).get(id) is some(was)
+        and waiting.moisture is none
+        and waiting.has_joined == (was.has_joined or @tunnel.kiln.misfit(waiting.pot) is none)
+    }
+  }
 
   if kiln != @tunnel.kiln {
     @tunnel.change_kiln(kiln)
@@ -492,6 +644,7 @@ fn Works.order_push(edit self, push: PushOrdered) {
   }
 
   claim @waiting.keys() == (old @waiting).keys().filter(id => @waiting.has(id))
+  claim @rushed.keys() == (old @rushed).keys().filter(id => @waiting.has(id))
 
   var load = List<CheckedPot>(), ids = Set<PotId>()
   for at, id in push.pots {
@@ -507,11 +660,6 @@ fn Works.order_push(edit self, push: PushOrdered) {
   }
 
   @tunnel.order_push(load, push.stood_seconds)
-  spec before = @waiting.keys()
-  proof filter_commutes_with_map(@waiting.entry_list(), entry => entry.key, id => not ids.has(id))
-  @waiting.retain((id, _) => not ids.has(id))
-  prove @waiting.keys() == before.filter(id => not ids.has(id))
-  proof filter_same(before, id => not ids.has(id), id => @waiting.has(id))
-  @rushed.retain(id => not ids.has(id))
+  @remove(id => ids.has(id))
   @loaded.add_all(ids)
 }

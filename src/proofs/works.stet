@@ -24,3 +24,15 @@ proof fn safe_load_is_fit(works: Works, ids: [PotId], load: [CheckedPot]) {
   prove again.sum(item => item.pot.weight_kg.units) == load.sum(item => item.pot.weight_kg.units)
   prove again.sum(item => item.pot.floor_cm2) == load.sum(item => item.pot.floor_cm2)
 }
+
+proof fn oldest_is_first(works: Works, leader: Pot) {
+  require not works.has_ready_rush()
+  require works.waiting.values().first_where(each => works.is_ready_like(each, leader))?.pot
+    == leader
+  claim works.first_like(leader) == leader
+
+  prove works.first_rushed_like(leader) is none
+  prove every each in works.waiting.values() {
+    not works.is_ready(each) or not works.rushed.has(each.pot.id)
+  }
+}
