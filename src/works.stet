@@ -166,6 +166,15 @@ fn Works.usual_leader(self) -> Pot? {
   spec oldest = line.first_where(each => @is_ready(each))
   claim result == (in_campaign else due else if @tunnel.is_empty() { oldest } else { none })?.pot
 
+  // It carries on a campaign, or arrived no later than any ready pot that's due.
+  claim every _, other in @waiting {
+    if @is_ready(other) and @has_waited(other) {
+      result is some(pot)
+        and @waiting.get(pot.id) is some(each)
+        and (@is_in_campaign(each) or each.arrival <= other.arrival)
+    }
+  }
+
   // No older pot of its band is ready.
   claim if result is some(pot) {
     line.first_where(each => @is_ready_like(each, pot))?.pot == pot

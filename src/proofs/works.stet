@@ -19,9 +19,11 @@ proof fn safe_load_is_fit(works: Works, ids: [PotId], load: [CheckedPot]) {
   require load.all_distinct(item => item.pot.id), works.with_readings(ids) == load
   claim works.is_fit_to_load(ids)
 
-  // The pots that are looked up again weigh the same, and take the same floor.
+  // The pots that are looked up again weigh the same.
   again = works.with_readings(ids)
   prove again.sum(item => item.pot.weight_kg.units) == load.sum(item => item.pot.weight_kg.units)
+
+  // They take the same floor too.
   prove again.sum(item => item.pot.floor_cm2) == load.sum(item => item.pot.floor_cm2)
 }
 
