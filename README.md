@@ -53,16 +53,16 @@ The drying room can run `add`, or write a ticket under another name and rename i
 ```
 
 ## Holds and campaigns
-A thick car slows the train for its whole trip, and several in a row cost little more than one. A hold keeps a band's pots back so that they go in together. A pot is *due* once its band's hold of pushes have been ordered since it arrived. The next car is led by the first of these that exists:
+A thick car slows the train for its whole trip, and several in a row cost little more than one. A hold keeps a band's pots back so that they go in together. A pot is *due* once its band's hold of pushes have been ordered since it arrived. Unless a [rushed pot](#rushing-a-pot) is ready, the next car is led by the first of these that exists:
 1. the oldest ready pot of the running campaign;
 2. the oldest ready pot that's due;
 3. if the tunnel has no pots, the oldest ready pot.
 
-It's filled, oldest first, with ready pots of the leader's band, due or not. With no leader it's empty. A car led by rule 2 or 3 starts a *campaign* if its band has a hold. That's the band's pots that are waiting then, and it ends at the first push that takes none of them, or when a setting changes. It outlasts a restart, if one of its pots passes its new check before the next push.
+It's filled, oldest first, with ready pots of the leader's band, due or not. With no leader it's empty. A car led by rule 2 or 3 starts a *campaign* if its band has a hold. That's the band's pots that are waiting then, and it ends at the first push that takes none of them and isn't led by a rushed pot, or when a setting changes. It outlasts a restart, if one of its pots passes its new check before the next such push.
 
 **To choose holds,** give 0 to the band that most pots are in. For a slower band, start at about five times the tunnel's positions: each campaign slows the train for about one tunnel's length of pushes, so a hold of five lengths slows about one push in five. Raise it if the line keeps growing, and lower it if thick pots come out too late.
 
-**What it costs a thick pot** is up to its hold of pushes before it's due, which at 10 to 20 minutes a push is 33 to 67 hours for a hold of 200. It then waits for the running campaign, and for older pots that are due and their campaigns. It goes sooner if another pot starts a campaign of its band, or if the tunnel empties.
+**What it costs a thick pot** is up to its hold of pushes before it's due, which at 10 to 20 minutes a push is 33 to 67 hours for a hold of 200. It then waits for rushed pots, for the running campaign, and for older pots that are due and their campaigns. It goes sooner if another pot starts a campaign of its band, or if the tunnel empties.
 
 Here is a month of 18,000 pots that arrive evenly, with every 50th thick and five to a car. The tunnel has 40 positions, and at each a thin pot needs 10 minutes and a thick one 20. The times are the longest from arriving to coming out, among the pots that were fired.
 
@@ -76,8 +76,17 @@ Here is a month of 18,000 pots that arrive evenly, with every 50th thick and fiv
 
 Up to 200, the hold costs thick pots nothing here, since it shortens the line that they stand in. Beyond that they pay for it. In a kiln that keeps up without holds, there's no line to shorten, so expect a hold to make them later.
 
+## Rushing a pot
+`rush FOLDER POT` puts a waiting pot on the next car that's ordered, ahead of any campaign, hold or older pot. It works whether or not the worker is running, and refuses a pot that's on a car, fired or not waiting, as one whose ticket is still unread is. Run `plan` afterwards to see when the pot comes out.
+
+The ready pot that was rushed first leads the car. The other rushed pots of its band follow in the order of their rushes, and then the car is filled as usual. Rushed pots of another band, or with no room, go on the following cars in the same way. Such a car neither starts nor ends a campaign, and counts towards holds like any other. The other pots keep their order, but wait for as long as you keep rushing pots past them.
+
+A rush lasts until the pot is on a car or withdrawn, through restarts and new settings. `status` lists the rushed pots in order on a line `rushed:`, and a pot's history says `rushed`.
+
+**A rushed pot still has to be ready.** While it's damp, unchecked or doesn't fit, it keeps its rush and other pots go in without it. It isn't checked any sooner, even after a restart, when every pot needs a new pass. Nor does a rush cut short a stay, `gather_seconds`, a drain or the emptying of the tunnel for new settings.
+
 ## The plan
-`plan FOLDER` prints every push that's to come if no pot arrives, is checked or is withdrawn, until the tunnel is empty and no ready pot is left. A pot comes out at the push that lists it after `out`:
+`plan FOLDER` prints every push that's to come if no pot arrives, is checked, is rushed or is withdrawn, until the tunnel is empty and no ready pot is left. A pot comes out at the push that lists it after `out`:
 
 ```
 push 4 after 2m0s: in urn vat; out none
@@ -86,7 +95,7 @@ push 5 after 4m0s: in none; out jar
 
 The time adds up the stays that the train needs, beginning with the whole of its present stay. Pushing and gathering count as no time, and a push that's already ordered comes after `0s`. During a drain, the plan ends at an empty tunnel. With no push to come, it prints `nothing to push`.
 
-Like `status`, it goes by the journal's settings and readings, and needs no worker. So it shows new holds only once a worker has started with them, and leaves out pots that are damp or still to be checked, as all are just after a start. Leave a customer a margin, since thick pots that arrive later can slow the train, and due ones can go in ahead of a held pot.
+Like `status`, it goes by the journal's settings and readings, and needs no worker. So it shows new holds only once a worker has started with them, and leaves out pots that are damp or still to be checked, as all are just after a start. Leave a customer a margin, since thick pots that arrive later can slow the train, and due or rushed ones can go in ahead of a held pot.
 
 ## The devices
 **The meter** gets `POST /checks` with `{"pot": "urn-7"}`, and has five minutes to answer `{"pot": "urn-7", "moisture_percent": 1.2}`.
@@ -96,9 +105,9 @@ Like `status`, it goes by the journal's settings and readings, and needs no work
 ## Limits
 - **A pass lasts until a restart, and an ordered push is never taken back.** So the pots of a push that was ordered before a stop go in with no new check, however long the stop was, even after a drain or a lower limit in kiln.json.
 - **The train mustn't be pushed by hand.** The worker can take an empty car that was pushed under the next number for its own, and the history then shows a stay that the pots didn't get.
-- **A damaged last line of the journal is dropped,** since it looks just like a write that a power cut tore. What it recorded is forgotten, even a pot's arrival or its withdrawal.
-- **`add` and `withdraw` read the whole journal,** so `withdraw`'s five seconds only hold up to some size. It took 2 s after a million pots, and 3 s after 7,000 pushes with up to 30,000 pots waiting.
-- **`plan` reads the whole journal too,** and looks through the line for each push. With 5,000 pots ready and a car for each, it took 0.4 to 1.6 s.
+- **A damaged last line of the journal is dropped,** since it looks just like a write that a power cut tore. What it recorded is forgotten, even a pot's arrival, its withdrawal or its rush.
+- **`add`, `withdraw` and `rush` read the whole journal,** so the five seconds in which the last two answer only hold up to some size. `withdraw` took 2 s after a million pots, and 3 s after 7,000 pushes with up to 30,000 pots waiting. `rush` took 1.5 s after a million pots.
+- **`plan` reads the whole journal too,** and looks through the line for each push. With 5,000 pots ready and a car for each, it took 0.4 to 1.6 s, and 2.5 s with all of them rushed. Behind another 5,000 that were rushed but damp, it took 4 to 5 s.
 
 ## What's proved, and what's tested
 The worker keeps a picture of the tunnel and the waiting pots, which only the journal's events change. Most proofs are about that picture. That the real tunnel matches it is only tested.
@@ -111,11 +120,12 @@ The worker keeps a picture of the tunnel and the waiting pots, which only the jo
 - *A pot is put on a car* on its own latest recorded reading, which has to be a pass, from after it arrived and after the latest recorded start. Getting that reading from the meter, and that it was asked for after the pot arrived, are only tested.
 - *The train* only moves when a push is confirmed. Then every car moves one place, and only the last comes out.
 - *An order's number* is one more than the count of confirmed pushes, and nothing else changes that count, not even new settings. So a repeated order has the same number and pots. That stops a second push only if the pusher ignores a number that it has seen.
-- *No event loses a pot.* Once the settings have fitted a waiting pot, it keeps its place in line until it's on a car or withdrawn, whatever settings come later. The worker only turns away a pot that they haven't fitted since it arrived, and never withdraws one itself. Old journals are read as they stand. No pot is loaded twice.
+- *No event loses a pot.* Once the settings have fitted a waiting pot, it keeps its place in line until it's on a car or withdrawn, whatever settings come later. The worker only turns away a pot that they haven't fitted since it arrived, and never withdraws or rushes one itself. Old journals are read as they stand. No pot is loaded twice.
 - *A withdrawal* is only accepted for a waiting pot. It frees the id, so no push can take that pot unless it arrives again, and it leaves the tunnel and the other pots' places and readings alone. `withdraw` clears the tickets that it found before it records anything, and doesn't succeed after a failed write. Finding those tickets, and that it records the right pot, are only tested.
-- *The next car* has the leader that the three rules give, and only pots of its band, or is empty if there's none. With `hold_pushes` left out, it has the dry pot that has waited longest. It leaves no pot of its band behind that's dry and would still fit, and its load is never refused. That the rest of its room goes to older pots first, and that the worker orders this car, are only tested.
-- *Holding strands no pot.* While a ready pot is due, the next car isn't empty, and has a pot of the running campaign or one that arrived no later. Nor is it empty if the tunnel is, and a pot is ready. Every order counts towards every waiting pot's hold, and only arriving anew begins the count again.
-- *A campaign* starts with just the waiting pots of a band that has a hold, and no later arrival joins it. It goes on while each push takes one of its pots, and only another push or new settings end it.
+- *A rush* is only accepted for a waiting pot that isn't rushed yet. It goes behind the earlier rushes and changes nothing else, so every pot keeps its place, its reading and its count towards its hold. It lasts for just as long as its pot is waiting, and a pot that arrives isn't rushed. `rush` records nothing but that pot's rush, and doesn't succeed without a sync or after a failed write. That it does record the rush, and that this outlasts a crash, are only tested.
+- *The next car* is led by the ready pot that was rushed first, or else by the pot that the three rules give. It has only pots of that band, or is empty if there's no leader. With `hold_pushes` left out and no rushed pot ready, it has the dry pot that has waited longest. It leaves no pot of its band behind that's dry and would still fit, and its load is never refused. That the rest of its room goes to rushed pots in their order and then to older pots first, and that the worker orders this car, are only tested.
+- *Holding strands no pot.* While a ready pot is due, the next car isn't empty, and has a rushed pot, a pot of the running campaign or one that arrived no later. Nor is it empty if the tunnel is, and a pot is ready. Every order counts towards every waiting pot's hold, and only arriving anew begins the count again.
+- *A campaign* starts with just the waiting pots of a band that has a hold, and no later arrival joins it. It goes on while each push takes one of its pots, and only another push or new settings end it. A car that a rushed pot leads neither starts nor ends one.
 - *The plan* has no push that the rules would refuse. Its times and lines, that it ends, and that the worker orders the same cars are only tested.
 - *The journal comes first.* A run records its start before it feeds or drains the kiln. An event is written and synced before the worker goes on, a new order is recorded before it's sent, and the worker only removes a ticket while the pot that it's removed for is waiting. No run ends as a success after a failed write. What the lines hold, reading them back, and that the right ticket is removed are only tested.
 - *A drain:* a car with pots is only ordered if the worker's latest look for a drain found none. The request is only cleared, and the worker only ends as a success, when the tunnel is empty. The look itself is only tested.
@@ -124,4 +134,4 @@ These rules are applied when a push is ordered, and not again when it goes in.
 
 **Checked at run time:** the worker puts each event to those rules before it's written, and stops if one is refused, as a push that came too soon would be. The same check runs on each line that's read back, along with its checksum. It isn't proved that the worker never makes such an event.
 
-**Only tested,** besides those: that the worker gets on with it, so that each push comes when it's due and every pot is fired in the end, the inbox, `add`'s refusals, that the commands and the worker take turns, the calls to the devices, the reports, and that no pot is lost, no withdrawn pot comes back and no push is repeated when something fails. The tests run the whole program against a fake plant that enforces the spec's rules by itself. They use generated kilns of up to 12 positions and three bands, and one of 40 positions, with kills, power cuts, disk faults, lost answers, jumps of the date, withdrawals, limits that change, pots that the meter can't find, and pots that get wet while the worker is stopped. The choice of cars and the plan are also compared with a slow model of the rules, under generated holds.
+**Only tested,** besides those: that the worker gets on with it, so that each push comes when it's due and every pot is fired in the end, the inbox, the refusals of `add` and `rush`, that the commands and the worker take turns, the calls to the devices, the reports, and that no pot is lost, no withdrawn pot comes back and no push is repeated when something fails. The tests run the whole program against a fake plant that enforces the spec's rules by itself. They use generated kilns of up to 12 positions and three bands, and one of 40 positions, with kills, power cuts, disk faults, lost answers, jumps of the date, withdrawals, rushes, limits that change, pots that the meter can't find, and pots that get wet while the worker is stopped. The choice of cars and the plan are also compared with a slow model of the rules, under generated holds and rushes.
