@@ -2,6 +2,7 @@
 
 ## Open questions
 - Should a rushed pot also go first at the meter? For now it doesn't, since a rush only names the order of loading. It can't go in without a pass, so after a restart it waits for its new check in order of arrival, and older pots may go in meanwhile.
+- Does rule 11 have to hold on a failing disk too? It holds through kills and power cuts, but not if a sync fails, a kill or a second disk error leaves its line in place, and the power fails later (see Limits in README.md). Closing that gap means changing how every line of the journal is written.
 
 ## Rules that must always hold
 1. The train never moves until every pot has had the time that it needs where it stands.

@@ -1765,6 +1765,16 @@ test "a pot is rushed while the pusher hangs, and the ordered car stays as it is
   })
 }
 
+// Pots a, b and c need a car each, and c gets the first that was ordered after it was rushed.
+fn train_after_rush() -> Text {
+  (before_rush, _) = (read_file("w/journal") else "").cut_text(`"type":"rushed"`)
+  match before_rush.count("push_ordered") {
+    0 => "c a b -"
+    1 => "a c b -"
+    else => "a b c -"
+  }
+}
+
 test "when a push and a rush meet, the pot is on the first car that's ordered after it"
     with scenarios {
   set_time_limit(120s)
@@ -1780,9 +1790,7 @@ test "when a push and a rush meet, the pot is on the first car that's ordered af
       sim.pause_at_file_operation(operation, 1s, () => expect_rushed("c"), _ => wait(900ms))
     if operation == 80 { expect paused is none }
     wait(15s)
-
-    (before_rush, _) = (read_file("w/journal") else "").cut_text(`"type":"rushed"`)
-    expect Peers.train() == if before_rush.contains("push_ordered") { "a c b -" } else { "c a b -" }
+    expect Peers.train() == train_after_rush()
   })
 }
 
@@ -1799,11 +1807,19 @@ test "a rush happens completely or not at all" with scenarios {
   set_time_limit(120s)
   with_works(() => {
     stop_in_mid_push()
-    check_all_or_nothing("rush w urn", reads: ["status w"])
+
+    // If a sync fails, and a second fault keeps rush from taking its line back, the next rush can't
+    // tell that line from a good one. So after two such faults, its work may not last.
+    failed_sync = "error(Disk.sync_yielding, 2, failed(other))"
+    match each(0..3) {
+      0 => check_all_or_nothing("rush w urn", reads: ["status w"], except: [:error])
+      1 => check_all_or_nothing("rush w urn", reads: ["status w"], replay: failed_sync)
+      else => check_all_or_nothing("rush w urn", reads: ["status w"], second_run_lasts: false)
+    }
   })
 }
 
-test "whatever fails during a rush, the pot goes first if it exits 0, and the rest keep their order"
+test "whatever fails during a rush, the pot goes next if it exits 0, and the rest keep their order"
     with scenarios {
   set_time_limit(120s)
   with_works(() => {
@@ -1819,9 +1835,9 @@ test "whatever fails during a rush, the pot goes first if it exits 0, and the re
 
     worker.signal(:kill)
     power_loss()
-    is_rushed = ended.exit_code == 0 or story_of("c").has("rushed")
+    if ended.exit_code == 0 { expect story_of("c").has("rushed") }
     _ = start_command("run w")
     wait(15s)
-    expect Peers.train() == if is_rushed { "c a b -" } else { "a b c -" }
+    expect Peers.train() == if story_of("c").has("rushed") { train_after_rush() } else { "a b c -" }
   })
 }

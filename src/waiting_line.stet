@@ -60,7 +60,7 @@ pub fn rush(folder: Folder, id: PotId) {
   refuse_if_loaded(journal.works, id)
   if not journal.works.waiting.has(id) { fail not_waiting(id) }
 
-  // The visit has synced the journal, so even a killed command's rush is safely on the disk.
+  // The visit has synced the journal, in case an earlier rush was killed before it could.
   if not journal.works.rushed.has(id) { journal.record(:rushed(Rushed { pot: id })) }
 }
 
