@@ -111,28 +111,44 @@ Like `status`, it goes by the journal's settings and readings, and needs no work
 - **`plan` reads the whole journal too,** and looks through the line for each push. With 5,000 pots ready and a car for each, it took 0.4 to 1.6 s, and 2.5 s with all of them rushed. Behind another 5,000 that were rushed but damp, it took 4 to 5 s.
 
 ## What's proved, and what's tested
-The worker keeps a picture of the tunnel and the waiting pots, which only the journal's events change. Most proofs are about that picture. That the real tunnel matches it is only tested.
+The worker keeps a picture of the tunnel and the waiting pots. Only an *event* changes it, which is a line of the journal, such as an arrival, a reading or a push. Most proofs are about that picture. That the real tunnel matches it is only tested, and it may not match if the journal has been cut short or replaced.
 
-**Proved, for every kiln, every set of pots and every event:**
-- *The tunnel* has all of each zone's positions, in the order of kiln.json. Apart from the holds, its settings only change while it's empty.
+**Proved of the tunnel,** for any settings and any pots:
+- *The tunnel* has all of each zone's positions, in the order of the zones. Apart from the holds, its settings only change while it's empty.
 - *The wait* between pushes is the shortest that gives every pot its band's time in the zone where it stands. Measuring how long the train has stood is only tested.
-- *A push* is accepted exactly when it comes with a stay of at least that wait, no other is under way, and its pots are different waiting pots that have passed and fit on one car. The car and its order then have just those pots.
+- *A push* can be ordered exactly when the train has stood for that wait, no other push is under way, and its pots are different waiting pots that have passed and fit on one car. The car and its order then have just those pots. They aren't checked again when the car goes in.
 - *Every car* in the tunnel, or ordered into it, is within its weight and floor space.
-- *A pot is put on a car* on its own latest recorded reading, which has to be a pass, from after it arrived and after the latest recorded start. Getting that reading from the meter, and that it was asked for after the pot arrived, are only tested.
+- *A pot is only loaded* if its own latest reading is a pass, recorded since it arrived and since the worker last started. That the reading was also asked for after the pot arrived is only tested. No pot is loaded twice.
 - *The train* only moves when a push is confirmed. Then every car moves one place, and only the last comes out.
-- *An order's number* is one more than the count of confirmed pushes, and nothing else changes that count, not even new settings. So a repeated order has the same number and pots. That stops a second push only if the pusher ignores a number that it has seen.
-- *No event loses a pot.* Once the settings have fitted a waiting pot, it keeps its place in line until it's on a car or withdrawn, whatever settings come later. The worker only turns away a pot that they haven't fitted since it arrived, and never withdraws or rushes one itself. Old journals are read as they stand. No pot is loaded twice.
-- *A withdrawal* is only accepted for a waiting pot. It frees the id, so no push can take that pot unless it arrives again, and it leaves the tunnel and the other pots' places and readings alone. `withdraw` clears the tickets that it found before it records anything, and doesn't succeed after a failed write. Finding those tickets, and that it records the right pot, are only tested.
-- *A rush* is only accepted for a waiting pot that isn't rushed yet. It goes behind the earlier rushes and changes nothing else, so every pot keeps its place, its reading and its count towards its hold. It lasts for just as long as its pot is waiting, and a pot that arrives isn't rushed. `rush` records nothing but that pot's rush, and doesn't succeed without a sync or after a failed write. That it does record the rush, and that this outlasts a crash, are only tested.
-- *The next car* is led by the ready pot that was rushed first, or else by the pot that the three rules give. It has only pots of that band, or is empty if there's no leader. With `hold_pushes` left out and no rushed pot ready, it has the dry pot that has waited longest. It leaves no pot of its band behind that's dry and would still fit, and its load is never refused. That the rest of its room goes to rushed pots in their order and then to older pots first, and that the worker orders this car, are only tested.
-- *Holding strands no pot.* While a ready pot is due, the next car isn't empty, and has a rushed pot, a pot of the running campaign or one that arrived no later. Nor is it empty if the tunnel is, and a pot is ready. Every order counts towards every waiting pot's hold, and only arriving anew begins the count again.
-- *A campaign* starts with just the waiting pots of a band that has a hold, and no later arrival joins it. It goes on while each push takes one of its pots, and only another push or new settings end it. A car that a rushed pot leads neither starts nor ends one.
-- *The plan* has no push that the rules would refuse. Its times and lines, that it ends, and that the worker orders the same cars are only tested.
-- *The journal comes first.* A run records its start before it feeds or drains the kiln. An event is written and synced before the worker goes on, a new order is recorded before it's sent, and the worker only removes a ticket while the pot that it's removed for is waiting. No run ends as a success after a failed write. What the lines hold, reading them back, and that the right ticket is removed are only tested.
-- *A drain:* a car with pots is only ordered if the worker's latest look for a drain found none. The request is only cleared, and the worker only ends as a success, when the tunnel is empty. The look itself is only tested.
+- *An order* keeps its number and its pots until it's confirmed. Numbers go up by one, even through new settings. So sending an order again is safe, as long as the pusher ignores a number that it has seen.
+- *A drain* stops the loading: a car with pots is only ordered if the worker found no drain request when it last looked. The worker only clears the request, or ends as a success, when its picture of the tunnel is empty. It doesn't ask the pusher whether that picture is right (see [REVIEWS.md](REVIEWS.md)). Looking for the request is only tested.
 
-These rules are applied when a push is ordered, and not again when it goes in.
+**Proved of the waiting line:**
+- *A waiting pot keeps its place* until it's on a car or withdrawn, whatever settings come later. The worker only turns away a pot that has never fitted since it arrived, and never withdraws or rushes one itself. A pot isn't waiting until the worker has read its ticket, so one that `add` accepted can still be turned away.
+- *A withdrawal* is only recorded for a waiting pot. It frees the id, and no push can take that pot unless it arrives again. The tunnel and the other pots' places and readings stay as they were. That `withdraw` records the right pot, and finds and removes its tickets, is only tested.
+- *A rush* is only recorded for a waiting pot that isn't rushed yet. It goes behind the earlier rushes, and lasts just as long as its pot is waiting. Every pot keeps its place, its reading and its count towards its hold. `rush` records nothing but the rush of the pot that you name. That it does record it is only tested.
+- *The next car* is led by the ready pot that was rushed first, or else by the pot that [the three rules](#holds-and-campaigns) give. With `hold_pushes` left out, those give the oldest ready pot. With no leader the car is empty. It has only pots of the leader's band, leaves none of them behind that's ready and would still fit, and is always a load that a push can take. That the rest of its room goes first to rushed pots in their order, and then to the oldest, is only tested.
+- *A hold doesn't leave a car empty* once a ready pot is due, or if a pot is ready and the tunnel has none. Nor is a ready, due pot passed over, except for a car with a rushed pot, a pot of the running campaign or an older pot. Every order counts towards every waiting pot's hold, and only arriving anew begins the count again.
+- *A campaign* starts with just the waiting pots of a band that has a hold, and no later arrival joins it. Only new settings, or a push that takes none of its pots, can end it. A car that a rushed pot leads neither starts nor ends one.
+- *The plan* is worked out with pushes that can all be ordered. Its times, and that it's complete, are only tested.
 
-**Checked at run time:** the worker puts each event to those rules before it's written, and stops if one is refused, as a push that came too soon would be. The same check runs on each line that's read back, along with its checksum. It isn't proved that the worker never makes such an event.
+That the worker really orders this next car, and the cars of the plan, is only tested. During a drain, or while it empties the tunnel for new settings, it orders empty cars instead.
 
-**Only tested,** besides those: that the worker gets on with it, so that each push comes when it's due and every pot is fired in the end, the inbox, the refusals of `add` and `rush`, that the commands and the worker take turns, the calls to the devices, the reports, and that no pot is lost, no withdrawn pot comes back and no push is repeated when something fails. The tests run the whole program against a fake plant that enforces the spec's rules by itself. They use generated kilns of up to 12 positions and three bands, and one of 40 positions, with kills, power cuts, disk faults, lost answers, jumps of the date, withdrawals, rushes, limits that change, pots that the meter can't find, and pots that get wet while the worker is stopped. The choice of cars and the plan are also compared with a slow model of the rules, under generated holds and rushes.
+**Proved of the journal:**
+- A run records its start before it feeds or drains the kiln.
+- An event is written and synced before the worker or the command goes on. Neither the worker, `withdraw` nor `rush` succeeds after such a write fails.
+- A new order is recorded before it's sent.
+- The worker only deletes a ticket once it has recorded the pot. That it deletes the right file is only tested.
+
+What the lines hold, and reading them back, are only tested. So **nothing is proved to outlast a crash or a restart.** It's tested that no pot is lost, no rush is forgotten, no withdrawn pot comes back and no push is repeated, apart from the cases under [Limits](#limits).
+
+**Checked at run time:** before an event is written, the program checks that it's allowed, and stops if it isn't, as for a push that's too soon, is overloaded or has a pot with no pass. It isn't proved that the worker never makes such an event. The same check runs on each line that's read back, along with its checksum. It doesn't cover which pots go first.
+
+**Only tested,** besides those:
+- that each push comes when it's due, that every pot is fired in the end, and that a drain finishes;
+- reading kiln.json and the tickets, which give the proofs all their limits and sizes;
+- the calls to the meter and the pusher;
+- that the commands and the worker take turns;
+- what the commands print, their refusals and the exit codes.
+
+The tests run the whole program against a fake plant that enforces the spec's rules by itself. They use generated kilns of up to 12 positions and three bands, and one of 40 positions, with kills, power cuts, disk faults, lost answers, jumps of the date, withdrawals, rushes, limits that change, pots that the meter can't find, and pots that get wet while the worker is stopped. The choice of cars and the plan are also compared with a slow model of the rules, under generated holds and rushes.
