@@ -37,3 +37,49 @@ Two limits that the owner has settled behave as README.md says: an ordered car g
 - `rush` twice, with hung devices, with a failed write, and for pots that are unread, ordered or fired. A second worker, and signals.
 - A journal that's touched, replaced, cut or removed in use. A linked folder works, and an inbox or journal that's linked out of the folder is refused with an error.
 - Odd ids, ticket names, tickets, readings and times, and a car of 20,000 pots.
+
+## 2027-01-09, at 01a84b9 (the same code, where the first review didn't look)
+Two bugs. The first takes damage to the journal, and the second costs only a needless check. The bug and the questions above are still open.
+
+### Bug: damage near the journal's end erases more than its last line
+**Input.** With demo/kiln.json in `w`, and the demo's devices running as in README.md:
+
+```sh
+tmp/main add w urn --weight-kg 10 --floor-cm2 100 --wall-mm 10
+tmp/main add w jar --weight-kg 10 --floor-cm2 100 --wall-mm 10
+timeout 1 tmp/main run w    # both arrive, and nothing is pushed yet
+tmp/main withdraw w urn
+tmp/main rush w jar
+# Spoil one byte, the newline that ends the last line but one.
+python3 -c 'j = bytearray(open("w/journal", "rb").read()); j[j.rindex(b"\n", 0, -1)] = 32; open("w/journal", "wb").write(j)'
+timeout 4 tmp/main run w
+```
+
+**Right answer.** The worker refuses to start, and leaves the file alone. NOTES.md says that it "won't start if the journal is damaged before its last line", and the owner has only agreed to losing that one line.
+
+**What it did.** It logged `dropping the journal's last line, which is incomplete`, cut off both the withdrawal and the rush, and pushed the withdrawn urn into the kiln. With a journal's last 2 KB overwritten by zeros, it logged the same and dropped 18 lines. Eight waiting pots were then gone from `status` and never fired, and their tickets had already been deleted. I made the damage by hand. A crash alone doesn't cause it.
+
+### Bug: the meter can get a new call for a withdrawn pot
+**Input.** Use a meter that keeps its connections open (HTTP/1.1), which the demo's doesn't. Add `jar`, and a second after its check add `urn`, so that the urn's check goes over the same connection. While the meter holds that call, run `withdraw w urn`, which exits 0. Then have the meter close the connection without an answer, as it would if it crashed.
+
+**Right answer.** No more calls for the urn. NOTES.md says that once a pot is withdrawn, "the meter gets no new call for it (one that's under way runs out)", and the ticket for `withdraw` asked for that.
+
+**What it did.** As soon as the connection closed, it opened another and sent a new `POST /checks` for the urn. It did so in four tries of four, from 0.3 to 12 s after `withdraw` had exited. The reading was ignored, and the urn stayed out.
+
+### For the owner to decide
+I saw each of these.
+1. **Should the train stand while the log is blocked?** After Ctrl-S in the worker's terminal, a push that was due in half a second waited until Ctrl-Q, and `rush` failed with "busy". A pipe that nobody reads does the same once it's full. The pots stay in the fire meanwhile.
+2. **Should there be a way out of a mistyped stay?** With `seconds` of 60,000 and an urn inside, I corrected kiln.json, asked for a drain and restarted. The old times still held, as README.md says, so `plan` had the urn in the fire for 50 hours more, and no new pot can go in until then.
+3. **Should a jammed pusher be reported?** One that kept answering with the push before was asked for five minutes, with nothing in the log. `status` only says that the push is under way, and not since when.
+4. **How long may the pusher take to answer?** README.md gives the meter five minutes, and the pusher no limit, but the worker gives up on it after about 10 s. With one that took 35 s over every answer, push 1 was made and never confirmed, so the train stood. The log did say so.
+5. **Should the steps for mending a mismatch cover the ordered car?** I reset the pusher's count, as if it had lost it, and the worker stopped on its order for `urn`. The urn never went in, but `status` has it under `push 5 is under way`. NOTES.md says to add again only the pots that are listed as waiting, which leaves it out.
+6. **Should a missing line be noticed?** With a `withdrawn` line deleted from the middle of the journal, `status` exited 0 and listed the pot as waiting again.
+7. **May an id begin with `-`?** For a pot named `-h`, `withdraw w -h` prints the help and exits 0, and the pot goes in. Also, `add` with `--wall-mm 35 --wall-mm 1` takes the 1 without a word.
+
+### What else I tried, and found right
+- Upgrades in mid-firing, through five earlier versions to this one: 30 runs with 1,440 pots, 240 kills, withdrawals, and changing limits and holds. Every journal was read, no stay was short, and no pot was lost or fired twice.
+- A meter that takes 70, 200 or 290 s is heard, and one that takes 310 s is asked again. A drain ends while a check hangs. Devices' URLs may have a path or a query.
+- 100,000 tickets at once beside a moving train: `withdraw` took 1 s, and no push was over 1 s late. `rush` took under 1 s on a journal of 2.6 million readings. `plan` took under 1.5 s for 5,000 pots, with 10,000 positions or with 50 bands.
+- Times of up to 300 years. Tickets with a byte order mark, a repeated key, deep nesting, huge exponents, other encodings, hard links, and names that aren't UTF-8.
+- `chmod`, a hard link or a backup of the journal in use, and removing the inbox or `worker.lock`. A journal with CRLF line ends is read, and one that's doubled is refused. The worker runs with its log closed or on a full device.
+- A kiln.json that's linked out of the folder is refused with an error.
