@@ -428,6 +428,29 @@ test "a drain of an empty tunnel moves nothing, and one of the wrong folder fail
   })
 }
 
+fn expect_drain_out_of_step(latest: Int) {
+  ended = run_command("run w")
+  expect ended.exit_code == 1 and not ended.stderr.contains("drained")
+  expect ended.stderr.contains("number {latest}, doesn't match the journal")
+  expect read_file("w/drain") is not none
+}
+
+test "a drain fails if an old journal, or none, hides a pot that's in the fire" with scenarios {
+  with_works(() => {
+    deliver("urn")
+    worker = start_command("run w")
+    wait(1s)
+    earlier = read_file("w/journal") else panic("the worker has started")
+    wait(16s)
+    worker.signal(:kill)
+
+    if each(false, true) { write_file("w/journal", earlier) } else { remove_file("w/journal") }
+    expect run_command("drain w").exit_code == 0
+    expect_drain_out_of_step(2)
+    expect Peers.train() == "urn -"
+  })
+}
+
 test "pots in the tunnel finish under the settings that they went in with" with scenarios {
   with_works(() => {
     deliver("a", thick)
