@@ -451,6 +451,55 @@ test "a drain fails if an old journal, or none, hides a pot that's in the fire" 
   })
 }
 
+type LostLines = Int where 0 <= it <= 16
+
+fn journal_pushes() -> Int { (read_file("w/journal") else "").count(`"type":"pushed"`) }
+
+test "whatever the journal has lost, a drain succeeds just if it ends in step with an empty kiln" (
+  seconds_run: Tenths,
+  lost: LostLines,
+) with scenarios {
+  set_time_limit(120s)
+  with_works(() => {
+    build(RealKiln { zones: [RealZone { positions: 2, needs: [2s, 2s] }] })
+    deliver("a")
+    deliver("b", thick)
+    worker = start_command("run w")
+    wait(3s + 1s * seconds_run)
+    worker.signal(:kill)
+
+    lines = (read_file("w/journal") else "").lines().map(line => "{line}\n")
+    write_file("w/journal", lines.first_items(max(lines.size - lost, 0)).join(""))
+    write_file("w/drain", "")
+    ended = run_command("run w")
+
+    is_drained = Peers.is_empty() and journal_pushes() == Peers.cars.size
+    expect ended.exit_code == Int(not is_drained)
+    expect ended.stderr.contains("doesn't match the journal") == not is_drained
+    expect (read_file("w/drain") is none) == is_drained
+  })
+}
+
+test "a drain moves nothing, and only succeeds if the pusher's latest push is the journal's last"
+    with scenarios {
+  with_works(() => {
+    write_file("w/kiln.json", short_kiln_json(400))
+    firing = dry_pot("jar", "10", 10) + push_of(["jar"]) + push_of([]) + push_of([])
+    write_file("w/journal", journal_text([started(400)] + firing))
+    write_file("w/drain", "")
+
+    (latest, has_pot) = (each(0..=5), each(false, true))
+    Peers.cars = List.filled(latest, if has_pot { ["urn"] } else { [] })
+    if latest == 3 and not has_pot {
+      expect run_command("run w").exit_code == 0
+    } else {
+      expect_drain_out_of_step(latest)
+    }
+
+    expect Peers.cars.size == latest
+  })
+}
+
 test "pots in the tunnel finish under the settings that they went in with" with scenarios {
   with_works(() => {
     deliver("a", thick)
@@ -1539,7 +1588,7 @@ test "if nothing else happens, the worker orders just the cars that plan printed
     // The drain command takes a moment, in which a drain of an empty tunnel could be over.
     if is_draining { write_file("w/drain", "") }
     stays_begun = Peers.cars.size
-    earlier = (read_file("w/journal") else "").count(`"type":"pushed"`)
+    earlier = journal_pushes()
     planned = run_command("plan w").stdout.lines().filter_map(line => {
       (push, rest) = line.cut_text(" after ")
       "{push}:{try (try rest).cut(':').1}"
