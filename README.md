@@ -27,7 +27,7 @@ kill $devices
 
 `add` refuses an id that's waiting, on a car or fired, but lets an exact repeat of a waiting pot pass. `withdraw FOLDER POT` takes out a pot that isn't on a car yet, whether or not the worker is running, and frees its id. So to correct a pot, withdraw it and add it again. It then goes to the back of the line, and is checked anew.
 
-`drain` has the worker push empty cars until the last pot is out, and then exit with 0. Any other stop, such as Ctrl-C, leaves the train standing until the worker is started again. A command that fails exits with 1, or with 2 for a wrong command line.
+`drain` has the worker push empty cars until the last pot is out. It then asks the pusher for its latest push, and exits with 0 if that's the journal's last. If not, it exits with 1 and keeps the request. Any other stop, such as Ctrl-C, leaves the train standing until the worker is started again. A command that fails exits with 1, or with 2 for a wrong command line.
 
 ## The kiln's folder
 You write `kiln.json`, as in [demo/kiln.json](demo/kiln.json). The worker keeps its record in `journal`, and locks `worker.lock` to keep a second worker out.
@@ -100,7 +100,7 @@ Like `status`, it goes by the journal's settings and readings, and needs no work
 ## The devices
 **The meter** gets `POST /checks` with `{"pot": "urn-7"}`, and has five minutes to answer `{"pot": "urn-7", "moisture_percent": 1.2}`.
 
-**The pusher** gets `PUT /push` with `{"number": 12, "pots": ["urn-7"]}`. If that's the number after the last that it began, it loads those pots and pushes the car in. For any other number it must do nothing, since orders are repeated until they're confirmed. It always answers with its latest *finished* push, in the same form, which at first is `{"number": 0, "pots": []}`. If that's neither the order nor the number before it, the worker stops with an error.
+**The pusher** gets `PUT /push` with `{"number": 12, "pots": ["urn-7"]}`. If that's the number after the last that it began, it loads those pots and pushes the car in. For any other number it must do nothing, since orders are repeated until they're confirmed. It always answers with its latest *finished* push, in the same form, which at first is `{"number": 0, "pots": []}`. If that's neither the order nor the number before it, the worker stops with an error. To end a drain, the worker sends `{"number": 0, "pots": []}`, which never comes next, just to hear that answer.
 
 ## Limits
 - **A pass lasts until a restart, and an ordered push is never taken back.** So the pots of a push that was ordered before a stop go in with no new check, however long the stop was, even after a drain or a lower limit in kiln.json.
@@ -121,7 +121,7 @@ The worker keeps a picture of the tunnel and the waiting pots. Only an *event* c
 - *A pot is only loaded* if its own latest reading is a pass, recorded since it arrived and since the worker last started. That the reading was also asked for after the pot arrived is only tested. No pot is loaded twice.
 - *The train* only moves when a push is confirmed. Then every car moves one place, and only the last comes out.
 - *An order* keeps its number and its pots until it's confirmed. Numbers go up by one, even through new settings. So sending an order again is safe, as long as the pusher ignores a number that it has seen.
-- *A drain* stops the loading: a car with pots is only ordered if the worker found no drain request when it last looked. The worker only clears the request, or ends as a success, when its picture of the tunnel is empty. It doesn't ask the pusher whether that picture is right (see [REVIEWS.md](REVIEWS.md)). Looking for the request is only tested.
+- *A drain* stops the loading: a car with pots is only ordered if the worker found no drain request when it last looked. The worker only clears the request, or ends as a success, when its picture of the tunnel is empty and the answer that it holds from the pusher names the journal's last push. It asks with the number 0. Looking for the request, and that the answer is the pusher's and is fresh, are only tested.
 
 **Proved of the waiting line:**
 - *A waiting pot keeps its place* until it's on a car or withdrawn, whatever settings come later. The worker only turns away a pot that has never fitted since it arrived, and never withdraws or rushes one itself. A pot isn't waiting until the worker has read its ticket, so one that `add` accepted can still be turned away.

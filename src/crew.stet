@@ -6,7 +6,7 @@ import system
 import tasks
 import ./meter { Meter }
 import ./pots { Percent }
-import ./pusher { Pusher }
+import ./pusher { Push, Pusher }
 import ./tunnel { Order }
 import ./works { Check }
 
@@ -20,13 +20,17 @@ pub type News =
   | measured(Check, Percent)
   | pushed
   | out_of_step(latest: Int)
+  | latest_push(Push)
+
+// The pusher's jobs are done one at a time, so its news comes in the order of the jobs.
+pub type PusherJob = push(Order) | ask_for_latest
 
 pub data Retry { check: Check, due: MonotonicTime }
 
 pub shared port Crew = Queues {
   handle_check,
   handle_retry,
-  handle_order,
+  handle_pusher_job,
   handle_answer,
   put_verdict,
   take_verdict,
@@ -37,7 +41,7 @@ shared port MeterTurns = Semaphore
 pub unique type Queues {
   checks: Queue<Check>,
   retries: Queue<Retry>,
-  orders: Queue<Order>,
+  pusher_jobs: Queue<PusherJob>,
   answers: Queue<News>,
   verdicts: Map<Check, Bool> = Map(),
 }
@@ -48,7 +52,7 @@ pub fn Queues.new() -> Queues {
   Queues {
     checks: Queue<Check>.new(system.no_limit),
     retries: Queue<Retry>.new(system.no_limit),
-    orders: Queue<Order>.new(system.no_limit),
+    pusher_jobs: Queue<PusherJob>.new(system.no_limit),
     answers: Queue<News>.new(system.no_limit),
   }
 }
@@ -61,8 +65,8 @@ fn Queues.handle_retry(edit self, take request: Request<Retry>) -> Response<Retr
   @retries.handle(request)
 }
 
-fn Queues.handle_order(edit self, take request: Request<Order>) -> Response<Order> {
-  @orders.handle(request)
+fn Queues.handle_pusher_job(edit self, take request: Request<PusherJob>) -> Response<PusherJob> {
+  @pusher_jobs.handle(request)
 }
 
 fn Queues.handle_answer(edit self, take request: Request<News>) -> Response<News> {
@@ -78,12 +82,17 @@ fn Queues.take_verdict(edit self, check: Check) -> Bool? { @verdicts.swap_remove
 
 fn checks(take request: Request<Check>) -> Response<Check> { Crew.handle_check(request) }
 fn retries(take request: Request<Retry>) -> Response<Retry> { Crew.handle_retry(request) }
-fn orders(take request: Request<Order>) -> Response<Order> { Crew.handle_order(request) }
+
+fn pusher_jobs(take request: Request<PusherJob>) -> Response<PusherJob> {
+  Crew.handle_pusher_job(request)
+}
+
 fn answers(take request: Request<News>) -> Response<News> { Crew.handle_answer(request) }
 
 pub fn request_check(check: Check) { _ = queue.put(checks, check) }
 pub fn give_verdict(check: Check, is_wanted: Bool) { Crew.put_verdict(check, is_wanted) }
-pub fn request_push(order: Order) { _ = queue.put(orders, order) }
+pub fn request_push(order: Order) { _ = queue.put(pusher_jobs, :push(order)) }
+pub fn request_latest_push() { _ = queue.put(pusher_jobs, :ask_for_latest) }
 
 // Waits up to `patience` for news, and returns at most `max_items` of it.
 pub fn news(patience: Duration, max_items: Size) -> List<News> {
@@ -98,9 +107,7 @@ pub fn run(meter: Meter, pusher: Pusher) {
     _ = tasks.all(
       () => tasks.each_index(checks_at_once, _ => check_pots(meter)),
       () => tasks.each_index(checks_at_once, _ => retry_checks(meter)),
-      () => {
-        while queue.pop(orders) is :ok(order) { see_through(pusher, order) }
-      },
+      () => work_pusher(pusher),
     )
   }
 }
@@ -137,6 +144,29 @@ fn measure_if_wanted(meter: Meter, check: Check) {
   _ = queue.put(answers, :about_to_measure(check))
   if verdict_given.wait_for_item(() => Crew.take_verdict(check)) is :ok(true) {
     _ = queue.put(answers, :measured(check, meter.measure(check.pot)))
+  }
+}
+
+fn work_pusher(pusher: Pusher) {
+  while queue.pop(pusher_jobs) is :ok(job) {
+    match job {
+      :push(order) => see_through(pusher, order)
+      :ask_for_latest => ask_for_latest(pusher)
+    }
+  }
+}
+
+fn ask_for_latest(pusher: Pusher) {
+  loop {
+    latest = pusher.latest() catch e {
+      if tasks.is_canceled() { return }
+      Log.line("the pusher hasn't named its latest push yet: {e}")
+      if tasks.sleep(pause_after_failure) is not :woke { return }
+      continue
+    }
+
+    _ = queue.put(answers, :latest_push(latest))
+    return
   }
 }
 

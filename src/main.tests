@@ -500,6 +500,41 @@ test "a drain moves nothing, and only succeeds if the pusher's latest push is th
   })
 }
 
+test "a drain waits for the pusher's word, and commands are answered meanwhile" with scenarios {
+  with_works(() => {
+    deliver("a")
+    worker = start_command("run w")
+    wait(1s)
+    set_peer("pusher", each(:status(503), :stall, :down))
+    expect run_command("drain w").exit_code == 0
+    wait(1m)
+    expect worker.exit_code() is none and worker.stderr().contains("hasn't named its latest push")
+    expect_rushed("a")
+
+    set_peer("pusher", :ok)
+    expect worker.wait_for_exit(20s) == 0 and Peers.train() == ""
+  })
+}
+
+test "a drain that's called off while the pusher is asked leaves no answer for the next"
+    with scenarios {
+  with_works(() => {
+    set_peer("pusher", :slow(4s))
+    write_file("w/drain", "")
+    worker = start_command("run w")
+    wait(1s)
+    remove_file("w/drain")
+    is_fired = each(false, true)
+    if is_fired { deliver("a") }
+    wait(10s)
+
+    if not is_fired { Peers.cars.push(["by-hand"]) }
+    write_file("w/drain", "")
+    expect worker.wait_for_exit(2m) == Int(not is_fired)
+    expect Peers.train() == if is_fired { "a - - - -" } else { "by-hand" }
+  })
+}
+
 test "pots in the tunnel finish under the settings that they went in with" with scenarios {
   with_works(() => {
     deliver("a", thick)

@@ -7,7 +7,9 @@ import ./tunnel { Order }
 pub type Pusher { api: web.Client }
 
 // Both what's asked for, and the answer, which is the latest push that has finished.
-data Push is Json { number: Int, pots: List<Text> }
+pub data Push { number: Int, pots: List<Text> }
+
+pub Push is Json
 
 // `out_of_step` means that the tunnel doesn't hold what the journal says that it does.
 pub type Progress = finished | still_moving | out_of_step(latest: Int)
@@ -16,11 +18,23 @@ pub fn Pusher.new(url: Url) -> Pusher { Pusher { api: web.Client { site: web.sit
 
 pub fn Pusher.send(self, order: Order) -> Progress {
   wanted = Push { number: order.number, pots: order.pots.map(id => "{id}") }
-  request = web.Request { method: "PUT", body: :json(json.encode(wanted)) }
-  latest = @api.request("/push", request).parse_json<Push>()
+  latest = @put(wanted)
   if latest.number == wanted.number and latest.pots.sorted() == wanted.pots.sorted() {
     return :finished
   }
 
   if latest.number == wanted.number - 1 { :still_moving } else { :out_of_step(latest.number) }
+}
+
+// Asks with the number 0, which never comes next. The number of the journal's last push wouldn't
+// do, since a pusher that's one behind would make that push.
+pub fn Pusher.latest(self) -> Push {
+  claim before Pusher.put(_, push) { push.number == 0 }
+
+  @put(Push { number: 0, pots: [] })
+}
+
+fn Pusher.put(self, push: Push) -> Push {
+  request = web.Request { method: "PUT", body: :json(json.encode(push)) }
+  @api.request("/push", request).parse_json<Push>()
 }

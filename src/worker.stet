@@ -11,7 +11,7 @@ import ./journal { Journal }
 import ./kiln { Kiln }
 import ./meter { Meter }
 import ./pots { Percent, PotId }
-import ./pusher { Pusher }
+import ./pusher { Push, Pusher }
 import ./tunnel { Tunnel }
 import ./works { Check, PushOrdered, Reading }
 
@@ -31,6 +31,8 @@ unique type Worker {
   standing_since: MonotonicTime,
   ready_since: MonotonicTime? = none,  // the first pass since the dry pots last ran out
   rechecks: Deque<Recheck> = Deque(),
+  is_asking_pusher: Bool = false,
+  latest_push: Push? = none,  // what the pusher said, if that was in the latest news
 }
 
 // Feeds the kiln, and returns once it has been drained.
@@ -50,6 +52,10 @@ spec fn has_recorded_start() -> Bool {
 fn Worker.work(edit self, folder: Folder, kiln: Kiln) {
   claim before Folder.clear_drain_request(_) { last Tunnel.is_empty returned true }
   claim if succeeds { @journal.works.tunnel.is_empty() }
+
+  // The journal may have been cut short or replaced, so a drain needs the pusher's word too.
+  claim before Folder.clear_drain_request(_) { last Worker.agrees_with returned true }
+  claim if succeeds { @latest_push is some(latest) and @agrees_with(latest) }
 
   // A run records its start, which ends the old passes, before its first round or new order. So no
   // history can leave out a stop.
@@ -96,8 +102,11 @@ fn Worker.work(edit self, folder: Folder, kiln: Kiln) {
       @feed_round()
     } else if not @journal.works.tunnel.is_empty() {
       @drain_round()
-    } else {
+    } else if @latest_push is some(latest) {
+      if not @agrees_with(latest) { fail out_of_step(latest.number) }
       break
+    } else {
+      @ask_pusher_round()
     }
   }
 
@@ -132,6 +141,25 @@ fn Worker.drain_round(edit self) {
   @await_news(@patience())
 }
 
+fn Worker.ask_pusher_round(edit self) {
+  claim if succeeds { Journal.record never failed }
+
+  if not @is_asking_pusher { crew.request_latest_push() }
+  @is_asking_pusher = true
+  @await_news(longest_wait)
+}
+
+// Whether this is the journal's last push. In an empty tunnel, that was of an empty car.
+fn Worker.agrees_with(self, latest: Push) -> Bool {
+  latest.number == @journal.works.tunnel.pushes and latest.pots.is_empty()
+}
+
+fn out_of_step(latest: Int) -> error.Error {
+  error.other(
+    "the pusher's latest push, number {latest}, doesn't match the journal, so check the tunnel"
+  )
+}
+
 fn Worker.await_news(edit self, patience: Duration) {
   claim if succeeds { Journal.record never failed }
 
@@ -140,6 +168,7 @@ fn Worker.await_news(edit self, patience: Duration) {
   for id in withdrawn { Log.line("pot {id} is withdrawn") }
   if not withdrawn.is_empty() and not @journal.works.has_ready_pot() { @ready_since = none }
 
+  @latest_push = none
   for news in heard { @hear(news) }
 }
 
@@ -193,9 +222,11 @@ fn Worker.hear(edit self, news: News) {
     :about_to_measure(check) => crew.give_verdict(check, @journal.works.wants(check))
     :measured(check, percent) => if @journal.works.wants(check) { @record_reading(check, percent) }
     :pushed => @record_push()
-    :out_of_step(latest) => fail error.other(
-      "the pusher's latest push, number {latest}, doesn't match the journal, so check the tunnel"
-    )
+    :out_of_step(latest) => fail out_of_step(latest)
+    :latest_push(latest) => {
+      @is_asking_pusher = false
+      @latest_push = latest
+    }
   }
 }
 
