@@ -1948,3 +1948,57 @@ test "whatever fails during a rush, the pot goes next if it exits 0, and the res
     expect Peers.train() == if story_of("c").has("rushed") { train_after_rush() } else { "a b c -" }
   })
 }
+
+// Returns a journal up to where urn and jar have arrived, and the entries of two more lines.
+fn withdrawal_and_rush() -> (Text, Text, Text) {
+  (
+    journal_text([started(400), arrived("urn", "10", 100, 10), arrived("jar", "10", 100, 10)]),
+    journal_text([`{"type":"withdrawn","pot":"urn"}`]).trim_end(),
+    journal_text([`{"type":"rushed","pot":"jar"}`]).trim_end(),
+  )
+}
+
+test "a damaged end that holds a whole entry stops every command, and nothing changes"
+    with scenarios {
+  with_works(() => {
+    (start, withdrawal, rush) = withdrawal_and_rush()
+    journal = start + each<Text>(
+      "{withdrawal} {rush}\n",
+      "{withdrawal[..withdrawal.size - 5]}######{rush}\n",
+      withdrawal + "#".repeat(rush.size + 2),
+    )
+
+    write_file("w/journal", journal)
+    deliver("jar")
+    commands: List<Text> = [
+      "run w", "status w", "plan w", "history w urn", "rush w urn", "withdraw w jar",
+    ]
+    for command in commands + [add_command("cup", thick)] {
+      expect start_command(command).wait_for_exit(5s) == 1
+      expect run_command(command) == refusal("line 4 of w/journal is damaged")
+    }
+
+    expect read_file("w/journal") == journal
+    expect read_file("w/inbox/jar.json") is not none and read_file("w/inbox/cup.json") is none
+  })
+}
+
+test "an entry that lacks only its newline is dropped, and the log counts the bytes"
+    with scenarios {
+  with_works(() => {
+    (start, withdrawal, rush) = withdrawal_and_rush()
+    write_file("w/journal", "{start}{withdrawal}\n{rush} ")
+    expect run_command("status w").stdout.trim_end() == """
+      position 1, fire: empty
+      position 2, fire: empty
+      ready: none
+      too damp: none
+      to be checked: jar
+      fired: 0
+      """
+
+    worker = start_command("run w")
+    wait(1s)
+    expect worker.stderr().contains("dropping the journal's last 77 bytes")
+  })
+}
