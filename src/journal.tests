@@ -42,6 +42,73 @@ test "damage before the last line is reported, and the file is left alone" {
   expect io.read_text("journal") == spoiled
 }
 
+type Reach = Int where 0 <= it <= 3
+type Offset = Int where -3 <= it <= 3
+type Filler = u8 where it == 0 or it == ' ' or it == '}' or it == '\n'
+
+// A place that's near the start, the middle or the end of one of the journal's last lines.
+data Spot { lines_back: Reach, is_in_middle: Bool, offset: Offset }
+
+fn Spot.find_in(self, lines: [Text]) -> Int {
+  end = lines[..lines.size - @lines_back].sum(line => line.size)
+  min(end - 40 * Int(@is_in_middle) + @offset, lines.sum(line => line.size))
+}
+
+test "damage is refused unless it's one last line that can hide no whole entry" (
+  ends: [Spot; 2],
+  filler: Filler,
+  cut: Spot?,
+) {
+  ids: List<PotId> = ["a", "b", "c", "d", "e"]
+  _ = reopen_and_add(ids)
+  lines = io.read_text("journal").lines().map(line => "{line}\n")
+  var spoiled = io.read("journal")
+  (one, other) = (ends[0].find_in(lines), ends[1].find_in(lines))
+  for at in min(one, other)..max(one, other) { spoiled[at] = filler }
+  if cut is some(spot) { spoiled.truncate(spot.find_in(lines)) }
+  io.save("journal", spoiled)
+
+  beginnings = List.filled_by(lines.size, last => lines[..last + 1].join(""))
+  intact = beginnings.count(beginning => spoiled.starts_with(beginning))
+  rest = spoiled[beginnings[intact - 1].size..]
+  has_later_line = rest.find('\n') is some(at) and at < rest.size - 1
+  hides_entry = lines.any(line => rest.contains(line.trim_end()) and rest.size > line.size)
+
+  outcome = reopen_and_add([]) catch e { "{e}" }
+  if has_later_line or hides_entry {
+    expect outcome == "line {intact + 1} of ./journal is damaged" and io.read("journal") == spoiled
+  } else {
+    expect outcome == ids[..intact - 1].join(" ")
+    expect rest.is_empty() or Log.lines.any(line => line.contains(" {rest.size} byte"))
+  }
+}
+
+// A long line has several pieces, and a power cut can keep any of them.
+fn record_long_line() {
+  var journal = Journal.open(here(), small_kiln())
+  zones: List<Zone> = [Zone { name: "z".repeat(1200), positions: 1, seconds: [1s, 1s] }]
+  journal.record(:started(Kiln { ..small_kiln(), zones }))
+}
+
+test "whatever a power cut leaves still opens, even if it comes as a torn line is replaced" {
+  _ = reopen_and_add(["a", "b"])
+  whole = io.read("journal")
+  io.save("journal", whole[..whole.size - each(1, 30)])
+
+  changes = each(0..=12)
+  Disk.power_loss_after = changes
+  is_recorded = {
+    record_long_line()
+    true
+  } catch _ {
+    false
+  }
+
+  expect is_recorded or changes < 12  // So no moment is left out.
+  Disk.restart(each(0..40))
+  expect reopen_and_add(["c"]) == "a c"
+}
+
 test "a line that breaks a rule is damage, even with the right checksum" {
   _ = reopen_and_add(["a"])
   events: List<Event> = [
