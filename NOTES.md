@@ -25,7 +25,7 @@
 - The meter, the pusher and the drying room keep the interfaces that README.md gives.
 - A pass lasts until the worker is started again. A push that has been ordered is never taken back.
 - The train isn't pushed by hand.
-- A damaged last line of the journal is dropped, with a line in the log.
+- Whatever a crash alone leaves in the journal still opens. A damaged last line is cut off by whoever writes next, and it's that program's log that counts the bytes.
 - `withdraw` takes out any waiting pot, or one whose ticket `inbox/POT.json` is unread, and prints `withdrawn: POT`. It works whether the worker is feeding, draining or stopped, and answers within five seconds, even while a device hangs.
 - Once a pot is withdrawn, `status` doesn't list it, the meter gets no new call for it (one that's under way runs out), and no ticket that a crash left brings it back. If it had arrived, its history says `withdrawn`. Other pots keep their places and passes, the train's stay goes on, and an empty tunnel with no ready pot rests, and gathers anew for the next.
 - `withdraw` removes every ticket in the inbox that has the pot's id, whatever its name and sizes, and `inbox/POT.json` if that's malformed. It fails if it can't tell what a ticket holds.
@@ -58,5 +58,5 @@
 - `add`, `withdraw` and `rush` take turns at the journal with the worker, so they need leave to write it. The train stands while a command is frozen in its turn. If the worker is, `add` waits, and the other two fail with "busy" and change nothing.
 - A ticket that's malformed, is over 1 MiB, is a link or a pipe, or reuses an id is moved to `rejected/`, and the log says why. If its name is taken there, it gets a number, as in `a.json.2`. Only files named `*.json` are tickets.
 - Weights have at most three decimal places. Floor space and walls are whole numbers.
-- The worker stops if it can't write the journal, and won't start if the journal is damaged before its last line or another worker has it.
+- The worker stops if it can't write the journal, and won't start if the journal is damaged before its last line, if that line hides a whole entry, or if another worker has it.
 - There's no command to mend a mismatch with the pusher. Empty the tunnel by hand, move the journal to another folder, where `history` can still read it, and set the pusher's count to 0. Then add again the pots that `status` lists as waiting there, since the new journal doesn't have them.

@@ -105,7 +105,7 @@ Like `status`, it goes by the journal's settings and readings, and needs no work
 ## Limits
 - **A pass lasts until a restart, and an ordered push is never taken back.** So the pots of a push that was ordered before a stop go in with no new check, however long the stop was, even after a drain or a lower limit in kiln.json.
 - **The train mustn't be pushed by hand.** The worker can take an empty car that was pushed under the next number for its own, and the history then shows a stay that the pots didn't get.
-- **A damaged last line of the journal is dropped,** since it looks just like a write that a power cut tore. What it recorded is forgotten, even a pot's arrival, its withdrawal or its rush.
+- **A damaged last line of the journal is dropped,** since it looks just like a write that a power cut tore, and the log says how many bytes went. What it recorded is forgotten, even a pot's arrival, its withdrawal or its rush. **This can hide several lines,** if the damage took their newlines too, as when the end is zeroed. But if the damaged end holds a whole entry with its right checksum, and more than one other byte, the worker and every command that reads the journal exit with 1, say `damaged` and change nothing.
 - **A failing disk and a power cut together can lose a line.** If the disk fails a sync, and a kill or a second disk error keeps the writer from taking its line back, that line looks good but may not be on the disk. A later power cut can then lose it, and up to 4 KB after it, even a rush that was repeated and exited with 0.
 - **`add`, `withdraw` and `rush` read the whole journal,** so the five seconds in which the last two answer only hold up to some size. `withdraw` took 2 s after a million pots, and 3 s after 7,000 pushes with up to 30,000 pots waiting. `rush` took 1.5 s after a million pots.
 - **`plan` reads the whole journal too,** and looks through the line for each push. With 5,000 pots ready and a car for each, it took 0.4 to 1.6 s, and 2.5 s with all of them rushed. Behind another 5,000 that were rushed but damp, it took 4 to 5 s.

@@ -15,6 +15,9 @@ import ./kiln { Kiln }
 import ./pots { PotId }
 import ./works { Event, Works }
 
+// What follows each checksum. It can't come inside an entry, where a text's quotes are escaped.
+const entry_mark = ` {"at"`
+
 pub data Entry { at: Moment, event: Event }
 
 pub Entry is Json { is_saved = true }
@@ -93,7 +96,9 @@ fn read_and_begin_turn(folder: Folder, patience: Duration) -> (io.Appender, Repl
 pub fn Journal.let_others_in(edit self, wait: fn()) -> List<PotId> {
   claim before Works.apply(_, event) { event is :withdrawn(_) | :rushed(_) }
 
-  bookmark = (@turn.take() else panic("the worker has its turn")).into_bookmark()
+  last_turn = @turn.take() else panic("the worker has its turn")
+  modified = last_turn.file.stat().modified
+  bookmark = last_turn.into_bookmark()
   wait()
 
   turn = begin_turn(@folder, bookmark, forever)
@@ -108,8 +113,8 @@ pub fn Journal.let_others_in(edit self, wait: fn()) -> List<PotId> {
     true
   })
 
-  // The command may have been killed before it synced its line, or in the middle of it.
-  if @place != known { turn.file.sync() }
+  // A command may have been killed before it synced its line, or its dropping of a torn one.
+  if @place != known or turn.file.stat().modified != modified { turn.file.sync() }
   @turn = turn
   @drop_torn_end()
   ids
@@ -148,8 +153,12 @@ pub fn Journal.record(edit self, event: Event) {
 
 fn Journal.drop_torn_end(edit self) {
   if edit @turn is some(turn) and turn.size > @place.end {
-    Log.line("dropping the journal's last line, which is incomplete")
+    dropped = (turn.size - @place.end).with_noun("byte", "bytes")
+    Log.line("dropping the journal's last {system.unquoted_line(dropped)}, which can't be read")
     turn.cut_to(@place.end)
+
+    // Or a power cut could mix the dropped line with the next, which would look like damage.
+    turn.sync()
   }
 }
 
@@ -169,9 +178,9 @@ fn Place.read_on(edit self, file: io.File, size: Size, accept: fn(Entry) -> Bool
     (number, end) = (@lines + 1, start + lines.at)
 
     // Each line is synced before the next is written, so a crash can only spoil the last one.
-    if end > size or not lines.line_with_ending().ends_with("\n") { break }
-    text = verified(lines.line()) else {
-      if end < size { fail damaged(file, number) }
+    line = lines.line_with_ending().first_items(size - @end)
+    text = (if line.ends_with("\n") { verified(lines.line()) } else { none }) else {
+      if end < size or hides_entry(line) { fail damaged(file, number) }
       break
     }
 
@@ -208,6 +217,27 @@ fn checksum(text: [u8]) -> Text { crc.crc32(0, text).hex(8) }
 fn verified(line: [u8]) -> [u8]? {
   (sum, some(text)) = line.cut(' ') else return none
   if sum == checksum(text).bytes { text } else { none }
+}
+
+// Whether a bad line has a whole entry with its checksum, and more besides than a spoiled newline.
+// No torn write looks like that, so it's several lines that have been run together.
+fn hides_entry(line: [u8]) -> Bool {
+  var from = 0
+  while line[from..].find_bytes(entry_mark) is some(found) {
+    space = from + found
+    from = space + 1
+    expected = line.slice(space - 8, space) else continue
+    (text, _) = line[from..].cut_bytes(entry_mark)
+
+    var sum: u32 = 0
+    for at, byte in text {
+      sum = crc.crc32(sum, [byte])
+      other_bytes = line.size - (expected.size + 1) - (at + 1)
+      if byte == '}' and sum.hex(8).bytes == expected and other_bytes > 1 { return true }
+    }
+  }
+
+  false
 }
 
 fn damaged(file: io.File, line_number: Int) -> error.Error {

@@ -83,30 +83,39 @@ test "damage is refused unless it's one last line that can hide no whole entry" 
   }
 }
 
-// A long line has several pieces, and a power cut can keep any of them.
-fn record_long_line() {
+// Returns the worker's journal, after it or a killed command has begun to drop a torn line.
+fn open_with_torn_line(torn: Str, is_cut_by_command: Bool) -> Journal {
+  if not is_cut_by_command {
+    io.save("journal", io.read_text("journal") + torn)
+    return Journal.open(here(), small_kiln())
+  }
+
   var journal = Journal.open(here(), small_kiln())
-  zones: List<Zone> = [Zone { name: "z".repeat(1200), positions: 1, seconds: [1s, 1s] }]
-  journal.record(:started(Kiln { ..small_kiln(), zones }))
+  _ = journal.let_others_in(() => {
+    _ = tasks.sleep(1s)
+    file = io.open_to_write("journal")
+    file.add(torn)
+    file.sync()
+    file.resize(file.size() - torn.size)
+  })
+
+  journal
 }
 
 test "whatever a power cut leaves still opens, even if it comes as a torn line is replaced" {
-  _ = reopen_and_add(["a", "b"])
-  whole = io.read("journal")
-  io.save("journal", whole[..whole.size - each(1, 30)])
+  set_time_limit(120s)
+  _ = reopen_and_add(["a", "p".repeat(100)])
+  line = journal_text([`{"type":"withdrawn","pot":"a"}`])
+  var journal = open_with_torn_line(line[..line.size - each(1, 30)], each(false, true))
 
-  changes = each(0..=12)
+  // A long line has several pieces, and a power cut can keep any of them.
+  zones: List<Zone> = [Zone { name: "z".repeat(1200), positions: 1, seconds: [1s, 1s] }]
+  changes = each(0..=8)
   Disk.power_loss_after = changes
-  is_recorded = {
-    record_long_line()
-    true
-  } catch _ {
-    false
-  }
-
-  expect is_recorded or changes < 12  // So no moment is left out.
-  Disk.restart(each(0..40))
-  expect reopen_and_add(["c"]) == "a c"
+  journal.record(:started(Kiln { ..small_kiln(), zones })) catch _ { expect changes < 8 }
+  _ = take journal
+  Disk.restart(each(0..100))
+  expect reopen_and_add([]).starts_with("a p")
 }
 
 test "a line that breaks a rule is damage, even with the right checksum" {
