@@ -581,6 +581,25 @@ test "a pot that a mistyped limit doesn't fit keeps its place, and is fired when
   })
 }
 
+test "a pot that add accepts under a raised limit waits for the restart, and is fired"
+    with scenarios {
+  with_works(() => {
+    worker = start_command("run w")
+    wait(1s)
+    build(RealKiln { kg: 400 })
+    add_and_check("urn", RealPot { kg: 200 })
+    wait(10s)
+    expect listed_as("doesn't fit") == ["urn"] and Peers.passed.is_empty()
+    expect worker.stderr()
+      .contains("pot urn waits for settings that fit it: it's too heavy for a car\n")
+
+    worker.signal(:kill)
+    _ = start_command("run w")
+    wait(1m)
+    expect_all_fired()
+  })
+}
+
 test "status lists the pots that don't fit on a line of their own" with scenarios {
   with_works(() => {
     write_file("w/kiln.json", short_kiln_json(40))
