@@ -123,15 +123,12 @@ pub fn Journal.let_others_in(edit self, wait: fn()) -> List<PotId> {
 // Checks an event against the rules, and returns once it's safely on the disk. After a failure,
 // `works` may be ahead of the file, so the worker has to stop.
 pub fn Journal.record(edit self, event: Event) {
-  // Old journals turned away pots that had joined the line, so `Works.apply` can't refuse that.
-  proved require if event is :turned_away(away) {
-    @works.waiting.get(away.pot)?.has_joined == false
-  }
+  // Old journals turned pots away, so `Works.apply` can't refuse that.
+  proved require event is not :turned_away(_)
 
-  // A pot that has joined the line only leaves it on a car, or by being withdrawn.
+  // A pot that has arrived only leaves the line on a car, or by being withdrawn.
   claim every id, was in old @works.waiting {
-    not was.has_joined
-      or @works.waiting.get(id)?.pot == was.pot
+    @works.waiting.get(id)?.pot == was.pot
       or (@works.tunnel.entering is some(car) and car.load.any(item => item.pot == was.pot))
       or (event is :withdrawn(withdrawn) and withdrawn.pot == id)
   }
