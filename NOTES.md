@@ -12,7 +12,7 @@
 5. No pot is lost, fired twice or passed over forever, and its history says what happened to it.
 6. Once I ask for a drain, no new car is loaded, and every pot in the tunnel comes out fully fired.
 7. Once `withdraw` has exited 0, that pot never enters the kiln unless I add it again, whatever crashes.
-8. A pot that has joined the line leaves it only on a car or because I withdrew it.
+8. A pot that has arrived stays in line until it's on a car or I withdraw it.
 9. Holding never strands a pot. While a ready pot is due, no campaign starts for a later arrival, and no car goes in empty except for a drain or new settings.
 10. If nothing else happens, the worker orders exactly the cars that `plan` printed.
 11. Once `rush` has exited 0, no crash forgets it.
@@ -32,7 +32,7 @@
 - A withdrawn pot's id is free. The new pot goes to the back of the line and needs a reading that was asked for after it arrived. Its history follows the old one's.
 - `withdraw` refuses with exit 1 and changes nothing if the pot is "on a car" (even if that push is only ordered), "fired" or else "not waiting". If it meets a push, one wins, and the exit code says which.
 - `rush` marks any waiting pot, and prints `rushed: POT`. Like `withdraw`, it works whether the worker is feeding, draining or stopped, answers within five seconds, and refuses a pot that's "on a car", "fired" or else "not waiting". A pot whose ticket is unread isn't waiting. Rushing a pot again prints the same and changes nothing.
-- A rush lasts until its pot is on a car or withdrawn, through restarts and new settings. It also ends if the pot never fitted and is turned away, which a crash can delay. A pot that's added again isn't rushed.
+- A rush lasts until its pot is on a car or withdrawn, through restarts and new settings. A pot that's added again isn't rushed.
 - A rushed pot that's damp, unchecked or doesn't fit keeps its rush and holds up no other. No rushed pot is loaded during a drain, or while the tunnel is emptied for new settings. A rush cuts short neither a stay nor `gather_seconds`.
 - `status` lists rushed pots where it would anyway, and also, in the order that they were rushed, on a line `rushed:` just before `ready:`, which is left out if there are none. The pot's history says `rushed`, once.
 - After a restart, the train's present stay begins again, since the date can't be trusted to say how long it has stood.
@@ -51,9 +51,9 @@
 - Every drain ends by asking the pusher, which has to name the journal's last push (0 if none) and no pots. Otherwise the worker exits 1 with "doesn't match the journal". Until it answers, commands work and the drain can be called off. The pusher only names finished pushes, so one that's still moving and that the journal has lost goes unnoticed.
 - kiln.json is read at the start. If only its holds have changed, they take effect at once. If anything else has, the tunnel is first emptied under the old settings.
 - A damp pot is checked again for as long as it takes. A failed call to a device is tried again after 5 seconds, without end. While checks keep failing, they take turns, at most four every 5 seconds, and other pots don't wait in their line.
-- A pot that's too heavy or wide for a car when it arrives, or thicker than every band, is turned away. Its id may be used again. Pots that old journals turned away stay so.
-- A waiting pot that new settings don't fit keeps its place. It isn't checked or loaded until they fit it again, and holds up no other. `status` lists such pots, oldest first, only on a line `doesn't fit:` just before `fired:`, which is left out if there are none.
-- Unless its pot is turned away or withdrawn, an id is used only once. It has 1 to 200 letters, digits, `-` or `_`. A ticket that exactly repeats a waiting pot's is dropped.
+- Pots that old journals turned away stay so, and their ids may be used again.
+- A pot that the worker's settings don't fit, when it arrives or later, keeps its place and its id, whoever wrote its ticket. It isn't checked or loaded until they fit it, and holds up no other. The log says why it waits, when it arrives and at each start. `status` lists such pots, oldest first, only on a line `doesn't fit:` just before `fired:`, which is left out if there are none.
+- Unless its pot is withdrawn, an id is used only once. It has 1 to 200 letters, digits, `-` or `_`. A ticket that exactly repeats a waiting pot's is dropped.
 - `add` exits 1, says "already" and leaves no ticket if the id is waiting, on a car or fired, or if `inbox/ID.json` is unread. An exact repeat of a waiting pot exits 0 and changes nothing. It works with no journal, and fails with a damaged one. It doesn't look into unread tickets with other names.
 - `add`, `withdraw` and `rush` take turns at the journal with the worker, so they need leave to write it. The train stands while a command is frozen in its turn. If the worker is, `add` waits, and the other two fail with "busy" and change nothing.
 - A ticket that's malformed, is over 1 MiB, is a link or a pipe, or reuses an id is moved to `rejected/`, and the log says why. If its name is taken there, it gets a number, as in `a.json.2`. Only files named `*.json` are tickets.

@@ -44,7 +44,7 @@ You write `kiln.json`, as in [demo/kiln.json](demo/kiln.json). The worker keeps 
 
 The worker reads them when it starts. If only the holds have changed, they take effect at once. For any other change it first empties the tunnel.
 
-A waiting pot that new settings don't fit keeps its place until they fit it again, and `status` lists it under `doesn't fit:`.
+No pot is turned away. One that the worker's settings don't fit, when it arrives or later, keeps its place and its id until settings fit it or you withdraw it. `status` lists it under `doesn't fit:`, and the log says why it waits. `add` refuses a pot that kiln.json doesn't fit.
 
 The drying room can run `add`, or write a ticket under another name and rename it to `inbox/ID.json`:
 
@@ -124,7 +124,7 @@ The worker keeps a picture of the tunnel and the waiting pots. Only an *event* c
 - *A drain* stops the loading: a car with pots is only ordered if the worker found no drain request when it last looked. The worker only clears the request, or ends as a success, when its picture of the tunnel is empty and the answer that it holds from the pusher names the journal's last push. It asks with the number 0. Looking for the request, and that the answer is the pusher's and is fresh, are only tested.
 
 **Proved of the waiting line:**
-- *A waiting pot keeps its place* until it's on a car or withdrawn, whatever settings come later. The worker only turns away a pot that has never fitted since it arrived, and never withdraws or rushes one itself. A pot isn't waiting until the worker has read its ticket, so one that `add` accepted can still be turned away.
+- *A waiting pot keeps its place* until it's on a car or withdrawn, whatever the settings are or become. The worker never turns a pot away, and never withdraws or rushes one itself. A pot isn't waiting until the worker has read its ticket, and that every good ticket is taken in is only tested.
 - *A withdrawal* is only recorded for a waiting pot. It frees the id, and no push can take that pot unless it arrives again. The tunnel and the other pots' places and readings stay as they were. That `withdraw` records the right pot, and finds and removes its tickets, is only tested.
 - *A rush* is only recorded for a waiting pot that isn't rushed yet. It goes behind the earlier rushes, and lasts just as long as its pot is waiting. Every pot keeps its place, its reading and its count towards its hold. `rush` records nothing but the rush of the pot that you name. That it does record it is only tested.
 - *The next car* is led by the ready pot that was rushed first, or else by the pot that [the three rules](#holds-and-campaigns) give. With `hold_pushes` left out, those give the oldest ready pot. With no leader the car is empty. It has only pots of the leader's band, leaves none of them behind that's ready and would still fit, and is always a load that a push can take. That the rest of its room goes first to rushed pots in their order, and then to the oldest, is only tested.

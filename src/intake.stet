@@ -5,7 +5,6 @@ import io
 import ./folder { Folder, is_trouble }
 import ./journal { Journal }
 import ./pots { Pot, PotId }
-import ./works { TurnedAway }
 
 const listing_interval = 1s
 const pause_after_trouble = 30s
@@ -21,7 +20,7 @@ pub fn Intake.new(folder: Folder) -> Intake { Intake { folder } }
 
 pub fn Intake.has_backlog(self) -> Bool { not @unread.is_empty() }
 
-// Deals with at most `max_tickets`, and returns the new pots that weren't turned away.
+// Deals with at most `max_tickets`, and returns the new pots.
 pub fn Intake.admit(edit self, edit journal: Journal, max_tickets: Size) -> List<PotId> {
   claim if succeeds { Journal.record never failed }
 
@@ -36,34 +35,18 @@ pub fn Intake.admit(edit self, edit journal: Journal, max_tickets: Size) -> List
 
     // A ticket is removed after its pot is recorded, so a crash may repeat one but can't lose it.
     is_repeat = journal.works.waiting.get(pot.id)?.pot == pot
-    is_new = not journal.works.knows(pot.id)
-    if is_new {
+    if not journal.works.knows(pot.id) {
       journal.record(:arrived(pot))
+      arrived.push(pot.id)
     } else if not is_repeat {
       @reject(ticket.name, "there has already been a pot {pot.id}")
       continue
     }
 
     @remove(ticket.name, pot, journal)
-
-    // This can't wait for the end of the batch, since the next ticket may need the id.
-    if is_new and keep_or_turn_away(edit journal, pot.id) { arrived.push(pot.id) }
   }
 
   arrived
-}
-
-// Turns a pot away if it didn't fit when it arrived, and returns whether it's still waiting.
-pub fn keep_or_turn_away(edit journal: Journal, id: PotId) -> Bool {
-  claim if succeeds { Journal.record never failed }
-
-  waiting = journal.works.waiting[id]
-  if waiting.has_joined { return true }
-
-  reason = journal.works.tunnel.kiln.misfit(waiting.pot) else panic("a pot that fits has joined")
-  journal.record(:turned_away(TurnedAway { pot: id, reason }))
-  Log.line("pot {id} is turned away: {reason.text}")
-  false
 }
 
 // Removes the ticket of a pot that the journal has.

@@ -181,7 +181,7 @@ test "similar pots share a car, thick ones set the pace, and empty cars follow" 
   })
 }
 
-test "a damp pot waits for a later check, and an oversized one is turned away" with scenarios {
+test "a damp pot waits for a later check, and an oversized one for new settings" with scenarios {
   with_works(() => {
     deliver("a", RealPot { damp_checks: 2 })
     deliver("b", RealPot { kg: 101 })
@@ -190,26 +190,32 @@ test "a damp pot waits for a later check, and an oversized one is turned away" w
     expect Peers.train() == "" and Peers.passed.is_empty()
     wait(10s)
     expect Peers.train() == "a"
-    expect worker.stderr().contains("pot b is turned away: it's too heavy for a car")
-    expect run_command("history w b").stdout.ends_with(" turned away: it's too heavy for a car\n")
+    expect worker.stderr().contains("pot b waits for settings that fit it: it's too heavy")
+    expect story_of("b") == ["arrived: 101 kg, 100 cm2, wall 15 mm"]
   })
 }
 
-test "a turned-away pot's id is free for a ticket that's already in the inbox" with scenarios {
+test "a pot that doesn't fit keeps its id until it's withdrawn" with scenarios {
   with_works(() => {
     write_file("w/inbox/a-misweighed.json", `{"id":"a","weight_kg":900,"floor_cm2":1,"wall_mm":1}`)
     wait(1s)
     deliver("a")
     _ = start_command("run w")
     wait(10s)
+    expect listed_as("doesn't fit") == ["a"] and read_file("w/rejected/a.json") is not none
+    expect run_command(add_command("a", RealPot {})) == refusal("the id a is already used")
+
+    expect_withdrawn("a")
+    add_and_check("a", RealPot {})
+    wait(10s)
     expect Peers.train() == "a"
   })
 }
 
-// A ticket that weighs more than 100 kg is for a pot that can't be fired.
+// A ticket that weighs more than 100 kg is for a pot that doesn't fit.
 data TicketPlan { id: UpTo3, fifties_of_kg: UpTo3, is_read_at_once: Bool }
 
-test "each id goes to its first pot that fits, however the tickets pile up" (plans: [TicketPlan; 6])
+test "each id goes to its first pot, however the tickets pile up" (plans: [TicketPlan; 6])
     with scenarios {
   set_time_limit(120s)
   with_works(() => {
@@ -221,13 +227,13 @@ test "each id goes to its first pot that fits, however the tickets pile up" (pla
       ticket =
         json.object().put("id", id).put("weight_kg", kg).put("floor_cm2", 1).put("wall_mm", 1)
       write_file("w/inbox/{index}.json", ticket.finish())
-      if kg <= 100 { _ = firsts.get_or_insert(id, kg) }
+      _ = firsts.get_or_insert(id, kg)
       if plan.is_read_at_once { wait(3s) }
     }
 
     wait(3s)
-    waiting = if firsts.is_empty() { "none" } else { firsts.keys().join(" ") }
-    expect run_command("status w").stdout.contains("to be checked: {waiting}\n")
+    expect listed_as("to be checked") == firsts.keys().filter(id => firsts[id] <= 100)
+    expect listed_as("doesn't fit") == firsts.keys().filter(id => firsts[id] > 100)
     for id, kg in firsts {
       expect run_command("history w {id}").stdout.ends_with("arrived: {kg} kg, 1 cm2, wall 1 mm\n")
     }
@@ -628,10 +634,11 @@ test "status lists the pots that don't fit on a line of their own" with scenario
   })
 }
 
-test "a pot that an old journal turned away stays so, and so does one that never fitted"
+test "a pot that an old journal turned away stays so, and one that it hadn't yet is kept"
     with scenarios {
   with_works(() => {
-    write_file("w/kiln.json", short_kiln_json(each(40, 400)))
+    limit = each(40, 400)
+    write_file("w/kiln.json", short_kiln_json(limit))
     write_file("w/journal", journal_text([
       started(400),
       arrived("urn", "80", 6400, 35),
@@ -642,11 +649,30 @@ test "a pot that an old journal turned away stays so, and so does one that never
 
     _ = start_command("run w")
     wait(2s)
-    expect run_command("status w").stdout.ends_with("to be checked: none\nfired: 0\n")
-    for id in ["urn", "jar"] {
-      expect run_command("history w {id}").stdout
-        .ends_with(" turned away: it's too heavy for a car\n")
-    }
+    waiting = if limit == 40 { "none\ndoesn't fit: jar" } else { "jar" }
+    expect run_command("status w").stdout.ends_with("to be checked: {waiting}\nfired: 0\n")
+    expect story_of("urn").last() == "turned away: it's too heavy for a car"
+  })
+}
+
+test "a pot that an old journal never fitted keeps its place and its rush" with scenarios {
+  with_works(() => {
+    write_file("w/kiln.json", short_kiln_json(400))
+    write_file("w/journal", journal_text([
+      started(100),
+      arrived("vat", "300", 900, 10),
+      `{"type":"turned_away","pot":"vat","reason":"too_heavy"}`,
+      arrived("urn", "200", 900, 10),
+      arrived("jar", "10", 900, 10),
+      `{"type":"rushed","pot":"urn"}`,
+      started(100),
+      started(400),
+    ]))
+
+    expect run_command("status w").stdout
+      .ends_with("rushed: urn\nready: none\ntoo damp: none\nto be checked: urn jar\nfired: 0\n")
+    expect run_command("add w tub --weight-kg 400.001 --floor-cm2 900 --wall-mm 10")
+      == refusal("pot tub can't be fired: it's too heavy for a car")
   })
 }
 
@@ -811,14 +837,14 @@ fn LimitsPlan.kiln(self) -> RealKiln {
 
 test "whatever limits come and go, the pots keep their places, and those that fit are checked" (
   pots: [PotPlan; 4],
-  changes: [LimitsPlan; 2],
+  changes: [LimitsPlan; 3],
 ) with scenarios {
   set_time_limit(120s)
   with_works(() => {
     // The meter can't find the pots at first, so they all stay in line.
     for index, plan in pots { deliver("p{index}", plan.pot(RealKiln {})) }
     line = replace(edit Peers.pots, Map())
-    for kiln in [RealKiln {}, changes[0].kiln(), changes[1].kiln(), RealKiln {}] {
+    for kiln in [changes[0].kiln(), RealKiln {}, changes[1].kiln(), changes[2].kiln()] {
       build(kiln)
       Peers.searched_for.clear()
       worker = start_command("run w")
@@ -831,6 +857,7 @@ test "whatever limits come and go, the pots keep their places, and those that fi
       expect listed_as("to be checked") == fitting and listed_as("doesn't fit") == others
     }
 
+    build(RealKiln {})
     Peers.pots = line
     _ = start_command("run w")
     wait(6m)

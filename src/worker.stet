@@ -79,9 +79,6 @@ fn Worker.work(edit self, folder: Folder, kiln: Kiln) {
   @journal.record(:started(if kiln.fires_like(in_force) { kiln } else { in_force }))
   @send_open_order()
 
-  // The last run may have stopped between a pot's arrival and turning it away.
-  for id in @journal.works.waiting.keys() { _ = intake.keep_or_turn_away(edit @journal, id) }
-
   if kiln != @journal.works.tunnel.kiln {
     Log.line("kiln.json has changed, and takes effect once the tunnel is empty")
     while not @journal.works.tunnel.is_empty() { @drain_round() }
@@ -89,13 +86,7 @@ fn Worker.work(edit self, folder: Folder, kiln: Kiln) {
   }
 
   Log.line("feeding the kiln")
-  for id, waiting in @journal.works.waiting {
-    if kiln.misfit(waiting.pot) is some(misfit) {
-      Log.line("pot {id} waits for settings that fit it: {misfit.text}")
-    } else {
-      crew.request_check(@journal.works.check_for(id))
-    }
-  }
+  for id in @journal.works.waiting.keys() { @request_first_check(id) }
 
   loop {
     if not folder.is_drain_requested() {
@@ -125,10 +116,7 @@ fn Worker.feed_round(edit self) {
     if not pots.is_empty() or not @journal.works.tunnel.is_empty() { @order_push(pots) }
   }
 
-  for id in @intake.admit(edit @journal, batch_size) {
-    crew.request_check(@journal.works.check_for(id))
-  }
-
+  for id in @intake.admit(edit @journal, batch_size) { @request_first_check(id) }
   @request_rechecks()
   @await_news(if @intake.has_backlog() { shortest_wait } else { @patience() })
 }
@@ -208,6 +196,15 @@ fn Worker.send_open_order(self) {
   }
 
   crew.request_push(order)
+}
+
+fn Worker.request_first_check(self, id: PotId) {
+  works = @journal.works
+  if works.tunnel.kiln.misfit(works.waiting[id].pot) is some(misfit) {
+    Log.line("pot {id} waits for settings that fit it: {misfit.text}")
+  } else {
+    crew.request_check(works.check_for(id))
+  }
 }
 
 fn Worker.request_rechecks(edit self) {

@@ -11,7 +11,7 @@ import ./tunnel { Tunnel }
 pub type Event =
   | started(Kiln)
   | arrived(Pot)
-  | turned_away(TurnedAway)
+  | turned_away(TurnedAway)  // only in old journals
   | checked(Reading)
   | push_ordered(PushOrdered)
   | pushed
@@ -26,13 +26,11 @@ pub data PushOrdered { pots: List<PotId>, stood_seconds: Wait }
 
 pub Event is Json { tag = :member("type") }
 
-// A pot has joined the line once the settings have fitted it, whatever they are now. `arrival`
-// tells it from an earlier pot with the same id.
+// The settings needn't fit a waiting pot. `arrival` tells it from an earlier one with the same id.
 pub data WaitingPot {
   pot: Pot,
   arrival: Int,
   earlier_orders: Int,  // how many pushes had been ordered when it arrived
-  has_joined: Bool,
   moisture: Percent? = none,
 }
 
@@ -53,9 +51,6 @@ pub type Works {
   // A pot that has been loaded can't be loaded again.
   claim every id, _ in @waiting { not @loaded.has(id) }
   claim every id, waiting in @waiting { waiting.pot.id == id and waiting.arrival < @arrivals }
-  claim every _, waiting in @waiting {
-    waiting.has_joined or @tunnel.kiln.misfit(waiting.pot) is not none
-  }
   claim every _, waiting in @waiting { 0 <= waiting.earlier_orders <= @tunnel.orders() }
   claim is_oldest_first(@waiting.values())
   claim every id in @rushed { @waiting.has(id) }
@@ -451,14 +446,6 @@ pub fn Works.apply(edit self, event: Event) {
         and @tunnel.kiln.misfit(was.pot) == away.reason)
   }
 
-  // A pot joins the line as soon as the settings fit it, and no later settings undo that.
-  claim if succeeds {
-    every id, waiting in @waiting {
-      waiting.has_joined
-        == ((old @waiting).get(id)?.has_joined == true or @tunnel.kiln.misfit(waiting.pot) is none)
-    }
-  }
-
   // A pot keeps its number, and a new one gets a number that no pot has had.
   claim @arrivals == old @arrivals + Int(succeeds and event is :arrived(_))
   claim every id, waiting in @waiting {
@@ -545,14 +532,7 @@ pub fn Works.apply(edit self, event: Event) {
     :started(kiln) => @start(kiln)
     :arrived(pot) => {
       if @knows(pot.id) { fail Mismatch.id_in_use }
-      has_joined = @tunnel.kiln.misfit(pot) is none
-      @waiting[pot.id] = WaitingPot {
-        pot,
-        arrival: @arrivals,
-        earlier_orders: @tunnel.orders(),
-        has_joined,
-      }
-
+      @waiting[pot.id] = WaitingPot { pot, arrival: @arrivals, earlier_orders: @tunnel.orders() }
       @arrivals += 1
     }
     :turned_away(away) => {
@@ -617,11 +597,7 @@ fn Works.start(edit self, kiln: Kiln) {
   }
 
   claim if succeeds {
-    every id, waiting in @waiting {
-      (old @waiting).get(id) is some(was)
-        and waiting.moisture is none
-        and waiting.has_joined == (was.has_joined or @tunnel.kiln.misfit(waiting.pot) is none)
-    }
+    every id, waiting in @waiting { (old @waiting).has(id) and waiting.moisture is none }
   }
 
   if kiln != @tunnel.kiln {
@@ -629,10 +605,7 @@ fn Works.start(edit self, kiln: Kiln) {
     @campaign = none
   }
 
-  for _, edit waiting in @waiting {
-    waiting.moisture = none
-    if kiln.misfit(waiting.pot) is none { waiting.has_joined = true }
-  }
+  for _, edit waiting in @waiting { waiting.moisture = none }
 }
 
 fn Works.order_push(edit self, push: PushOrdered) {
