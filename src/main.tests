@@ -2048,3 +2048,21 @@ test "an entry that lacks only its newline is dropped, and the log counts the by
     expect worker.stderr().contains("dropping the journal's last 77 bytes")
   })
 }
+
+test "a rushed pot is checked first after a start, and goes in when plan said" with scenarios {
+  with_works(() => {
+    build(RealKiln { zones: [RealZone { positions: 1, needs: [1s, 1s] }] })
+    ids = List.filled_by(40, index => "p{index}") + ["urn"]
+    for id in ids { deliver(id, RealPot { kg: 100 }) }
+    first = start_command("run w")
+    wait(3s)
+    first.signal(:kill)
+    expect_rushed("urn")
+    expect run_command("plan w").stdout.starts_with("push 1 after 0s: in urn;")
+
+    Peers.check_time = 1s
+    _ = start_command("run w")
+    wait(6.5s)
+    expect Peers.train() == "urn"
+  })
+}
