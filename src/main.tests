@@ -2066,3 +2066,93 @@ test "a rushed pot is checked first after a start, and goes in when plan said" w
     expect Peers.train() == "urn"
   })
 }
+
+type LinePlace = Int where 0 <= it <= 13
+type FewPlaces = List<LinePlace> where it.size <= 6
+
+// Each check takes ten seconds, so the meter works in rounds of four. Before each round, some pots
+// are rushed. For the first that's before the start, and for the others at the last moment.
+test "the meter's turns go to rushed pots in their order, and then to the rest in theirs" (
+  rushes: [FewPlaces; 4],
+  damp: FewPlaces,
+  misfit: LinePlace,
+) with scenarios {
+  set_time_limit(120s)
+  sim.set_max_delay(0ms)
+  with_works(() => {
+    ids = List.filled_by(14, place => "p{place}")
+    arrivals = ids.map(id => arrived(id, if id == ids[misfit] { "401" } else { "10" }, 100, 10))
+    write_file("w/kiln.json", short_kiln_json(400))
+    write_file("w/journal", journal_text([started(400)] + arrivals))
+    for place, id in ids {
+      Peers.pots[id] = RealPot { damp_checks: Int(damp.has(place)) }
+    }
+
+    Peers.check_time = 10s
+
+    var rushed = List<Text>(), expected = List<Text>(), next_round = Clock.monotonic()
+    for round, places in rushes {
+      for place in places {
+        expect_rushed(ids[place])
+        rushed.push_unique(ids[place])
+      }
+
+      if round == 0 {
+        _ = start_command("run w")
+        next_round = Clock.monotonic()
+      }
+
+      for id in rushed + ids {
+        if id != ids[misfit] and expected.size < 4 * (round + 1) { expected.push_unique(id) }
+      }
+
+      next_round += 10s
+      wait(next_round - 500ms - Clock.monotonic())
+      expect Peers.asked_for.sorted() == expected.sorted()  // A round's calls come in any order.
+    }
+  })
+}
+
+test "rushed pots get the next free turns ahead of failed checks too" with scenarios {
+  with_works(() => {
+    for index in 0..12 { deliver("gone{index}") }
+    Peers.pots.clear()
+    Peers.search_time = 10s
+    Peers.check_time = 10s
+    _ = start_command("run w")
+    wait(each(22s, 32s, 42s))
+    for id in "a b c d e f g h".words() { deliver(id) }
+    wait(3s)
+
+    rushed: List<Text> = ["e", "f", "g", "h"]
+    for id in rushed { expect_rushed(id) }
+    Peers.asked_for.clear()
+    wait(10s)
+    expect Peers.asked_for.sorted() == rushed
+
+    // No failed check is forgotten, and no pot is checked twice for having been rushed.
+    wait(1m)
+    expect Set.of(Peers.asked_for).size == 20 and Peers.asked_for.count(id => id.size == 1) == 8
+  })
+}
+
+test "a rush brings on neither the recheck of a damp pot nor the retry of a failed check"
+    with scenarios {
+  with_works(() => {
+    is_damp = each(false, true)
+    deliver("urn", RealPot { damp_checks: 1 })
+    if not is_damp { Peers.pots.clear() }
+    _ = start_command("run w")
+    wait(1s)
+    expect_rushed("urn")
+    wait(1s)
+    expect Peers.asked_for == ["urn"]
+
+    // These fill the meter for three rounds. A recheck waits for them all, and a retry for one.
+    Peers.asked_for.clear()
+    Peers.check_time = 40s
+    for index in 0..12 { deliver("p{index}") }
+    wait(125s)
+    expect Peers.asked_for.find("urn") is some(at) and at / 4 == if is_damp { 3 } else { 1 }
+  })
+}

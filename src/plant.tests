@@ -61,7 +61,8 @@ pub fn RealKiln.settings(self) -> Text {
 pub shared type Plant {
   pub kiln: RealKiln = RealKiln {},
   pub pots: Map<Text, RealPot> = Map(),
-  pub check_time: Duration = 0s,  // how long the meter takes over a pot that's there
+  pub check_time: Duration = 0s,   // how long the meter takes over a pot that's there
+  pub asked_for: List<Text> = [],  // the pot of each call to the meter
   pub passed: Set<Text> = Set(),
   pub entered: Set<Text> = Set(),
   pub withdrawals: Map<Text, Int> = Map(),
@@ -98,6 +99,7 @@ fn Plant.check(edit self, id: Str) -> FakeResponse {
   @searches_end_at.retain(end => end > Clock.monotonic())
   expect @searches_end_at.size < 4  // The meter is never given more than four pots at once.
 
+  @asked_for.push(id)
   edit pot = @pots.get(id) else return @search(id)
   is_damp = pot.damp_checks > 0
   if is_damp { pot.damp_checks -= 1 } else { @passed.add(id) }
