@@ -1,7 +1,6 @@
 # Notes
 
 ## Open questions
-- Should a rushed pot also go first at the meter? For now it doesn't, since a rush only names the order of loading. It can't go in without a pass, so after a restart it waits for its new check in order of arrival, and older pots may go in meanwhile.
 - Does rule 11 have to hold on a failing disk too? It holds through kills and power cuts, but not if a sync fails, a kill or a second disk error leaves its line in place, and the power fails later (see Limits in README.md). Closing that gap means changing how every line of the journal is written.
 
 ## Rules that must always hold
@@ -34,6 +33,7 @@
 - `rush` marks any waiting pot, and prints `rushed: POT`. Like `withdraw`, it works whether the worker is feeding, draining or stopped, answers within five seconds, and refuses a pot that's "on a car", "fired" or else "not waiting". A pot whose ticket is unread isn't waiting. Rushing a pot again prints the same and changes nothing.
 - A rush lasts until its pot is on a car or withdrawn, through restarts and new settings. A pot that's added again isn't rushed.
 - A rushed pot that's damp, unchecked or doesn't fit keeps its rush and holds up no other. No rushed pot is loaded during a drain, or while the tunnel is emptied for new settings. A rush cuts short neither a stay nor `gather_seconds`.
+- A rushed pot's first check since it arrived or the worker started takes the meter's next free turn, in the order of the rushes, even ahead of rechecks and retries that are due. Once that check has failed or found it damp, it's tried again like any other pot. The train doesn't wait for it.
 - `status` lists rushed pots where it would anyway, and also, in the order that they were rushed, on a line `rushed:` just before `ready:`, which is left out if there are none. The pot's history says `rushed`, once.
 - After a restart, the train's present stay begins again, since the date can't be trusted to say how long it has stood.
 - A stay is timed from when the pusher confirms that the push has finished.

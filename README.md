@@ -83,7 +83,9 @@ The ready pot that was rushed first leads the car. The other rushed pots of its 
 
 A rush lasts until the pot is on a car or withdrawn, through restarts and new settings. `status` lists the rushed pots in order on a line `rushed:`, and a pot's history says `rushed`.
 
-**A rushed pot still has to be ready.** While it's damp, unchecked or doesn't fit, it keeps its rush and other pots go in without it. It isn't checked any sooner, even after a restart, when every pot needs a new pass. Nor does a rush cut short a stay, `gather_seconds`, a drain or the emptying of the tunnel for new settings.
+Rushed pots that are still to be checked, as all are after a restart, take the meter's next free turns in the order of their rushes. Calls that are under way run out, and the other pots keep their order. A damp pot's recheck and a failed check's retry come no sooner for a rush.
+
+**A rushed pot still has to be ready.** While it's damp, unchecked or doesn't fit, it keeps its rush and other pots go in without it. Nor does a rush cut short a stay, `gather_seconds`, a drain or the emptying of the tunnel for new settings.
 
 ## The plan
 `plan FOLDER` prints every push that's to come if no pot arrives, is checked, is rushed or is withdrawn, until the tunnel is empty and no ready pot is left. A pot comes out at the push that lists it after `out`:
@@ -147,7 +149,7 @@ What the lines hold, and reading them back, are only tested. So **nothing is pro
 **Only tested,** besides those:
 - that each push comes when it's due, that every pot is fired in the end, and that a drain finishes;
 - reading kiln.json and the tickets, which give the proofs all their limits and sizes;
-- the calls to the meter and the pusher;
+- the calls to the meter and the pusher, and whose turn it is at the meter;
 - that the commands and the worker take turns;
 - what the commands print, their refusals and the exit codes.
 

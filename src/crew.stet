@@ -15,12 +15,17 @@ const pause_after_failure = 5s
 const pause_while_moving = 1s
 const verdict_given = tasks.Notify.new()
 
+// A task that has a turn at the meter asks what to do with it. Only the worker knows which pots are
+// waiting or rushed by then.
 pub type News =
-  | about_to_measure(Check)  // The meter isn't called until the worker has given its verdict.
+  | turn_is_free           // This is answered by `give_pick`.
+  | about_to_retry(Check)  // This is answered by `give_verdict`.
   | measured(Check, Percent)
   | pushed
   | out_of_step(latest: Int)
   | latest_push(Push)
+
+pub type Verdict = go_ahead | give_way | give_up
 
 // The pusher's jobs are done one at a time, so its news comes in the order of the jobs.
 pub type PusherJob = push(Order) | ask_for_latest
@@ -28,7 +33,8 @@ pub type PusherJob = push(Order) | ask_for_latest
 pub data Retry { check: Check, due: MonotonicTime }
 
 pub shared port Crew = Queues {
-  handle_check,
+  handle_turn,
+  handle_pick,
   handle_retry,
   handle_pusher_job,
   handle_answer,
@@ -39,26 +45,32 @@ pub shared port Crew = Queues {
 shared port MeterTurns = Semaphore
 
 pub unique type Queues {
-  checks: Queue<Check>,
+  turns: Queue<()>,  // one for each check that's due
+  picks: Queue<Check?>,
   retries: Queue<Retry>,
   pusher_jobs: Queue<PusherJob>,
   answers: Queue<News>,
-  verdicts: Map<Check, Bool> = Map(),
+  verdicts: Map<Check, Verdict> = Map(),
 }
 
-// The queues need no limit, since a check is in only one of them at a time. So a `put` never waits,
-// and only fails when the worker is stopping.
+// The queues need no limit, since a check is in at most one of them at a time. So a `put` never
+// waits, and only fails when the worker is stopping.
 pub fn Queues.new() -> Queues {
   Queues {
-    checks: Queue<Check>.new(system.no_limit),
+    turns: Queue<()>.new(system.no_limit),
+    picks: Queue<Check?>.new(system.no_limit),
     retries: Queue<Retry>.new(system.no_limit),
     pusher_jobs: Queue<PusherJob>.new(system.no_limit),
     answers: Queue<News>.new(system.no_limit),
   }
 }
 
-fn Queues.handle_check(edit self, take request: Request<Check>) -> Response<Check> {
-  @checks.handle(request)
+fn Queues.handle_turn(edit self, take request: Request<()>) -> Response<()> {
+  @turns.handle(request)
+}
+
+fn Queues.handle_pick(edit self, take request: Request<Check?>) -> Response<Check?> {
+  @picks.handle(request)
 }
 
 fn Queues.handle_retry(edit self, take request: Request<Retry>) -> Response<Retry> {
@@ -73,14 +85,15 @@ fn Queues.handle_answer(edit self, take request: Request<News>) -> Response<News
   @answers.handle(request)
 }
 
-fn Queues.put_verdict(edit self, check: Check, is_wanted: Bool) {
-  @verdicts[check] = is_wanted
+fn Queues.put_verdict(edit self, check: Check, verdict: Verdict) {
+  @verdicts[check] = verdict
   verdict_given.wake_all()
 }
 
-fn Queues.take_verdict(edit self, check: Check) -> Bool? { @verdicts.swap_remove(check) }
+fn Queues.take_verdict(edit self, check: Check) -> Verdict? { @verdicts.swap_remove(check) }
 
-fn checks(take request: Request<Check>) -> Response<Check> { Crew.handle_check(request) }
+fn turns(take request: Request<()>) -> Response<()> { Crew.handle_turn(request) }
+fn picks(take request: Request<Check?>) -> Response<Check?> { Crew.handle_pick(request) }
 fn retries(take request: Request<Retry>) -> Response<Retry> { Crew.handle_retry(request) }
 
 fn pusher_jobs(take request: Request<PusherJob>) -> Response<PusherJob> {
@@ -89,8 +102,9 @@ fn pusher_jobs(take request: Request<PusherJob>) -> Response<PusherJob> {
 
 fn answers(take request: Request<News>) -> Response<News> { Crew.handle_answer(request) }
 
-pub fn request_check(check: Check) { _ = queue.put(checks, check) }
-pub fn give_verdict(check: Check, is_wanted: Bool) { Crew.put_verdict(check, is_wanted) }
+pub fn request_turn() { _ = queue.put(turns, ()) }
+pub fn give_pick(check: Check?) { _ = queue.put(picks, check) }
+pub fn give_verdict(check: Check, verdict: Verdict) { Crew.put_verdict(check, verdict) }
 pub fn request_push(order: Order) { _ = queue.put(pusher_jobs, :push(order)) }
 pub fn request_latest_push() { _ = queue.put(pusher_jobs, :ask_for_latest) }
 
@@ -113,7 +127,14 @@ pub fn run(meter: Meter, pusher: Pusher) {
 }
 
 fn check_pots(meter: Meter) {
-  while queue.pop(checks) is :ok(check) { _ = try_check(meter, check) }
+  while queue.pop(turns) is :ok(_) {
+    semaphore.with_permit(MeterTurns, () => {
+      _ = queue.put(answers, :turn_is_free)
+      if queue.pop(picks) is :ok(some(check)) { _ = try_check(meter, check) }
+    }) catch _ {
+      return
+    }
+  }
 }
 
 fn retry_checks(meter: Meter) {
@@ -121,30 +142,42 @@ fn retry_checks(meter: Meter) {
     if tasks.sleep(retry.due - Clock.monotonic()) is not :woke { return }
 
     // Without this pause, a meter that's down would be called for every pot, every few seconds.
-    if not try_check(meter, retry.check) and tasks.sleep(pause_after_failure) is not :woke {
+    if not try_again(meter, retry.check) and tasks.sleep(pause_after_failure) is not :woke {
       return
     }
   }
 }
 
+// Returns false if the meter fails. To give way, it passes its turn on and waits for another.
+fn try_again(meter: Meter, check: Check) -> Bool {
+  loop {
+    outcome: Bool? = semaphore.with_permit(MeterTurns, () => {
+      _ = queue.put(answers, :about_to_retry(check))
+      :ok(verdict) = verdict_given.wait_for_item(() => Crew.take_verdict(check)) else return true
+      match verdict {
+        :go_ahead => try_check(meter, check)
+        :give_way => none
+        :give_up => true
+      }
+    }) catch _ {
+      return false
+    }
+
+    if outcome is some(is_done) { return is_done }
+  }
+}
+
 // Queues a retry and returns false if the meter fails.
 fn try_check(meter: Meter, check: Check) -> Bool {
-  semaphore.with_permit(MeterTurns, () => measure_if_wanted(meter, check)) catch e {
+  percent = meter.measure(check.pot) catch e {
     if tasks.is_canceled() { return false }
     Log.line("pot {check.pot} couldn't be checked: {e}")
     _ = queue.put(retries, Retry { check, due: Clock.monotonic() + pause_after_failure })
     return false
   }
 
+  _ = queue.put(answers, :measured(check, percent))
   true
-}
-
-// A check may have been in line for minutes, and only the worker knows if its pot is still waiting.
-fn measure_if_wanted(meter: Meter, check: Check) {
-  _ = queue.put(answers, :about_to_measure(check))
-  if verdict_given.wait_for_item(() => Crew.take_verdict(check)) is :ok(true) {
-    _ = queue.put(answers, :measured(check, meter.measure(check.pot)))
-  }
 }
 
 fn work_pusher(pusher: Pusher) {

@@ -10,7 +10,6 @@ fn check_arguments() -> u8 {
   url = (settings.url("URL") catch _ { none }) else return 2
   (meter, pusher) = (Meter(url), Pusher(url)) catch _ { return 2 }
   with Crew = Queues() {
-    for arrival, id in Env.args() { request_check(Check { pot: "{id}", arrival }) }
     readings = tasks.cancel_when(count_readings, () => run(meter, pusher))
     Console.print("{readings} readings")
   }
@@ -19,14 +18,23 @@ fn check_arguments() -> u8 {
 }
 
 fn count_readings() -> Int {
+  var line = Deque<Check>()
+  for arrival, id in Env.args() {
+    line.push_back(Check { pot: "{id}", arrival })
+    request_turn()
+  }
+
   end = Clock.monotonic() + 15s
   var readings = 0
   while Clock.monotonic() < end {
     for item in news(end - Clock.monotonic(), 100) {
-      if item is :about_to_measure(check) {
-        give_verdict(check, not check.pot.starts_with("gone"))
-      } else {
-        readings += 1
+      match item {
+        :turn_is_free => {
+          check = line.pop_front() else panic("each turn was asked for")
+          give_pick(if check.pot.starts_with("gone") { none } else { check })
+        }
+        :about_to_retry(check) => give_verdict(check, :go_ahead)
+        else => readings += 1
       }
     }
   }

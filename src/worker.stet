@@ -4,12 +4,13 @@ import clock
 import error
 import system
 import tasks
-import ./crew { Crew, News }
+import ./crew { Crew, News, Verdict }
 import ./folder { Folder }
 import ./intake { Intake }
 import ./journal { Journal }
 import ./kiln { Kiln }
 import ./meter { Meter }
+import ./meter_line { MeterLine }
 import ./pots { Percent, PotId }
 import ./pusher { Push, Pusher }
 import ./tunnel { Tunnel }
@@ -30,6 +31,7 @@ unique type Worker {
   intake: Intake,
   standing_since: MonotonicTime,
   ready_since: MonotonicTime? = none,  // the first pass since the dry pots last ran out
+  meter_line: MeterLine = MeterLine(),
   rechecks: Deque<Recheck> = Deque(),
   is_asking_pusher: Bool = false,
   latest_push: Push? = none,  // what the pusher said, if that was in the latest news
@@ -198,25 +200,28 @@ fn Worker.send_open_order(self) {
   crew.request_push(order)
 }
 
-fn Worker.request_first_check(self, id: PotId) {
+fn Worker.request_first_check(edit self, id: PotId) {
   works = @journal.works
   if works.tunnel.kiln.misfit(works.waiting[id].pot) is some(misfit) {
     Log.line("pot {id} waits for settings that fit it: {misfit.text}")
   } else {
-    crew.request_check(works.check_for(id))
+    @meter_line.add_first_check(works.check_for(id))
+    crew.request_turn()
   }
 }
 
 fn Worker.request_rechecks(edit self) {
   while @rechecks.first() is some(next) and next.due <= Clock.monotonic() {
-    crew.request_check(next.check)
+    @meter_line.add_recheck(next.check)
+    crew.request_turn()
     _ = @rechecks.pop_front()
   }
 }
 
 fn Worker.hear(edit self, news: News) {
   match news {
-    :about_to_measure(check) => crew.give_verdict(check, @journal.works.wants(check))
+    :turn_is_free => crew.give_pick(@meter_line.take_next(@journal.works))
+    :about_to_retry(check) => crew.give_verdict(check, @verdict_on_retry(check))
     :measured(check, percent) => if @journal.works.wants(check) { @record_reading(check, percent) }
     :pushed => @record_push()
     :out_of_step(latest) => fail out_of_step(latest)
@@ -225,6 +230,11 @@ fn Worker.hear(edit self, news: News) {
       @latest_push = latest
     }
   }
+}
+
+fn Worker.verdict_on_retry(self, check: Check) -> Verdict {
+  if not @journal.works.wants(check) { return :give_up }
+  if @meter_line.first_rushed(@journal.works) is none { :go_ahead } else { :give_way }
 }
 
 fn Worker.record_push(edit self) {
