@@ -4,7 +4,7 @@ import sim
 import server/scenarios {
   CommandResult, HostProcess, Peers, becomes_true, check_all_or_nothing, check_concurrent,
   set_disk_fault, peer_address, power_loss, start_command, wait, set_peer, move_clock, read_file,
-  remove_file, run_command, write_file,
+  main_host, remove_file, run_command, write_file,
 }
 import ./plant { Plant, RealKiln, RealPot, RealZone }
 import ./samples {
@@ -1960,15 +1960,23 @@ test "a rush happens completely or not at all" with scenarios {
   set_time_limit(120s)
   with_works(() => {
     stop_in_mid_push()
+    check_all_or_nothing("rush w urn", reads: ["status w"])
+  })
+}
 
-    // If a sync fails, and a second fault keeps rush from taking its line back, the next rush can't
-    // tell that line from a good one. So after two such faults, its work may not last.
-    failed_sync = "error(Disk.sync_yielding, 2, failed(other))"
-    match each(0..3) {
-      0 => check_all_or_nothing("rush w urn", reads: ["status w"], except: [:error])
-      1 => check_all_or_nothing("rush w urn", reads: ["status w"], replay: failed_sync)
-      else => check_all_or_nothing("rush w urn", reads: ["status w"], second_run_lasts: false)
-    }
+test "a repeated rush outlasts a power cut, even if the first failed and couldn't be taken back"
+    with scenarios {
+  with_works(() => {
+    stop_in_mid_push()
+    changes_before_fault = each(0..=10)
+    main_host().edit_disk(disk => { disk.failing_changes = [changes_before_fault, 0] })
+    first = run_command("rush w urn")
+    if changes_before_fault == 10 { expect first.exit_code == 0 }  // So none is left out.
+    main_host().edit_disk(disk => { disk.failing_changes = [] })
+
+    expect_rushed("urn")
+    power_loss()
+    expect listed_as("rushed") == ["urn"]
   })
 }
 
