@@ -2,8 +2,8 @@ import clock { FakeRandom }
 import system { FakeDisk, FakeLog }
 import ./kiln { Hold, Wait, Zone }
 import ./pots { Percent, Pot, Weight }
-import ./samples { journal_text, small_kiln, thin }
-import ./works { PushOrdered, Reading }
+import ./samples { arrived, checked, journal_text, small_kiln, started, thin }
+import ./works { PushOrdered, Reading, Rushed, Withdrawn }
 
 with Fs, Disk, FileInfo, FileControl = FakeDisk.new(),
   Log = FakeLog.new(),
@@ -236,4 +236,80 @@ test "the worker stops if the journal is meddled with between its turns" {
     :remove => io.remove("journal")
     :repeat_a_line => io.append_lines("journal", first_line)
   }) fails io.Error { reason: :changed, .. }
+}
+
+const block_bytes = 4096  // A failed sync loses whole blocks, and a new one can't be mended.
+
+// Writes a journal in which a and b are ready, and this event's newline will come at `newline_at`.
+fn save_journal_before(event: Event, newline_at: Int) {
+  pots: List<Text> = ["a", "b"].flat_map(id => [arrived(id, "1", 1, 1), checked(id)])
+  text = json.encode(Entry { at: Clock.now(), event })
+  room = newline_at - "{checksum(text)} {text}".size - journal_text([started(400)] + pots).size
+  io.save("journal", journal_text([started(400).replace("fire", "f".repeat(4 + room))] + pots))
+}
+
+// Adds to `promised` the lines that a turn has gone by, without touching the disk.
+fn Journal.promise(self, edit promised: List<u8>) {
+  expect Fs.files["journal"].starts_with(promised)
+  promised = copy Fs.files["journal"][..@place.end]
+}
+
+// A command takes its turn and records an event, if it has one. It gives up at any failure.
+fn command(event: Event?, edit promised: List<u8>) {
+  var turn = visit(here(), 1s) catch _ { return }
+  :journal(journal) = edit turn else panic("the journal has entries")
+  journal.promise(edit promised)
+  journal.record(event else return) catch _ { return }
+  journal.promise(edit promised)
+}
+
+// The disk makes `good` changes and then fails once, or else until it's told otherwise.
+fn fail_after(good: Int, is_for_good: Bool) {
+  Fs.failing_changes = [good] + List.filled(9 * Int(is_for_good), 0)
+}
+
+// Everything that's promised to the owner, or sent to the pusher, rests on this.
+test "whatever a turn has read or recorded outlasts a power cut, however the disk failed before" {
+  set_time_limit(120s)
+  event = each<Event>(
+    :rushed(Rushed { pot: "a" }),
+    :withdrawn(Withdrawn { pot: "a" }),
+    :arrived(thin("c")),
+    :push_ordered(PushOrdered { pots: ["a"], stood_seconds: 1h }),
+  )
+
+  save_journal_before(event, block_bytes + each(-500, -1, 0, 1, 30))
+  var promised = List<u8>()
+  good = each(0..=9)
+  fail_after(good, each(false, true))
+  command(event, edit promised)
+  if good == 9 { expect promised.size > block_bytes - 500 }  // So no change is left out.
+
+  // The next turn may fail too. The last may just look, as a repeated rush does.
+  if each(false, true) {
+    fail_after(each(0..5), true)
+    command(:arrived(thin("d")), edit promised)
+  }
+
+  Fs.failing_changes = []
+  command(each<Event?>(none, :rushed(Rushed { pot: "b" })), edit promised)
+  Disk.restart(each(0..2))
+  expect io.read("journal").starts_with(promised) and reopen_and_add(["z"]).ends_with("z")
+}
+
+test "what the worker takes in from a command outlasts a power cut, however the disk failed" {
+  event = each<Event>(:rushed(Rushed { pot: "a" }), :withdrawn(Withdrawn { pot: "a" }))
+  save_journal_before(event, block_bytes + each(-500, -1, 0, 1, 30))
+  var journal = Journal.open(here(), small_kiln()), promised = List<u8>()
+  _ = journal.let_others_in(() => {
+    fail_after(each(0..=9), each(false, true))
+    command(event, edit promised)
+    Fs.failing_changes = []
+  })
+
+  if each(false, true) { journal.record(:arrived(thin("c"))) }
+  journal.promise(edit promised)
+  _ = take journal
+  Disk.restart(each(0..2))
+  expect io.read("journal").starts_with(promised) and reopen_and_add(["z"]).ends_with("z")
 }
