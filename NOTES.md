@@ -1,7 +1,7 @@
 # Notes
 
 ## Open questions
-- Does rule 11 have to hold on a failing disk too? It holds through kills and power cuts, but not if a sync fails, a kill or a second disk error leaves its line in place, and the power fails later (see Limits in README.md). Closing that gap means changing how every line of the journal is written.
+- Should a rushed pot's first check go ahead of another pot's retry that's due? It does, since rushed pots "take the meter's next free turns". I took "retries stay as today" to mean that a rush doesn't bring one on.
 
 ## Rules that must always hold
 1. The train never moves until every pot has had the time that it needs where it stands.
@@ -14,7 +14,7 @@
 8. A pot that has arrived stays in line until it's on a car or I withdraw it.
 9. Holding never strands a pot. While a ready pot is due, no campaign starts for a later arrival, and no car goes in empty except for a drain or new settings.
 10. If nothing else happens, the worker orders exactly the cars that `plan` printed.
-11. Once `rush` has exited 0, no crash forgets it.
+11. No crash forgets a rush or a withdrawal that exited 0, or an arrival or an order that the worker has acted on, even on a failing disk.
 12. A rush never takes away another pot's place among the unrushed, or its count towards its hold.
 13. A drain never succeeds unless the pusher agrees with the journal.
 

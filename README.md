@@ -108,7 +108,7 @@ Like `status`, it goes by the journal's settings and readings, and needs no work
 - **A pass lasts until a restart, and an ordered push is never taken back.** So the pots of a push that was ordered before a stop go in with no new check, however long the stop was, even after a drain or a lower limit in kiln.json.
 - **The train mustn't be pushed by hand.** The worker can take an empty car that was pushed under the next number for its own, and the history then shows a stay that the pots didn't get.
 - **A damaged last line of the journal is dropped,** since it looks just like a write that a power cut tore, and the log says how many bytes went. What it recorded is forgotten, even a pot's arrival, its withdrawal or its rush. **This can hide several lines,** if the damage took their newlines too, as when the end is zeroed. But if the damaged end holds a whole entry with its right checksum, and more than one other byte, the worker and every command that reads the journal exit with 1, say `damaged` and change nothing.
-- **A failing disk and a power cut together can lose a line.** If the disk fails a sync, and a kill or a second disk error keeps the writer from taking its line back, that line looks good but may not be on the disk. A later power cut can then lose it, and up to 4 KB after it, even a rush that was repeated and exited with 0.
+- **A failing disk stops the worker or the command with an error,** and what it was recording may or may not count. A line counts once it has its newline, which is written after the rest is synced, so each takes two syncs. Whoever next goes by that line writes the newline again first. That can't save a line whose sync failed under an earlier version of this program.
 - **`add`, `withdraw` and `rush` read the whole journal,** so the five seconds in which the last two answer only hold up to some size. `withdraw` took 2 s after a million pots, and 3 s after 7,000 pushes with up to 30,000 pots waiting. `rush` took 1.5 s after a million pots.
 - **`plan` reads the whole journal too,** and looks through the line for each push. With 5,000 pots ready and a car for each, it took 0.4 to 1.6 s, and 2.5 s with all of them rushed. Behind another 5,000 that were rushed but damp, it took 4 to 5 s.
 
@@ -138,11 +138,11 @@ That the worker really orders this next car, and the cars of the plan, is only t
 
 **Proved of the journal:**
 - A run records its start before it feeds or drains the kiln.
-- An event is written and synced before the worker or the command goes on. Neither the worker, `withdraw` nor `rush` succeeds after such a write fails.
+- An event is written and synced before the worker or the command goes on, and each part of its line is synced before the next is added. Neither the worker, `withdraw` nor `rush` succeeds after such a write fails.
 - A new order is recorded before it's sent.
 - The worker only deletes a ticket once it has recorded the pot. That it deletes the right file is only tested.
 
-What the lines hold, and reading them back, are only tested. So **nothing is proved to outlast a crash or a restart.** It's tested that no pot is lost, no rush is forgotten, no withdrawn pot comes back and no push is repeated, apart from the cases under [Limits](#limits).
+What the lines hold, and reading them back, are only tested. So **nothing is proved to outlast a crash or a restart.** It's tested that no pot is lost, no rush is forgotten, no withdrawn pot comes back and no push is repeated, even on a disk that keeps failing, apart from the cases under [Limits](#limits).
 
 **Checked at run time:** before an event is written, the program checks that it's allowed, and stops if it isn't, as for a push that's too soon, is overloaded or has a pot with no pass. It isn't proved that the worker never makes such an event. The same check runs on each line that's read back, along with its checksum. It doesn't cover which pots go first.
 
@@ -153,4 +153,4 @@ What the lines hold, and reading them back, are only tested. So **nothing is pro
 - that the commands and the worker take turns;
 - what the commands print, their refusals and the exit codes.
 
-The tests run the whole program against a fake plant that enforces the spec's rules by itself. They use generated kilns of up to 12 positions and three bands, and one of 40 positions, with kills, power cuts, disk faults, lost answers, jumps of the date, withdrawals, rushes, limits that change, pots that the meter can't find, and pots that get wet while the worker is stopped. The choice of cars and the plan are also compared with a slow model of the rules, under generated holds and rushes.
+The tests run the whole program against a fake plant that enforces the spec's rules by itself. They use generated kilns of up to 12 positions and three bands, and one of 40 positions, with kills, power cuts, disk faults, journals that are cut short, lost answers, jumps of the date, withdrawals, rushes, limits that change, pots that the meter can't find, and pots that get wet while the worker is stopped. The choice of cars and the plan are also compared with a slow model of the rules, under generated holds and rushes.

@@ -3,6 +3,10 @@
 //
 // The worker and the commands that change the line take turns at the journal, and a turn covers the
 // inbox too. So nothing that's decided in a turn can be out of date.
+//
+// What a failed sync has lost still reads back until the power fails, and the next turn can't tell.
+// So a line only counts once it has its newline, which is written after the rest is safe. That
+// leaves just the last newline in doubt, and a turn writes it again before it goes by that line.
 import crc
 import error
 import io
@@ -15,8 +19,12 @@ import ./kiln { Kiln }
 import ./pots { PotId }
 import ./works { Event, Works }
 
+const checksum_bytes = 8
+
 // What follows each checksum. It can't come inside an entry, where a text's quotes are escaped.
 const entry_mark = ` {"at"`
+
+const sector_bytes = 512  // Every disk's blocks are a multiple of this.
 
 pub data Entry { at: Moment, event: Event }
 
@@ -63,32 +71,56 @@ pub fn visit(folder: Folder, patience: Duration) -> Visit {
   :journal(Journal { folder, turn, place: replayed.place, works })
 }
 
-// Whoever has the gate is next. So a busy worker can't take turn after turn while a command waits.
-fn begin_turn(folder: Folder, take since: io.Bookmark?, patience: Duration) -> io.Appender {
+// Returns the gate too. Whoever has that is next, so a busy worker can't take turn after turn while
+// a command waits.
+fn begin_turn(
+  folder: Folder,
+  take since: io.Bookmark?,
+  patience: Duration,
+) -> (io.Lock, io.Appender) {
   var bookmark = since
   tasks.limit_waits(patience, () => {
-    _gate = io.lock(folder.gate())
-    io.open_appender(folder.journal(), bookmark.take())
+    gate = io.lock(folder.gate())
+    (gate, io.open_appender(folder.journal(), bookmark.take()))
   })
 }
 
 // Nearly all of the reading comes between two short turns, so that a long journal holds nobody up.
 fn read_and_begin_turn(folder: Folder, patience: Duration) -> (io.Appender, Replayed) {
-  claim if succeeds { io.File.sync returned _ }
+  claim if succeeds { secure_last_line returned _ and io.File.sync returned _ }
 
-  glance = begin_turn(folder, none, patience)
+  (first_gate, glance) = begin_turn(folder, none, patience)
+  _ = take first_gate
   size = glance.size
   bookmark = glance.into_bookmark()
   var replayed = Replayed {}
   replayed.read_on(io.open(folder.journal()), size, (_, _) => {})
 
-  turn = begin_turn(folder, bookmark, patience)
+  (gate, turn) = begin_turn(folder, bookmark, patience)
   if turn.change is :other { replayed = Replayed {} }
   replayed.read_on(turn.file, turn.size, (_, _) => {})
+  (secure_last_line(folder, gate, turn, replayed.place, patience), replayed)
+}
 
-  // The last writer may have been killed before it synced a line that this one will act on.
-  turn.file.sync()
-  (turn, replayed)
+// Writes the last newline again and syncs it, since its writer may have been killed or have failed.
+// An Appender only adds, so the turn is broken off for this, and the gate keeps everyone else out.
+fn secure_last_line(
+  folder: Folder,
+  take _gate: io.Lock,
+  take turn: io.Appender,
+  place: Place,
+  patience: Duration,
+) -> io.Appender {
+  claim if succeeds { io.File.sync returned _ }
+
+  file = io.open_to_write(folder.journal(), create: false)
+  bookmark = turn.into_bookmark() else fail file.error(:changed)
+  if place.end > 0 { file.write_at(place.end - 1, "\n") }
+  file.sync()
+
+  resumed = io.open_appender(folder.journal(), bookmark, patience)
+  if resumed.change is not :same { fail file.error(:changed) }
+  resumed
 }
 
 // Ends the worker's turn, calls `wait`, and begins the next. Takes in the withdrawals and rushes
@@ -101,7 +133,7 @@ pub fn Journal.let_others_in(edit self, wait: fn()) -> List<PotId> {
   bookmark = last_turn.into_bookmark()
   wait()
 
-  turn = begin_turn(@folder, bookmark, forever)
+  (gate, turn) = begin_turn(@folder, bookmark, forever)
   if turn.change is :other { fail turn.file.error(:changed) }
 
   known = @place
@@ -113,9 +145,14 @@ pub fn Journal.let_others_in(edit self, wait: fn()) -> List<PotId> {
     true
   })
 
-  // A command may have been killed before it synced its line, or its dropping of a torn one.
-  if @place != known or turn.file.stat().modified != modified { turn.file.sync() }
-  @turn = turn
+  if @place != known {
+    @turn = secure_last_line(@folder, gate, turn, @place, forever)
+  } else {
+    // A command may have dropped a torn line, and been killed before it synced that.
+    if turn.file.stat().modified != modified { turn.file.sync() }
+    @turn = turn
+  }
+
   @drop_torn_end()
   ids
 }
@@ -134,18 +171,36 @@ pub fn Journal.record(edit self, event: Event) {
   }
 
   claim before io.Appender.add(_, _) { Works.apply returned _ }
+
+  // Nothing is added, not even the newline, until what came before it is synced.
+  claim before io.Appender.add(_, _) {
+    after io.Appender.add(_, _) returned _ { io.Appender.sync returned _ }
+  }
+
   claim if succeeds {
     io.Appender.add returned _
       and after io.Appender.add(_, _) returned _ { io.Appender.sync returned _ }
   }
 
   @works.apply(event) catch e { panic("the worker tried to break a rule: {e}") }
-  text = json.encode(Entry { at: Clock.now(), event })
   @drop_torn_end()
   edit turn = @turn else panic("an event is recorded in a turn")
-  turn.add("{checksum(text)} {text}\n")
+  turn.add(line_at(turn.size, Entry { at: Clock.now(), event }))
+  turn.sync()
+  turn.add("\n")
   turn.sync()
   @place = Place { lines: @place.lines + 1, end: turn.size }
+}
+
+// Returns an entry's line, without its newline. If that would begin a block, a space moves it on,
+// since a new block whose sync has failed stays lost even when it's written again.
+fn line_at(start: Size, entry: Entry) -> Text {
+  var text = json.encode(entry)
+  if (start + checksum_bytes + 1 + text.size) % sector_bytes == 0 {
+    text.insert(text.size - 1, " ")
+  }
+
+  "{checksum(text)} {text}"
 }
 
 fn Journal.drop_torn_end(edit self) {
@@ -208,7 +263,7 @@ pub fn replay(file: io.File, follow: fn(Entry, Works)) -> Works? {
   take replayed.works
 }
 
-fn checksum(text: [u8]) -> Text { crc.crc32(0, text).hex(8) }
+fn checksum(text: [u8]) -> Text { crc.crc32(0, text).hex(checksum_bytes) }
 
 // Returns a line's JSON, if it matches its checksum.
 fn verified(line: [u8]) -> [u8]? {
@@ -223,14 +278,16 @@ fn hides_entry(line: [u8]) -> Bool {
   while line[from..].find_bytes(entry_mark) is some(found) {
     space = from + found
     from = space + 1
-    expected = line.slice(space - 8, space) else continue
+    expected = line.slice(space - checksum_bytes, space) else continue
     (text, _) = line[from..].cut_bytes(entry_mark)
 
     var sum: u32 = 0
     for at, byte in text {
       sum = crc.crc32(sum, [byte])
-      other_bytes = line.size - (expected.size + 1) - (at + 1)
-      if byte == '}' and sum.hex(8).bytes == expected and other_bytes > 1 { return true }
+      other_bytes = line.size - (checksum_bytes + 1) - (at + 1)
+      if byte == '}' and sum.hex(checksum_bytes).bytes == expected and other_bytes > 1 {
+        return true
+      }
     }
   }
 

@@ -294,7 +294,7 @@ test "whatever a turn has read or recorded outlasts a power cut, however the dis
   Fs.failing_changes = []
   command(each<Event?>(none, :rushed(Rushed { pot: "b" })), edit promised)
   Disk.restart(each(0..2))
-  expect io.read("journal").starts_with(promised) and reopen_and_add(["z"]).ends_with("z")
+  expect io.read("journal").starts_with(promised) and waiting_at_a_visit().words().has("b")
 }
 
 test "what the worker takes in from a command outlasts a power cut, however the disk failed" {
@@ -311,5 +311,5 @@ test "what the worker takes in from a command outlasts a power cut, however the 
   journal.promise(edit promised)
   _ = take journal
   Disk.restart(each(0..2))
-  expect io.read("journal").starts_with(promised) and reopen_and_add(["z"]).ends_with("z")
+  expect io.read("journal").starts_with(promised) and waiting_at_a_visit().words().has("b")
 }

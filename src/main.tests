@@ -907,6 +907,29 @@ test "whatever fails, every pot is fired once and for long enough" with scenario
   })
 }
 
+test "no arrival or order is lost to a disk that fails twice running, a restart and a power cut"
+    with scenarios {
+  set_time_limit(120s)
+  with_works(() => {
+    build(RealKiln { zones: [RealZone { positions: 1, needs: [20s, 20s] }] })
+    deliver("a")
+    changes_before_fault = each(0..=40)
+    main_host().edit_disk(disk => { disk.failing_changes = [changes_before_fault, 0] })
+    first = start_command("run w")
+    wait(6s)
+    if changes_before_fault == 40 { expect Peers.train() == "a" }  // So none is left out.
+    first.signal(:kill)
+    main_host().edit_disk(disk => { disk.failing_changes = [] })
+
+    _ = start_command("run w")
+    wait(6s)
+    power_loss()
+    _ = start_command("run w")
+    wait(30s)
+    expect_all_fired()
+  })
+}
+
 test "whatever fails during a drain, it loads nothing and only ends when the pots are out"
     with scenarios {
   set_time_limit(120s)
@@ -1095,9 +1118,17 @@ test "add sees an id that the worker is taking in just then" with scenarios {
   })
 }
 
-fn expect_withdrawn(id: Str) {
+// Returns what the next program to write the journal has to log about a torn line.
+fn torn_line_note() -> Text {
+  journal = read_file("w/journal") else ""
+  torn = journal.cut_last('\n').1 else journal
+  if torn.is_empty() { return "" }
+  "dropping the journal's last {torn.size} bytes, which can't be read\n"
+}
+
+fn expect_withdrawn(id: Str, stderr: Str = "") {
   began = Clock.monotonic()
-  expect run_command("withdraw w {id}") == CommandResult { stdout: "withdrawn: {id}\n" }
+  expect run_command("withdraw w {id}") == CommandResult { stdout: "withdrawn: {id}\n", stderr }
   expect Clock.monotonic() - began < 5s and not is_waiting(id)
   Peers.take_away(id)
 }
@@ -1331,7 +1362,7 @@ test "wherever the worker was killed, a withdrawal outlasts a power cut" with sc
       worker.signal(:kill)
     })
 
-    expect_withdrawn("a")
+    expect_withdrawn("a", if is_waiting("a") { torn_line_note() } else { "" })
     power_loss()
     _ = start_command("run w")
     wait(10s)
@@ -1728,9 +1759,9 @@ test "status and history show which pots are rushed" with scenarios {
   })
 }
 
-fn expect_rushed(id: Str) {
+fn expect_rushed(id: Str, stderr: Str = "") {
   began = Clock.monotonic()
-  expect run_command("rush w {id}") == CommandResult { stdout: "rushed: {id}\n" }
+  expect run_command("rush w {id}") == CommandResult { stdout: "rushed: {id}\n", stderr }
   expect Clock.monotonic() - began < 5s
 }
 
@@ -1974,7 +2005,7 @@ test "a repeated rush outlasts a power cut, even if the first failed and couldn'
     if changes_before_fault == 10 { expect first.exit_code == 0 }  // So none is left out.
     main_host().edit_disk(disk => { disk.failing_changes = [] })
 
-    expect_rushed("urn")
+    expect_rushed("urn", torn_line_note())
     power_loss()
     expect listed_as("rushed") == ["urn"]
   })

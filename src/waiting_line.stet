@@ -60,7 +60,7 @@ pub fn rush(folder: Folder, id: PotId) {
   refuse_if_loaded(journal.works, id)
   if not journal.works.waiting.has(id) { fail not_waiting(id) }
 
-  // The visit has synced the journal, in case an earlier rush was killed before it could.
+  // The visit has made sure that an earlier rush is on the disk, even if its command failed.
   if not journal.works.rushed.has(id) { journal.record(:rushed(Rushed { pot: id })) }
 }
 
