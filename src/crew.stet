@@ -21,7 +21,7 @@ pub type News =
   | turn_is_free           // This is answered by `give_pick`.
   | about_to_retry(Check)  // This is answered by `give_verdict`.
   | measured(Check, Percent)
-  | pushed
+  | pushed(confirmed_at: MonotonicTime)
   | out_of_step(latest: Int)
   | latest_push(Push)
 
@@ -214,7 +214,7 @@ fn see_through(pusher: Pusher, order: Order) {
     }
 
     match progress {
-      :finished => _ = queue.put(answers, :pushed)
+      :finished => _ = queue.put(answers, :pushed(Clock.monotonic()))
       :out_of_step(latest) => _ = queue.put(answers, :out_of_step(latest))
       :still_moving => if tasks.sleep(pause_while_moving) is :woke { continue }
     }

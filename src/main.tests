@@ -459,7 +459,10 @@ test "a drain fails if an old journal, or none, hides a pot that's in the fire" 
 
 type LostLines = Int where 0 <= it <= 16
 
-fn journal_pushes() -> Int { (read_file("w/journal") else "").count(`"type":"pushed"`) }
+// A line that's still being written doesn't count.
+fn journal_pushes() -> Int {
+  (read_file("w/journal") else "").cut_last('\n').0.count(`"type":"pushed"`)
+}
 
 test "whatever the journal has lost, a drain succeeds just if it ends in step with an empty kiln" (
   seconds_run: Tenths,

@@ -223,7 +223,7 @@ fn Worker.hear(edit self, news: News) {
     :turn_is_free => crew.give_pick(@meter_line.take_next(@journal.works))
     :about_to_retry(check) => crew.give_verdict(check, @verdict_on_retry(check))
     :measured(check, percent) => if @journal.works.wants(check) { @record_reading(check, percent) }
-    :pushed => @record_push()
+    :pushed(confirmed_at) => @record_push(confirmed_at)
     :out_of_step(latest) => fail out_of_step(latest)
     :latest_push(latest) => {
       @is_asking_pusher = false
@@ -237,10 +237,10 @@ fn Worker.verdict_on_retry(self, check: Check) -> Verdict {
   if @meter_line.first_rushed(@journal.works) is none { :go_ahead } else { :give_way }
 }
 
-fn Worker.record_push(edit self) {
+fn Worker.record_push(edit self, confirmed_at: MonotonicTime) {
   leaving = @journal.works.tunnel.train.last() else panic("a tunnel has a position")
   @journal.record(:pushed)
-  @standing_since = Clock.monotonic()
+  @standing_since = confirmed_at
   for id in leaving.ids() { Log.line("pot {id} is fired") }
 }
 
