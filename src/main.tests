@@ -778,13 +778,17 @@ fn build(kiln: RealKiln) {
   write_file("w/kiln.json", kiln.settings())
 }
 
+// A simulated sync takes 1 ms. A push may wait for six lines of two syncs each (the last push, four
+// readings and its own order), and 4 ms for the turns and the network.
+const most_delay = 16ms
+
 // Runs the worker until every pot is fired, and expects that no push came late.
 fn expect_prompt_firing(within: Duration) {
   worker = start_command("run w")
   expect becomes_true(within, () => Peers.entered.size == Peers.pots.size)
   expect run_command("drain w").exit_code == 0
   expect worker.wait_for_exit(within) == 0
-  expect Peers.longest_delay <= 10ms
+  expect Peers.longest_delay <= most_delay
   expect_all_fired()
 }
 
@@ -1724,7 +1728,7 @@ test "if nothing else happens, the worker orders just the cars that plan printed
 
     // A stay that began before the tickets were all in may be longer by the writing of a batch.
     expect Peers.delays.all(
-      (number, delay) => delay <= if number - 1 <= stays_begun { 250ms } else { 10ms }
+      (number, delay) => delay <= if number - 1 <= stays_begun { 250ms } else { most_delay }
     )
   })
 }
