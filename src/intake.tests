@@ -37,6 +37,14 @@ test "a repeated ticket is dropped, and another pot with the same id is rejected
   expect admitted().is_empty() and io.list_names("w/rejected") == ["a.json"]
 }
 
+test "a ticket that a killed worker removed doesn't come back after the next has run" {
+  works_folder().add_ticket(thin("a"))
+  io.remove("w/inbox/a.json", durable: false)
+  expect admitted().is_empty()
+  Disk.restart(each(0..9))
+  expect io.list_names("w/inbox").is_empty()
+}
+
 test "a bad ticket is set aside, and doesn't stop the next" {
   io.make_folders("w/inbox")
   negative = `{"id":"a","weight_kg":-1,"floor_cm2":1,"wall_mm":1}`

@@ -1083,9 +1083,7 @@ fn rush_and_check(id: Str) {
   }
 }
 
-test "the pots that are fired are just those that the commands accepted" (chores: [Chore; 6])
-    with scenarios {
-  set_time_limit(120s)
+fn do_chores(chores: [Chore]) {
   with_works(() => {
     var worker = start_command("run w")
     for chore in chores {
@@ -1105,6 +1103,23 @@ test "the pots that are fired are just those that the commands accepted" (chores
     expect_all_fired()
     expect ["a", "b"].all(id => read_file("w/rejected/{id}.json") is none)
   })
+}
+
+test "the pots that are fired are just those that the commands accepted" (chores: [Chore; 6])
+    with scenarios {
+  set_time_limit(120s)
+  do_chores(chores)
+}
+
+test "a kill and a later power cut leave no fired pot's ticket in rejected" with scenarios {
+  do_chores([
+    Chore { stop: none, is_other_id: false, action: :add_thick, pause: 3 },
+    Chore { stop: :kill, is_other_id: true, action: :withdraw, pause: 3 },
+    Chore { stop: none, is_other_id: true, action: :withdraw, pause: 10 },
+    Chore { stop: none, is_other_id: false, action: :add_thin, pause: 1 },
+    Chore { stop: none, is_other_id: false, action: :withdraw, pause: 1 },
+    Chore { stop: :power_cut, is_other_id: false, action: :add_thin, pause: 1 },
+  ])
 }
 
 test "add sees an id that the worker is taking in just then" with scenarios {
