@@ -79,8 +79,10 @@ pub fn Folder.tickets_for(self, id: PotId) -> List<Text> {
 // Removes these tickets, and makes sure of any removal that a killed program didn't sync.
 pub fn Folder.discard_tickets(self, names: [Text]) {
   for name in names { io.Folder.open_to_edit(@inbox()).remove(name) }
-  io.sync(@inbox())
+  @sync_inbox()
 }
+
+pub fn Folder.sync_inbox(self) { io.sync(@inbox()) }
 
 pub fn Folder.remove_ticket(self, name: Str) { io.remove("{@inbox()}/{name}") }
 

@@ -14,6 +14,7 @@ pub type Intake {
   folder: Folder,
   unread: Deque<io.Entry> = Deque(),
   next_listing: MonotonicTime = MonotonicTime.distant_past(),
+  has_synced_inbox: Bool = false,
 }
 
 pub fn Intake.new(folder: Folder) -> Intake { Intake { folder } }
@@ -60,6 +61,12 @@ fn Intake.list_tickets(edit self) {
   @next_listing = Clock.monotonic() + listing_interval
   tickets = @folder.tickets() catch e { return @report_trouble(e) }
   for ticket in take tickets { @unread.push_back(ticket) }
+
+  // The last run may have been killed as it removed a ticket, which a power cut would bring back.
+  if not @has_synced_inbox {
+    @folder.sync_inbox() catch e { return @report_trouble(e) }
+    @has_synced_inbox = true
+  }
 }
 
 // Returns none if the ticket is gone, or after rejecting it or saying what went wrong.
