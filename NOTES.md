@@ -48,7 +48,7 @@
 - Like `status`, `plan` goes by the journal's settings and readings, changes nothing, needs no worker, and fails if the journal is missing, empty or damaged. It takes under five seconds with 5,000 pots ready.
 - A push that was ordered before a drain was asked for still goes in, with its pots.
 - A drain outlasts a restart. Pots and tickets that it leaves are taken up by the next run. Removing the file `drain` calls it off.
-- Every drain ends by asking the pusher, which has to name the journal's last push (0 if none) and no pots. Otherwise the worker exits 1 with "doesn't match the journal". Until it answers, commands work and the drain can be called off. The pusher only names finished pushes, so one that's still moving and that the journal has lost goes unnoticed.
+- Every drain ends by asking the pusher, which has to name the journal's last push (0 if none) and no pots. Otherwise the worker exits 1 with "doesn't match the journal". Until it answers, commands work and the drain can be called off.
 - kiln.json is read at the start. If only its holds have changed, they take effect at once. If anything else has, the tunnel is first emptied under the old settings.
 - A damp pot is checked again for as long as it takes. A failed call to a device is tried again after 5 seconds, without end. While checks keep failing, they take turns, at most four every 5 seconds, and other pots don't wait in their line.
 - Pots that old journals turned away stay so, and their ids may be used again.

@@ -106,6 +106,7 @@ Like `status`, it goes by the journal's settings and readings, and needs no work
 
 ## Limits
 - **A pass lasts until a restart, and an ordered push is never taken back.** So the pots of a push that was ordered before a stop go in with no new check, however long the stop was, even after a drain or a lower limit in kiln.json.
+- **The pusher only names finished pushes.** So a drain can't notice a push that the journal has lost while that's still moving.
 - **The train mustn't be pushed by hand.** The worker can take an empty car that was pushed under the next number for its own, and the history then shows a stay that the pots didn't get.
 - **A damaged last line of the journal is dropped,** since it looks just like a write that a power cut tore, and the log says how many bytes went. What it recorded is forgotten, even a pot's arrival, its withdrawal or its rush. **This can hide several lines,** if the damage took their newlines too, as when the end is zeroed. But if the damaged end holds a whole entry with its right checksum, and more than one other byte, the worker and every command that reads the journal exit with 1, say `damaged` and change nothing.
 - **A failing disk stops the worker or the command with an error,** and what it was recording may or may not count. A line counts once it has its newline, which is written after the rest is synced, so each takes two syncs. Whoever next goes by that line writes the newline again first. That can't save a line whose sync failed under an earlier version of this program.

@@ -87,7 +87,7 @@ fn begin_turn(
 
 // Nearly all of the reading comes between two short turns, so that a long journal holds nobody up.
 fn read_and_begin_turn(folder: Folder, patience: Duration) -> (io.Appender, Replayed) {
-  claim if succeeds { secure_last_line returned _ and io.File.sync returned _ }
+  claim if succeeds { io.File.sync returned _ }
 
   (first_gate, glance) = begin_turn(folder, none, patience)
   _ = take first_gate

@@ -57,7 +57,11 @@ fn Worker.work(edit self, folder: Folder, kiln: Kiln) {
 
   // The journal may have been cut short or replaced, so a drain needs the pusher's word too.
   claim before Folder.clear_drain_request(_) { last Worker.agrees_with returned true }
-  claim if succeeds { @latest_push is some(latest) and @agrees_with(latest) }
+  claim if succeeds {
+    @latest_push is some(latest)
+      and latest.number == @journal.works.tunnel.pushes
+      and latest.pots.is_empty()
+  }
 
   // A run records its start, which ends the old passes, before its first round or new order. So no
   // history can leave out a stop.
