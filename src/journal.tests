@@ -1,8 +1,9 @@
 import clock { FakeRandom }
 import system { FakeDisk, FakeLog }
+import ./journals { PotSizes, dry, journal_text, rushed, started, withdrawn }
 import ./kiln { Hold, Wait, Zone }
 import ./pots { Percent, Pot, Weight }
-import ./samples { arrived, checked, journal_text, small_kiln, started, thin }
+import ./samples { short_kiln_json, small_kiln, thin }
 import ./works { PushOrdered, Reading, Rushed, Withdrawn }
 
 with Fs, Disk, FileInfo, FileControl = FakeDisk.new(),
@@ -105,7 +106,7 @@ fn open_with_torn_line(torn: Str, is_cut_by_command: Bool) -> Journal {
 test "whatever a power cut leaves still opens, even if it comes as a torn line is replaced" {
   set_time_limit(120s)
   _ = reopen_and_add(["a", "p".repeat(100)])
-  line = journal_text([`{"type":"withdrawn","pot":"a"}`])
+  line = journal_text(withdrawn("a"))
   var journal = open_with_torn_line(line[..line.size - each(1, 30)], each(false, true))
 
   // A long line has several pieces, and a power cut can keep any of them.
@@ -198,7 +199,7 @@ test "the worker takes in what a killed command wrote, and drops what it tore" {
     journal.record(event)
   }
 
-  unsynced = journal_text([`{"type":"withdrawn","pot":"a"}`])
+  unsynced = journal_text(withdrawn("a"))
   torn = each("", "92d9")
   expect journal.let_others_in(() => io.open_to_write("journal").add(unsynced + torn)) == ["a"]
   expect journal.let_others_in(() => {}).is_empty() and io.read_text("journal").ends_with(unsynced)
@@ -212,7 +213,7 @@ test "a rush that the worker has taken in outlasts a power cut, even if its comm
   var journal = Journal.open(here(), small_kiln())
   for event in [Event.started(small_kiln()), :arrived(thin("a"))] { journal.record(event) }
 
-  unsynced = journal_text([`{"type":"rushed","pot":"a"}`])
+  unsynced = journal_text(rushed("a"))
   expect journal.let_others_in(() => io.open_to_write("journal").add(unsynced)).is_empty()
   expect journal.works.rushed.keys() == ["a"]
 
@@ -242,10 +243,10 @@ const block_bytes = 4096  // A failed sync loses whole blocks, and a new one can
 
 // Writes a journal in which a and b are ready, and this event's newline will come at `newline_at`.
 fn save_journal_before(event: Event, newline_at: Int) {
-  pots: List<Text> = ["a", "b"].flat_map(id => [arrived(id, "1", 1, 1), checked(id)])
+  (settings, pots) = (short_kiln_json(400), dry("a b", PotSizes("1", 1, 1)))
   text = json.encode(Entry { at: Clock.now(), event })
-  room = newline_at - "{checksum(text)} {text}".size - journal_text([started(400)] + pots).size
-  io.save("journal", journal_text([started(400).replace("fire", "f".repeat(4 + room))] + pots))
+  room = newline_at - "{checksum(text)} {text}".size - journal_text(started(settings) + pots).size
+  io.save("journal", journal_text(started(settings.replace("fire", "f".repeat(4 + room))) + pots))
 }
 
 // Adds to `promised` the lines that a turn has gone by, without touching the disk.

@@ -6,10 +6,12 @@ import server/scenarios {
   set_disk_fault, peer_address, power_loss, start_command, wait, set_peer, move_clock, read_file,
   main_host, remove_file, run_command, write_file,
 }
-import ./plant { Plant, RealKiln, RealPot, RealZone }
-import ./samples {
-  arrived, checked, journal_text, ordered, short_kiln_json, small_kiln_json, started, with_holds,
+import ./journals {
+  PotSizes, arrived, checked, dry, journal_text, ordered, push_of, rushed, started, turned_away,
+  withdrawn,
 }
+import ./plant { Plant, RealKiln, RealPot, RealZone }
+import ./samples { short_kiln_json, small_kiln_json, with_holds }
 
 with Peers = Plant {}
 
@@ -29,6 +31,8 @@ fn with_works(scene: fn()) {
 fn refusal(message: Str) -> CommandResult {
   CommandResult { exit_code: 1, stderr: "kiln-feeder: {message}\n" }
 }
+
+fn write_journal(events: [Text]) { write_file("w/journal", journal_text(events)) }
 
 // A pot comes out of the drying room, with its ticket.
 fn deliver(id: Str, pot: RealPot = RealPot {}) {
@@ -71,28 +75,20 @@ test "add refuses a pot that can't be fired" with scenarios {
 // Pot old is fired, jar is in the tunnel, and vase is on a car that's only ordered. Pots bowl and
 // urn are ready, and a crash has left urn's ticket behind.
 fn stop_in_mid_push() {
-  pushed = `{"type":"pushed"}`
   write_file("w/kiln.json", short_kiln_json(400))
-  write_file("w/journal", journal_text([
-    started(400),
-    arrived("old", "4.5", 900, 10),
-    checked("old"),
-    ordered(["old"], 600),
-    pushed,
-    arrived("jar", "4.5", 900, 10),
-    checked("jar"),
-    ordered(["jar"], 60),
-    pushed,
-    ordered([], 60),
-    pushed,
-    arrived("vase", "20", 2500, 30),
-    checked("vase", 2),
-    ordered(["vase"], 60),
-    arrived("bowl", "4.5", 900, 10),
-    checked("bowl"),
-    arrived("urn", "8", 6400, 10),
-    checked("urn"),
-  ]))
+  write_journal(
+    started(short_kiln_json(400))
+      + dry("old", PotSizes("4.5", 900, 10))
+      + push_of("old")
+      + dry("jar", PotSizes("4.5", 900, 10))
+      + push_of("jar", 60)
+      + push_of("", 60)
+      + arrived("vase", PotSizes("20", 2500, 30))
+      + checked("vase", 2.0)
+      + ordered("vase", 60)
+      + dry("bowl", PotSizes("4.5", 900, 10))
+      + dry("urn", PotSizes("8", 6400, 10))
+  )
 
   write_file("w/inbox/urn.json", `{"id": "urn", "weight_kg": 8, "floor_cm2": 6400, "wall_mm": 10}`)
 }
@@ -124,7 +120,7 @@ test "add works with no journal or an empty one, and fails with a damaged one" w
     write_file("w/journal", "")
     expect run_command(add_command("b", thick)).exit_code == 0
 
-    write_file("w/journal", "nonsense\n" + journal_text([started(400)]))
+    write_file("w/journal", "nonsense\n" + journal_text(started(short_kiln_json(400))))
     expect run_command(add_command("c", thick)) == refusal("line 1 of w/journal is damaged")
     expect read_file("w/inbox/b.json") is not none and read_file("w/inbox/c.json") is none
   })
@@ -493,8 +489,8 @@ test "a drain moves nothing, and only succeeds if the pusher's latest push is th
     with scenarios {
   with_works(() => {
     write_file("w/kiln.json", short_kiln_json(400))
-    firing = dry_pot("jar", "10", 10) + push_of(["jar"]) + push_of([]) + push_of([])
-    write_file("w/journal", journal_text([started(400)] + firing))
+    firing = dry("jar", PotSizes("10", 900, 10)) + push_of("jar") + push_of("") + push_of("")
+    write_journal(started(short_kiln_json(400)) + firing)
     write_file("w/drain", "")
 
     (latest, has_pot) = (each(0..=5), each(false, true))
@@ -612,18 +608,17 @@ test "a pot that add accepts under a raised limit waits for the restart, and is 
 test "status lists the pots that don't fit on a line of their own" with scenarios {
   with_works(() => {
     write_file("w/kiln.json", short_kiln_json(40))
-    write_file("w/journal", journal_text([
-      started(400),
-      arrived("urn", "80", 6400, 35),
-      arrived("bowl", "40", 900, 10),
-      arrived("jar", "40.001", 2500, 20),
-      arrived("cup", "1", 100, 5),
-      checked("urn"),
-      checked("bowl"),
-      started(400),
-      started(40),
-      checked("bowl"),
-    ]))
+    write_journal(
+      started(short_kiln_json(400))
+        + arrived("urn", PotSizes("80", 6400, 35))
+        + arrived("bowl", PotSizes("40", 900, 10))
+        + arrived("jar", PotSizes("40.001", 2500, 20))
+        + arrived("cup", PotSizes("1", 100, 5))
+        + checked("urn bowl")
+        + started(short_kiln_json(400))
+        + started(short_kiln_json(40))
+        + checked("bowl")
+    )
 
     expect run_command("status w").stdout.trim_end() == """
       position 1, fire: empty
@@ -642,13 +637,14 @@ test "a pot that an old journal turned away stays so, and one that it hadn't yet
   with_works(() => {
     limit = each(40, 400)
     write_file("w/kiln.json", short_kiln_json(limit))
-    write_file("w/journal", journal_text([
-      started(400),
-      arrived("urn", "80", 6400, 35),
-      started(40),
-      `{"type":"turned_away","pot":"urn","reason":"too_heavy"}`,
-      arrived("jar", "41", 2500, 20),  // The worker was killed before it could turn this one away.
-    ]))
+    write_journal(
+      started(short_kiln_json(400))
+        + arrived("urn", PotSizes("80", 6400, 35))
+        + started(short_kiln_json(40))
+        + turned_away("urn")
+        // The worker was killed before it could turn this one away.
+        + arrived("jar", PotSizes("41", 2500, 20))
+    )
 
     _ = start_command("run w")
     wait(2s)
@@ -661,16 +657,16 @@ test "a pot that an old journal turned away stays so, and one that it hadn't yet
 test "a pot that an old journal never fitted keeps its place and its rush" with scenarios {
   with_works(() => {
     write_file("w/kiln.json", short_kiln_json(400))
-    write_file("w/journal", journal_text([
-      started(100),
-      arrived("vat", "300", 900, 10),
-      `{"type":"turned_away","pot":"vat","reason":"too_heavy"}`,
-      arrived("urn", "200", 900, 10),
-      arrived("jar", "10", 900, 10),
-      `{"type":"rushed","pot":"urn"}`,
-      started(100),
-      started(400),
-    ]))
+    write_journal(
+      started(short_kiln_json(100))
+        + arrived("vat", PotSizes("300", 900, 10))
+        + turned_away("vat")
+        + arrived("urn", PotSizes("200", 900, 10))
+        + arrived("jar", PotSizes("10", 900, 10))
+        + rushed("urn")
+        + started(short_kiln_json(100))
+        + started(short_kiln_json(400))
+    )
 
     expect run_command("status w").stdout
       .ends_with("rushed: urn\nready: none\ntoo damp: none\nto be checked: urn jar\nfired: 0\n")
@@ -1280,7 +1276,11 @@ test "a corrected pot goes to the back, and a reading of the old one doesn't cou
 test "a pot that doesn't fit can be withdrawn, even with a mistake in kiln.json" with scenarios {
   with_works(() => {
     write_file("w/kiln.json", "")
-    write_file("w/journal", journal_text([started(400), arrived("urn", "80", 1, 1), started(40)]))
+    write_journal(
+      started(short_kiln_json(400))
+        + arrived("urn", PotSizes("80", 1, 1))
+        + started(short_kiln_json(40))
+    )
     expect_withdrawn("urn")
     expect listed_as("doesn't fit").is_empty()
   })
@@ -1518,23 +1518,10 @@ fn plan_kiln_json(holds: Str?) -> Text {
   if holds is some(list) { with_holds(settings, list) } else { settings }
 }
 
-fn start_with(holds: Str?) -> List<Text> { [`{"type":"started",` + plan_kiln_json(holds)[1..]] }
-
-// These pots arrive and pass. A car takes two thin ones, or three thick ones.
-fn thin_pots(ids: Str) -> List<Text> {
-  ids.words().list().flat_map(id => [arrived(id, "10", 10000, 10), checked(id)])
-}
-
-fn thick_pots(ids: Str) -> List<Text> {
-  ids.words().list().flat_map(id => [arrived(id, "80", 6400, 35), checked(id)])
-}
-
-fn middling_pot(id: Str) -> List<Text> { [arrived(id, "20", 2500, 20), checked(id)] }
-fn passes(ids: Str) -> List<Text> { ids.words().map(id => checked(id)) }
-
-fn push_of(ids: List<Text>, stood_seconds: Int = 600) -> List<Text> {
-  [ordered(ids, stood_seconds), `{"type":"pushed"}`]
-}
+// A car of that kiln takes two thin pots, or three thick ones.
+const thin_walled = PotSizes("10", 10000, 10)
+const middling = PotSizes("20", 2500, 20)
+const thick_walled = PotSizes("80", 6400, 35)
 
 // Returns the plan for a journal of these events. It ignores kiln.json, which is for another kiln.
 fn plan_after(events: [Text]) -> Text {
@@ -1547,13 +1534,15 @@ fn plan_after(events: [Text]) -> Text {
 
 test "with no holds, the plan loads the oldest ready pot first" with scenarios {
   with_works(() => {
-    events = start_with(none)
-      + thin_pots("jar")
-      + push_of(["jar"])
-      + thick_pots("urn")
-      + thin_pots("a b c")
-      + thick_pots("vat")
-      + [arrived("damp", "10", 10000, 10), checked("damp", 5), arrived("new", "10", 10000, 10)]
+    events = started(plan_kiln_json(none))
+      + dry("jar", thin_walled)
+      + push_of("jar")
+      + dry("urn", thick_walled)
+      + dry("a b c", thin_walled)
+      + dry("vat", thick_walled)
+      + arrived("damp", thin_walled)
+      + checked("damp", 5.0)
+      + arrived("new", thin_walled)
     expect plan_after(events) == """
       push 2 after 1m0s: in urn vat; out none
       push 3 after 3m0s: in a b; out jar
@@ -1566,14 +1555,14 @@ test "with no holds, the plan loads the oldest ready pot first" with scenarios {
 
 test "the plan starts a campaign when a held pot comes due" with scenarios {
   with_works(() => {
-    events = start_with("[0,0,2]")
-      + thin_pots("jar")
-      + push_of(["jar"])
-      + thick_pots("u1")
-      + thin_pots("a b")
-      + push_of(["a", "b"], 60)
-      + thin_pots("c d e f")
-      + thick_pots("u2 u3 u4")
+    events = started(plan_kiln_json("[0,0,2]"))
+      + dry("jar", thin_walled)
+      + push_of("jar")
+      + dry("u1", thick_walled)
+      + dry("a b", thin_walled)
+      + push_of("a b", 60)
+      + dry("c d e f", thin_walled)
+      + dry("u2 u3 u4", thick_walled)
     expect plan_after(events) == """
       push 3 after 1m0s: in c d; out jar
       push 4 after 2m0s: in u1 u2 u3; out a b
@@ -1587,11 +1576,11 @@ test "the plan starts a campaign when a held pot comes due" with scenarios {
 
 test "the plan has empty cars until a pot is due or the tunnel is empty" with scenarios {
   with_works(() => {
-    events = start_with("[0,9,4]")
-      + thin_pots("jar")
-      + push_of(["jar"])
-      + middling_pot("bowl")
-      + thick_pots("urn")
+    events = started(plan_kiln_json("[0,9,4]"))
+      + dry("jar", thin_walled)
+      + push_of("jar")
+      + dry("bowl", middling)
+      + dry("urn", thick_walled)
     expect plan_after(events) == """
       push 2 after 1m0s: in none; out none
       push 3 after 1m30s: in none; out jar
@@ -1606,14 +1595,14 @@ test "the plan has empty cars until a pot is due or the tunnel is empty" with sc
 
 // The worker was restarted in a campaign, and has ordered its second car.
 fn in_mid_campaign() -> List<Text> {
-  start_with("[0,0,9]")
-    + thick_pots("u1 u2 u3 u4 u5 u6 u7")
-    + push_of(["u1", "u2", "u3"])
-    + thin_pots("a")
-    + thick_pots("v1 v2 v3")
-    + start_with("[0,0,9]")
-    + passes("u4 u5 u6 u7 a v1 v2 v3")
-    + [ordered(["u4", "u5", "u6"], 120)]
+  started(plan_kiln_json("[0,0,9]"))
+    + dry("u1 u2 u3 u4 u5 u6 u7", thick_walled)
+    + push_of("u1 u2 u3")
+    + dry("a", thin_walled)
+    + dry("v1 v2 v3", thick_walled)
+    + started(plan_kiln_json("[0,0,9]"))
+    + checked("u4 u5 u6 u7 a v1 v2 v3")
+    + ordered("u4 u5 u6", 120)
 }
 
 test "the plan begins with an ordered push, and carries on its campaign" with scenarios {
@@ -1639,21 +1628,21 @@ test "a drain's plan has empty cars, and ends at an empty tunnel" with scenarios
       push 3 after 3m0s: in none; out u1 u2 u3
       push 4 after 6m0s: in none; out u4 u5 u6
       """
-    expect plan_after(start_with(none) + thin_pots("a")) == "nothing to push"
+    expect plan_after(started(plan_kiln_json(none)) + dry("a", thin_walled)) == "nothing to push"
   })
 }
 
 test "the plan follows new holds, and a pot that was withdrawn and added again" with scenarios {
   with_works(() => {
-    events = start_with("[0,9,9]")
-      + thick_pots("u1 u2 u3 u4")
-      + middling_pot("bowl")
-      + push_of(["u1", "u2", "u3"])
-      + [`{"type":"withdrawn","pot":"bowl"}`]
-      + middling_pot("bowl")
-      + start_with("[0,9,9]")
-      + start_with("[0,2,3]")
-      + passes("u4 bowl")
+    events = started(plan_kiln_json("[0,9,9]"))
+      + dry("u1 u2 u3 u4", thick_walled)
+      + dry("bowl", middling)
+      + push_of("u1 u2 u3")
+      + withdrawn("bowl")
+      + dry("bowl", middling)
+      + started(plan_kiln_json("[0,9,9]"))
+      + started(plan_kiln_json("[0,2,3]"))
+      + checked("u4 bowl")
     expect plan_after(events) == """
       push 2 after 2m0s: in none; out none
       push 3 after 5m0s: in none; out u1 u2 u3
@@ -1668,11 +1657,10 @@ test "the plan follows new holds, and a pot that was withdrawn and added again" 
 test "there's nothing to push for pots that are damp, unchecked or unread" with scenarios {
   with_works(() => {
     deliver("late")
-    events = start_with("[0,100,200]") + [
-      arrived("damp", "80", 6400, 35),
-      `{"type":"checked","pot":"damp","moisture_percent":2.1}`,
-      arrived("new", "10", 10000, 10),
-    ]
+    events = started(plan_kiln_json("[0,100,200]"))
+      + arrived("damp", thick_walled)
+      + checked("damp", 2.1)
+      + arrived("new", thin_walled)
     expect plan_after(events) == "nothing to push"
   })
 }
@@ -1682,7 +1670,7 @@ test "plan fails if the journal is missing, empty or damaged" with scenarios {
     expect run_command("plan w") == refusal(`"w/journal": no such file or folder`)
     write_file("w/journal", "")
     expect run_command("plan w") == refusal("the journal is empty")
-    write_file("w/journal", "nonsense\n" + journal_text(start_with(none)))
+    write_file("w/journal", "nonsense\n" + journal_text(started(plan_kiln_json(none))))
     expect run_command("plan w") == refusal("line 1 of w/journal is damaged")
   })
 }
@@ -1763,11 +1751,12 @@ test "a day's work strands no pot, whatever the holds" (
 
 test "status and history show which pots are rushed" with scenarios {
   with_works(() => {
-    events = start_with(none)
-      + thin_pots("a b")
-      + [arrived("damp", "10", 10000, 10), checked("damp", 5)]
-      + [`{"type":"rushed","pot":"damp"}`, `{"type":"rushed","pot":"b"}`]
-    write_file("w/journal", journal_text(events))
+    events = started(plan_kiln_json(none))
+      + dry("a b", thin_walled)
+      + arrived("damp", thin_walled)
+      + checked("damp", 5.0)
+      + rushed("damp b")
+    write_journal(events)
     expect run_command("status w").stdout.trim_end() == """
       position 1, warm: empty
       position 2, fire: empty
@@ -1787,25 +1776,16 @@ fn expect_rushed(id: Str, stderr: Str = "") {
   expect Clock.monotonic() - began < 5s
 }
 
-// Writes a journal of these events, in a kiln that holds its thick pots.
-fn start_holding(events: [Text]) {
-  start = `{"type":"started",` + with_holds(short_kiln_json(400), "[0,100]")[1..]
-  write_file("w/journal", journal_text([start] + events))
-}
-
-fn dry_pot(id: Str, kg: Str, wall_mm: Int) -> List<Text> {
-  [arrived(id, kg, 900, wall_mm), checked(id)]
-}
-
 test "a rushed pot goes in ahead of its hold, and starts no campaign" with scenarios {
   with_works(() => {
-    start_holding(
-      dry_pot("jar", "10", 10)
-        + push_of(["jar"])
-        + dry_pot("vat", "250", 35)
-        + dry_pot("bowl", "10", 10)
-        + dry_pot("urn", "200", 35)
-        + dry_pot("tub", "150", 35)
+    write_journal(
+      started(with_holds(short_kiln_json(400), "[0,100]"))
+        + dry("jar", PotSizes("10", 900, 10))
+        + push_of("jar")
+        + dry("vat", PotSizes("250", 900, 35))
+        + dry("bowl", PotSizes("10", 900, 10))
+        + dry("urn", PotSizes("200", 900, 35))
+        + dry("tub", PotSizes("150", 900, 35))
     )
     expect_rushed("urn")
     expect run_command("plan w").stdout.trim_end() == """
@@ -1823,12 +1803,12 @@ test "a rushed pot goes in ahead of its hold, and starts no campaign" with scena
 
 test "rushed pots interrupt a campaign, and a second rush changes nothing" with scenarios {
   with_works(() => {
-    start_holding(
-      ["urn", "vat", "tub"].flat_map(id => dry_pot(id, "300", 35))
-        + push_of(["urn"])
-        + dry_pot("cup", "10", 10)
-        + dry_pot("jar", "300", 10)
-        + dry_pot("pan", "300", 10)
+    write_journal(
+      started(with_holds(short_kiln_json(400), "[0,100]"))
+        + dry("urn vat tub", PotSizes("300", 900, 35))
+        + push_of("urn")
+        + dry("cup", PotSizes("10", 900, 10))
+        + dry("jar pan", PotSizes("300", 900, 10))
     )
     for id in ["pan", "jar"] { expect_rushed(id) }
     before = read_file("w/journal")
@@ -2059,9 +2039,9 @@ test "whatever fails during a rush, the pot goes next if it exits 0, and the res
 // Returns a journal up to where urn and jar have arrived, and the entries of two more lines.
 fn withdrawal_and_rush() -> (Text, Text, Text) {
   (
-    journal_text([started(400), arrived("urn", "10", 100, 10), arrived("jar", "10", 100, 10)]),
-    journal_text([`{"type":"withdrawn","pot":"urn"}`]).trim_end(),
-    journal_text([`{"type":"rushed","pot":"jar"}`]).trim_end(),
+    journal_text(started(short_kiln_json(400)) + arrived("urn jar", PotSizes("10", 100, 10))),
+    journal_text(withdrawn("urn")).trim_end(),
+    journal_text(rushed("jar")).trim_end(),
   )
 }
 
@@ -2142,20 +2122,22 @@ test "the meter's turns go to rushed pots in their order, and then to the rest i
   sim.set_max_delay(0ms)
   with_works(() => {
     ids = List.filled_by(14, place => "p{place}")
-    arrivals = ids.map(id => arrived(id, if id == ids[misfit] { "401" } else { "10" }, 100, 10))
+    arrivals = ids.flat_map(
+      id => arrived(id, PotSizes(if id == ids[misfit] { "401" } else { "10" }, 100, 10))
+    )
     write_file("w/kiln.json", short_kiln_json(400))
-    write_file("w/journal", journal_text([started(400)] + arrivals))
+    write_journal(started(short_kiln_json(400)) + arrivals)
     for place, id in ids {
       Peers.pots[id] = RealPot { damp_checks: Int(damp.has(place)) }
     }
 
     Peers.check_time = 10s
 
-    var rushed = List<Text>(), expected = List<Text>(), next_round = Clock.monotonic()
+    var rushed_ids = List<Text>(), expected = List<Text>(), next_round = Clock.monotonic()
     for round, places in rushes {
       for place in places {
         expect_rushed(ids[place])
-        rushed.push_unique(ids[place])
+        rushed_ids.push_unique(ids[place])
       }
 
       if round == 0 {
@@ -2163,7 +2145,7 @@ test "the meter's turns go to rushed pots in their order, and then to the rest i
         next_round = Clock.monotonic()
       }
 
-      for id in rushed + ids {
+      for id in rushed_ids + ids {
         if id != ids[misfit] and expected.size < 4 * (round + 1) { expected.push_unique(id) }
       }
 
@@ -2185,11 +2167,11 @@ test "rushed pots get the next free turns ahead of failed checks too" with scena
     for id in "a b c d e f g h".words() { deliver(id) }
     wait(3s)
 
-    rushed: List<Text> = ["e", "f", "g", "h"]
-    for id in rushed { expect_rushed(id) }
+    rushed_ids: List<Text> = ["e", "f", "g", "h"]
+    for id in rushed_ids { expect_rushed(id) }
     Peers.asked_for.clear()
     wait(10s)
-    expect Peers.asked_for.sorted() == rushed
+    expect Peers.asked_for.sorted() == rushed_ids
 
     // No failed check is forgotten, and no pot is checked twice for having been rushed.
     wait(1m)

@@ -1,5 +1,4 @@
 // A small kiln and its pots, for the other tests.
-import crc
 import json
 import ./cars { CheckedPot }
 import ./kiln { Kiln }
@@ -36,38 +35,9 @@ pub fn thick(id: PotId) -> Pot { Pot { ..thin(id), wall_mm: 16 } }
 pub fn dry(pot: Pot) -> CheckedPot { CheckedPot { pot, moisture: 2.0 } }
 pub fn damp(pot: Pot) -> CheckedPot { CheckedPot { pot, moisture: 2.1 } }
 
-// Returns a journal with these events, which are in JSON.
-pub fn journal_text(events: [Text]) -> Text {
-  var text = ""
-  for event in events {
-    entry = "\{\"at\":\"2027-01-04T08:00:00Z\",\"event\":{event}}"
-    text.add("{crc.crc32(0, entry).hex(8)} {entry}\n")
-  }
-
-  text
-}
-
 // The settings of a kiln with two positions, for journals that are written by hand.
 pub fn short_kiln_json(car_weight_kg: Int) -> Text {
   "\{\"car_weight_kg\":{car_weight_kg},"
     + `"car_floor_cm2":20000,"max_moisture_percent":2,"recheck_seconds":3600,"gather_seconds":600,`
     + `"wall_bands_mm":[15,40],"zones":[{"name":"fire","positions":2,"seconds":[60,120]}]}`
-}
-
-pub fn started(car_weight_kg: Int) -> Text {
-  `{"type":"started",` + short_kiln_json(car_weight_kg)[1..]
-}
-
-pub fn arrived(id: Str, weight_kg: Str, floor_cm2: Int, wall_mm: Int) -> Text {
-  sizes = "\"weight_kg\":{weight_kg},\"floor_cm2\":{floor_cm2},\"wall_mm\":{wall_mm}"
-  "\{\"type\":\"arrived\",\"id\":\"{id}\",{sizes}}"
-}
-
-pub fn checked(id: Str, percent: Int = 1) -> Text {
-  json.object().put("type", "checked").put("pot", id).put("moisture_percent", percent).finish()
-}
-
-pub fn ordered(ids: List<Text>, stood_seconds: Int) -> Text {
-  event = json.object().put("type", "push_ordered")
-  event.put("pots", ids).put("stood_seconds", stood_seconds).finish()
 }
