@@ -7,6 +7,11 @@ pub data PotSizes { kg: Text, cm2: Int, wall_mm: Int }
 
 pub fn PotSizes.new(kg: Str, cm2: Int, wall_mm: Int) -> PotSizes { PotSizes { kg, cm2, wall_mm } }
 
+// These are for samples.three_band_kiln_json, whose cars take two thin pots or three thick ones.
+pub const thin_walled = PotSizes("10", 10000, 10)
+pub const middling = PotSizes("20", 2500, 20)
+pub const thick_walled = PotSizes("80", 6400, 35)
+
 pub fn journal_text(events: [Text]) -> Text {
   var text = ""
   for event in events {

@@ -7,11 +7,11 @@ import server/scenarios {
   main_host, remove_file, run_command, write_file,
 }
 import ./journals {
-  PotSizes, arrived, checked, dry, journal_text, ordered, push_of, rushed, started, turned_away,
-  withdrawn,
+  PotSizes, arrived, checked, dry, journal_text, middling, ordered, push_of, rushed, started,
+  thick_walled, thin_walled, turned_away, withdrawn,
 }
 import ./plant { Plant, RealKiln, RealPot, RealZone }
-import ./samples { short_kiln_json, small_kiln_json, with_holds }
+import ./samples { short_kiln_json, small_kiln_json, three_band_kiln_json, with_holds }
 
 with Peers = Plant {}
 
@@ -209,22 +209,22 @@ test "a pot that doesn't fit keeps its id until it's withdrawn" with scenarios {
 }
 
 // A ticket that weighs more than 100 kg is for a pot that doesn't fit.
-data TicketPlan { id: UpTo3, fifties_of_kg: UpTo3, is_read_at_once: Bool }
+data DrawnTicket { id: UpTo3, fifties_of_kg: UpTo3, is_read_at_once: Bool }
 
-test "each id goes to its first pot, however the tickets pile up" (plans: [TicketPlan; 6])
+test "each id goes to its first pot, however the tickets pile up" (tickets: [DrawnTicket; 6])
     with scenarios {
   set_time_limit(120s)
   with_works(() => {
     var firsts = Map<Text, Int>()
     _ = start_command("run w")
-    for index, plan in plans {
-      id = "p{plan.id}"
-      kg = 50 * plan.fifties_of_kg
+    for index, drawn in tickets {
+      id = "p{drawn.id}"
+      kg = 50 * drawn.fifties_of_kg
       ticket =
         json.object().put("id", id).put("weight_kg", kg).put("floor_cm2", 1).put("wall_mm", 1)
       write_file("w/inbox/{index}.json", ticket.finish())
       _ = firsts.get_or_insert(id, kg)
-      if plan.is_read_at_once { wait(3s) }
+      if drawn.is_read_at_once { wait(3s) }
     }
 
     wait(3s)
@@ -791,12 +791,12 @@ fn expect_prompt_firing(within: Duration) {
 type UpTo3 = Int where 1 <= it <= 3
 type HalfSeconds = Int where 0 <= it <= 20
 
-data ZonePlan { positions: UpTo3, half_seconds: [HalfSeconds; 3] }
-data KilnPlan { bands: UpTo3, first: ZonePlan, more: List<ZonePlan> } where more.size <= 3
-data PotPlan { weight: Tenths, floor: Tenths, band: UpTo3, is_at_limit: Bool, is_damp: Bool }
+data DrawnZone { positions: UpTo3, half_seconds: [HalfSeconds; 3] }
+data DrawnKiln { bands: UpTo3, first: DrawnZone, more: List<DrawnZone> } where more.size <= 3
+data DrawnPot { weight: Tenths, floor: Tenths, band: UpTo3, is_at_limit: Bool, is_damp: Bool }
 
 // The kiln has 1 to 12 positions, and a thin band may well need longer than a thick one.
-fn KilnPlan.kiln(self) -> RealKiln {
+fn DrawnKiln.kiln(self) -> RealKiln {
   RealKiln {
     kg: 50,
     cm2: 2000,
@@ -809,7 +809,7 @@ fn KilnPlan.kiln(self) -> RealKiln {
 }
 
 // The pot fits the kiln, and has the thickest or the thinnest wall of its band.
-fn PotPlan.pot(self, kiln: RealKiln) -> RealPot {
+fn DrawnPot.pot(self, kiln: RealKiln) -> RealPot {
   band = (@band - 1) % kiln.walls_mm.size
   thinnest = if band == 0 { 1 } else { kiln.walls_mm[band - 1] + 1 }
   RealPot {
@@ -820,32 +820,32 @@ fn PotPlan.pot(self, kiln: RealKiln) -> RealPot {
   }
 }
 
-test "in any kiln, each push comes just when it's due" (plan: KilnPlan, pots: [PotPlan; 5])
+test "in any kiln, each push comes just when it's due" (layout: DrawnKiln, pots: [DrawnPot; 5])
     with scenarios {
   set_time_limit(120s)
   sim.set_max_delay(0ms)
   with_works(() => {
-    kiln = plan.kiln()
+    kiln = layout.kiln()
     build(kiln)
     for index, pot in pots { deliver("p{index}", pot.pot(kiln)) }
     expect_prompt_firing(5m)
   })
 }
 
-data LimitsPlan { weight: Tenths, floor: Tenths, thickest_wall: Tenths }
+data DrawnLimits { weight: Tenths, floor: Tenths, thickest_wall: Tenths }
 
-fn LimitsPlan.kiln(self) -> RealKiln {
+fn DrawnLimits.kiln(self) -> RealKiln {
   RealKiln { kg: 10 * @weight, cm2: 100 * @floor, walls_mm: [15, 20 + @thickest_wall] }
 }
 
 test "whatever limits come and go, the pots keep their places, and those that fit are checked" (
-  pots: [PotPlan; 4],
-  changes: [LimitsPlan; 3],
+  pots: [DrawnPot; 4],
+  changes: [DrawnLimits; 3],
 ) with scenarios {
   set_time_limit(120s)
   with_works(() => {
     // The meter can't find the pots at first, so they all stay in line.
-    for index, plan in pots { deliver("p{index}", plan.pot(RealKiln {})) }
+    for index, drawn in pots { deliver("p{index}", drawn.pot(RealKiln {})) }
     line = replace(edit Peers.pots, Map())
     for kiln in [changes[0].kiln(), RealKiln {}, changes[1].kiln(), changes[2].kiln()] {
       build(kiln)
@@ -956,7 +956,7 @@ test "whatever fails during a drain, it loads nothing and only ends when the pot
 type Tenths = Int where 1 <= it <= 10
 
 type Step =
-  | deliver(PotPlan)
+  | deliver(DrawnPot)
   | withdraw(nth_newest: UpTo3)
   | rush(nth_newest: UpTo3)
   | wait(Tenths)
@@ -974,7 +974,7 @@ fn work_a_day(steps: Steps) {
   var worker = start_command("run w")
   for index, step in steps {
     match step {
-      :deliver(plan) => deliver("p{index}", plan.pot(Peers.kiln))
+      :deliver(drawn) => deliver("p{index}", drawn.pot(Peers.kiln))
       :withdraw(nth) => withdraw_and_check(Peers.pots.keys().reversed().get(nth - 1) else "none")
       :rush(nth) => rush_and_check(Peers.pots.keys().reversed().get(nth - 1) else "none")
       :wait(tenths) => wait(6s * tenths)
@@ -1013,11 +1013,14 @@ test "any day's work keeps the rules, with devices that often fail" (steps: Step
   with_works(() => work_a_day(steps))
 }
 
-test "a day's work keeps the rules in any kiln" (plan: KilnPlan, pots: [PotPlan; 3], steps: Steps)
-    with scenarios {
+test "a day's work keeps the rules in any kiln" (
+  layout: DrawnKiln,
+  pots: [DrawnPot; 3],
+  steps: Steps,
+) with scenarios {
   set_time_limit(120s)
   with_works(() => {
-    kiln = plan.kiln()
+    kiln = layout.kiln()
     build(kiln)
 
     // With pots from the start, there's more often something in the tunnel when trouble comes.
@@ -1052,6 +1055,11 @@ fn add_and_check(id: Str, pot: RealPot) {
   }
 }
 
+fn expect_push_has_won(id: Str, ended: CommandResult) {
+  expect ended == refusal("pot {id} is on a car") or ended == refusal("pot {id} is fired")
+  expect ordered_pots().has(id) or Peers.entered.has(id)
+}
+
 // A pot that's in the plant is withdrawn, unless a push has won.
 fn withdraw_and_check(id: Str) {
   ended = run_command("withdraw w {id}")
@@ -1060,8 +1068,7 @@ fn withdraw_and_check(id: Str) {
   } else if ended.exit_code == 0 {
     Peers.take_away(id)
   } else {
-    expect ended == refusal("pot {id} is on a car") or ended == refusal("pot {id} is fired")
-    expect ordered_pots().has(id) or Peers.entered.has(id)
+    expect_push_has_won(id, ended)
   }
 }
 
@@ -1074,8 +1081,7 @@ fn rush_and_check(id: Str) {
   } else if ended == refusal("pot {id} is not waiting") {
     expect is_unread or not Peers.pots.has(id)
   } else {
-    expect ended == refusal("pot {id} is on a car") or ended == refusal("pot {id} is fired")
-    expect ordered_pots().has(id) or Peers.entered.has(id)
+    expect_push_has_won(id, ended)
   }
 }
 
@@ -1172,7 +1178,20 @@ test "withdraw refuses a pot that isn't waiting, and changes nothing" with scena
   })
 }
 
+// What the worker may be doing when a command comes.
 type Mood = feeding | draining | stopped | meter_hangs
+
+fn put_in_mood(mood: Mood, worker: HostProcess) {
+  match mood {
+    :feeding => {}
+    :draining => { expect run_command("drain w").exit_code == 0 }
+    :stopped => worker.signal(:kill)
+    :meter_hangs => {
+      set_peer("meter", :stall)
+      deliver("e")
+    }
+  }
+}
 
 test "a withdrawal leaves the other pots and the train's stay alone" with scenarios {
   with_works(() => {
@@ -1181,15 +1200,7 @@ test "a withdrawal leaves the other pots and the train's stay alone" with scenar
     worker = start_command("run w")
     wait(10s)
     mood = each(Mood.all)
-    match mood {
-      :feeding => {}
-      :draining => { expect run_command("drain w").exit_code == 0 }
-      :stopped => worker.signal(:kill)
-      :meter_hangs => {
-        set_peer("meter", :stall)
-        deliver("e")
-      }
-    }
+    put_in_mood(mood, worker)
 
     wait(10.5s)
     expect_withdrawn("c")
@@ -1509,20 +1520,6 @@ test "a campaign goes on after a crash, and ends with a drain's empty car" with 
   })
 }
 
-// The settings of the kiln that the plans below are for, which has three bands and two positions.
-fn plan_kiln_json(holds: Str?) -> Text {
-  settings = `{"car_weight_kg":400,"car_floor_cm2":20000,"max_moisture_percent":2,`
-    + `"recheck_seconds":3600,"gather_seconds":600,"wall_bands_mm":[15,25,40],"zones":[`
-    + `{"name":"warm","positions":1,"seconds":[60,90,120]},`
-    + `{"name":"fire","positions":1,"seconds":[30,45,180]}]}`
-  if holds is some(list) { with_holds(settings, list) } else { settings }
-}
-
-// A car of that kiln takes two thin pots, or three thick ones.
-const thin_walled = PotSizes("10", 10000, 10)
-const middling = PotSizes("20", 2500, 20)
-const thick_walled = PotSizes("80", 6400, 35)
-
 // Returns the plan for a journal of these events. It ignores kiln.json, which is for another kiln.
 fn plan_after(events: [Text]) -> Text {
   journal = journal_text(events)
@@ -1534,7 +1531,7 @@ fn plan_after(events: [Text]) -> Text {
 
 test "with no holds, the plan loads the oldest ready pot first" with scenarios {
   with_works(() => {
-    events = started(plan_kiln_json(none))
+    events = started(three_band_kiln_json(none))
       + dry("jar", thin_walled)
       + push_of("jar")
       + dry("urn", thick_walled)
@@ -1555,7 +1552,7 @@ test "with no holds, the plan loads the oldest ready pot first" with scenarios {
 
 test "the plan starts a campaign when a held pot comes due" with scenarios {
   with_works(() => {
-    events = started(plan_kiln_json("[0,0,2]"))
+    events = started(three_band_kiln_json("[0,0,2]"))
       + dry("jar", thin_walled)
       + push_of("jar")
       + dry("u1", thick_walled)
@@ -1576,7 +1573,7 @@ test "the plan starts a campaign when a held pot comes due" with scenarios {
 
 test "the plan has empty cars until a pot is due or the tunnel is empty" with scenarios {
   with_works(() => {
-    events = started(plan_kiln_json("[0,9,4]"))
+    events = started(three_band_kiln_json("[0,9,4]"))
       + dry("jar", thin_walled)
       + push_of("jar")
       + dry("bowl", middling)
@@ -1595,12 +1592,12 @@ test "the plan has empty cars until a pot is due or the tunnel is empty" with sc
 
 // The worker was restarted in a campaign, and has ordered its second car.
 fn in_mid_campaign() -> List<Text> {
-  started(plan_kiln_json("[0,0,9]"))
+  started(three_band_kiln_json("[0,0,9]"))
     + dry("u1 u2 u3 u4 u5 u6 u7", thick_walled)
     + push_of("u1 u2 u3")
     + dry("a", thin_walled)
     + dry("v1 v2 v3", thick_walled)
-    + started(plan_kiln_json("[0,0,9]"))
+    + started(three_band_kiln_json("[0,0,9]"))
     + checked("u4 u5 u6 u7 a v1 v2 v3")
     + ordered("u4 u5 u6", 120)
 }
@@ -1628,20 +1625,21 @@ test "a drain's plan has empty cars, and ends at an empty tunnel" with scenarios
       push 3 after 3m0s: in none; out u1 u2 u3
       push 4 after 6m0s: in none; out u4 u5 u6
       """
-    expect plan_after(started(plan_kiln_json(none)) + dry("a", thin_walled)) == "nothing to push"
+    expect plan_after(started(three_band_kiln_json(none)) + dry("a", thin_walled))
+      == "nothing to push"
   })
 }
 
 test "the plan follows new holds, and a pot that was withdrawn and added again" with scenarios {
   with_works(() => {
-    events = started(plan_kiln_json("[0,9,9]"))
+    events = started(three_band_kiln_json("[0,9,9]"))
       + dry("u1 u2 u3 u4", thick_walled)
       + dry("bowl", middling)
       + push_of("u1 u2 u3")
       + withdrawn("bowl")
       + dry("bowl", middling)
-      + started(plan_kiln_json("[0,9,9]"))
-      + started(plan_kiln_json("[0,2,3]"))
+      + started(three_band_kiln_json("[0,9,9]"))
+      + started(three_band_kiln_json("[0,2,3]"))
       + checked("u4 bowl")
     expect plan_after(events) == """
       push 2 after 2m0s: in none; out none
@@ -1657,7 +1655,7 @@ test "the plan follows new holds, and a pot that was withdrawn and added again" 
 test "there's nothing to push for pots that are damp, unchecked or unread" with scenarios {
   with_works(() => {
     deliver("late")
-    events = started(plan_kiln_json("[0,100,200]"))
+    events = started(three_band_kiln_json("[0,100,200]"))
       + arrived("damp", thick_walled)
       + checked("damp", 2.1)
       + arrived("new", thin_walled)
@@ -1670,7 +1668,7 @@ test "plan fails if the journal is missing, empty or damaged" with scenarios {
     expect run_command("plan w") == refusal(`"w/journal": no such file or folder`)
     write_file("w/journal", "")
     expect run_command("plan w") == refusal("the journal is empty")
-    write_file("w/journal", "nonsense\n" + journal_text(started(plan_kiln_json(none))))
+    write_file("w/journal", "nonsense\n" + journal_text(started(three_band_kiln_json(none))))
     expect run_command("plan w") == refusal("line 1 of w/journal is damaged")
   })
 }
@@ -1686,9 +1684,9 @@ fn build_with_holds(kiln: RealKiln, holds: [ShortHold; 3]) {
 }
 
 test "if nothing else happens, the worker orders just the cars that plan printed" (
-  layout: KilnPlan,
+  layout: DrawnKiln,
   holds: [ShortHold; 3],
-  pots: [(PotPlan, HalfSeconds); 6],
+  pots: [(DrawnPot, HalfSeconds); 6],
   rushes: Rushes,
   is_draining: Bool,
 ) with scenarios {
@@ -1738,7 +1736,7 @@ test "if nothing else happens, the worker orders just the cars that plan printed
 
 test "a day's work strands no pot, whatever the holds" (
   holds: [ShortHold; 3],
-  pots: [PotPlan; 3],
+  pots: [DrawnPot; 3],
   steps: Steps,
 ) with scenarios {
   set_time_limit(120s)
@@ -1751,7 +1749,7 @@ test "a day's work strands no pot, whatever the holds" (
 
 test "status and history show which pots are rushed" with scenarios {
   with_works(() => {
-    events = started(plan_kiln_json(none))
+    events = started(three_band_kiln_json(none))
       + dry("a b", thin_walled)
       + arrived("damp", thin_walled)
       + checked("damp", 5.0)
@@ -1865,15 +1863,7 @@ test "a rushed pot is on the next car, unless that's a drain's, and the stay goe
     worker = start_command("run w")
     wait(10s)
     mood = each(Mood.all)
-    match mood {
-      :feeding => {}
-      :draining => { expect run_command("drain w").exit_code == 0 }
-      :stopped => worker.signal(:kill)
-      :meter_hangs => {
-        set_peer("meter", :stall)
-        deliver("e")
-      }
-    }
+    put_in_mood(mood, worker)
 
     wait(10.5s)
     expect_rushed("c")

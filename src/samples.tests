@@ -41,3 +41,12 @@ pub fn short_kiln_json(car_weight_kg: Int) -> Text {
     + `"car_floor_cm2":20000,"max_moisture_percent":2,"recheck_seconds":3600,"gather_seconds":600,`
     + `"wall_bands_mm":[15,40],"zones":[{"name":"fire","positions":2,"seconds":[60,120]}]}`
 }
+
+// The same, for a kiln with three bands.
+pub fn three_band_kiln_json(holds: Str?) -> Text {
+  settings = `{"car_weight_kg":400,"car_floor_cm2":20000,"max_moisture_percent":2,`
+    + `"recheck_seconds":3600,"gather_seconds":600,"wall_bands_mm":[15,25,40],"zones":[`
+    + `{"name":"warm","positions":1,"seconds":[60,90,120]},`
+    + `{"name":"fire","positions":1,"seconds":[30,45,180]}]}`
+  if holds is some(list) { with_holds(settings, list) } else { settings }
+}
