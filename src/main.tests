@@ -2,9 +2,9 @@
 import json
 import sim
 import server/scenarios {
-  CommandResult, HostProcess, Peers, becomes_true, check_all_or_nothing, check_concurrent,
-  set_disk_fault, peer_address, power_loss, start_command, wait, set_peer, move_clock, read_file,
-  main_host, remove_file, run_command, write_file,
+  CommandResult, Peers, becomes_true, check_all_or_nothing, check_concurrent, main_host, move_clock,
+  peer_address, power_loss, read_file, remove_file, run_command, set_disk_fault, set_peer,
+  start_command, wait, write_file,
 }
 import ./journals {
   PotSizes, arrived, checked, dry, journal_text, middling, ordered, push_of, rushed, started,
@@ -12,12 +12,18 @@ import ./journals {
 }
 import ./plant { Plant, RealKiln, RealPot, RealZone }
 import ./samples { short_kiln_json, small_kiln_json, three_band_kiln_json, with_holds }
+import ./scenarios/drawn { DrawnKiln, DrawnPot, HalfSeconds, ShortHold, Tenths, UpTo3 }
+import ./scenarios/helpers {
+  Mood, Stop, add_and_check, add_command, add_holds, build, build_with_holds, deliver,
+  expect_all_fired, expect_rushed, expect_withdrawn, is_waiting, journal_pushes, listed_as,
+  ordered_pots, put_in_mood, refusal, rush_and_check, stop_by, stop_in_mid_push, story_of, thick,
+  torn_line_note, whole_seconds_stood, withdraw_and_check, write_journal,
+}
 
 with Peers = Plant {}
 
-const thick = RealPot { wall_mm: 16 }
-
-fn with_works(scene: fn()) {
+// Runs a scene on a machine that has the program, and a small kiln's folder in w.
+pub fn with_works(scene: fn()) {
   settings: [Str] = ["METER_URL={peer_address("meter")}", "PUSHER_URL={peer_address("pusher")}"]
   scenarios.run(
     main,
@@ -26,23 +32,6 @@ fn with_works(scene: fn()) {
     files: [("w/kiln.json", small_kiln_json)],
     scene,
   )
-}
-
-fn refusal(message: Str) -> CommandResult {
-  CommandResult { exit_code: 1, stderr: "kiln-feeder: {message}\n" }
-}
-
-fn write_journal(events: [Text]) { write_file("w/journal", journal_text(events)) }
-
-// A pot comes out of the drying room, with its ticket.
-fn deliver(id: Str, pot: RealPot = RealPot {}) {
-  Peers.pots[id] = pot
-  ticket = json.object()
-    .put("id", id)
-    .put("weight_kg", pot.kg)
-    .put("floor_cm2", pot.cm2)
-    .put("wall_mm", pot.wall_mm)
-  write_file("w/inbox/{id}.json", ticket.finish())
 }
 
 test "add leaves a ticket, and doesn't replace one" with scenarios {
@@ -70,27 +59,6 @@ test "add refuses a pot that can't be fired" with scenarios {
     expect run_command("add w ../a --weight-kg 1 --floor-cm2 1 --wall-mm 1").exit_code == 2
     expect read_file("w/inbox/a.json") is none
   })
-}
-
-// Pot old is fired, jar is in the tunnel, and vase is on a car that's only ordered. Pots bowl and
-// urn are ready, and a crash has left urn's ticket behind.
-fn stop_in_mid_push() {
-  write_file("w/kiln.json", short_kiln_json(400))
-  write_journal(
-    started(short_kiln_json(400))
-      + dry("old", PotSizes("4.5", 900, 10))
-      + push_of("old")
-      + dry("jar", PotSizes("4.5", 900, 10))
-      + push_of("jar", 60)
-      + push_of("", 60)
-      + arrived("vase", PotSizes("20", 2500, 30))
-      + checked("vase", 2.0)
-      + ordered("vase", 60)
-      + dry("bowl", PotSizes("4.5", 900, 10))
-      + dry("urn", PotSizes("8", 6400, 10))
-  )
-
-  write_file("w/inbox/urn.json", `{"id": "urn", "weight_kg": 8, "floor_cm2": 6400, "wall_mm": 10}`)
 }
 
 test "add refuses an id that's waiting, on a car or fired, and leaves no ticket" with scenarios {
@@ -133,29 +101,6 @@ test "a mistake in kiln.json is explained" with scenarios {
       == refusal("kiln.json: each zone's seconds has to list a time for each of wall_bands_mm")
   })
 }
-
-type Stop = kill | power_cut
-
-fn stop_by(stop: Stop, worker: HostProcess) {
-  match stop {
-    :kill => worker.signal(:kill)
-    :power_cut => power_loss()
-  }
-}
-
-// Returns the pots of the push that's under way, if there is one.
-fn ordered_pots() -> List<Text> {
-  (_, some(rest)) = run_command("status w").stdout.cut_text("is under way: ") else return []
-  rest.lines()[0].words().map(id => "{id}")
-}
-
-// Returns the pots on the status line that has this label.
-fn listed_as(label: Str) -> List<Text> {
-  (_, some(rest)) = run_command("status w").stdout.cut_text("\n{label}: ") else return []
-  rest.lines()[0].words().filter(id => id != "none").map(id => "{id}")
-}
-
-fn whole_seconds_stood() -> List<Int> { Peers.stays.map(stay => stay.seconds()) }
 
 test "similar pots share a car, thick ones set the pace, and empty cars follow" with scenarios {
   with_works(() => {
@@ -455,11 +400,6 @@ test "a drain fails if an old journal, or none, hides a pot that's in the fire" 
 
 type LostLines = Int where 0 <= it <= 16
 
-// A line that's still being written doesn't count.
-fn journal_pushes() -> Int {
-  (read_file("w/journal") else "").cut_last('\n').0.count(`"type":"pushed"`)
-}
-
 test "whatever the journal has lost, a drain succeeds just if it ends in step with an empty kiln" (
   seconds_run: Tenths,
   lost: LostLines,
@@ -752,28 +692,6 @@ test "history tells a pot's whole story" with scenarios {
   })
 }
 
-// The plant checks the rules at each push. This checks what has to be true in the end.
-fn expect_all_fired() {
-  expect Peers.entered == Set.of(Peers.pots.keys())
-  expect Peers.is_empty()
-  for index, car in copy Peers.cars {
-    for id in car {
-      story = run_command("history w {id}").stdout
-      expect story.contains("assigned to car {index + 1}\n") and story.ends_with(" fired\n")
-      expect story.count("arrived") == 1 + story.count("withdrawn")
-      expect story.count("withdrawn") <= (Peers.withdrawals.get(id) else 0)
-      expect story.count("position") == Peers.moves[id]
-    }
-  }
-}
-
-// Puts another kiln in place of the empty one.
-fn build(kiln: RealKiln) {
-  expect Peers.is_empty()
-  Peers.kiln = kiln
-  write_file("w/kiln.json", kiln.settings())
-}
-
 // A simulated sync takes 1 ms. A push may wait for six lines of two syncs each (the last push, four
 // readings and its own order), and 4 ms for the turns and the network.
 const most_delay = 16ms
@@ -786,38 +704,6 @@ fn expect_prompt_firing(within: Duration) {
   expect worker.wait_for_exit(within) == 0
   expect Peers.longest_delay <= most_delay
   expect_all_fired()
-}
-
-type UpTo3 = Int where 1 <= it <= 3
-type HalfSeconds = Int where 0 <= it <= 20
-
-data DrawnZone { positions: UpTo3, half_seconds: [HalfSeconds; 3] }
-data DrawnKiln { bands: UpTo3, first: DrawnZone, more: List<DrawnZone> } where more.size <= 3
-data DrawnPot { weight: Tenths, floor: Tenths, band: UpTo3, is_at_limit: Bool, is_damp: Bool }
-
-// The kiln has 1 to 12 positions, and a thin band may well need longer than a thick one.
-fn DrawnKiln.kiln(self) -> RealKiln {
-  RealKiln {
-    kg: 50,
-    cm2: 2000,
-    walls_mm: List.filled_by(@bands, band => 10 * (band + 1)),
-    zones: ([@first] + @more).map(zone => RealZone {
-      positions: zone.positions,
-      needs: zone.half_seconds[..@bands].map(halves => 500ms * halves),
-    }),
-  }
-}
-
-// The pot fits the kiln, and has the thickest or the thinnest wall of its band.
-fn DrawnPot.pot(self, kiln: RealKiln) -> RealPot {
-  band = (@band - 1) % kiln.walls_mm.size
-  thinnest = if band == 0 { 1 } else { kiln.walls_mm[band - 1] + 1 }
-  RealPot {
-    kg: kiln.kg * @weight / 10,
-    cm2: kiln.cm2 * @floor / 10,
-    wall_mm: if @is_at_limit { kiln.walls_mm[band] } else { thinnest },
-    damp_checks: Int(@is_damp),
-  }
 }
 
 test "in any kiln, each push comes just when it's due" (layout: DrawnKiln, pots: [DrawnPot; 5])
@@ -953,8 +839,6 @@ test "whatever fails during a drain, it loads nothing and only ends when the pot
   })
 }
 
-type Tenths = Int where 1 <= it <= 10
-
 type Step =
   | deliver(DrawnPot)
   | withdraw(nth_newest: UpTo3)
@@ -1031,59 +915,8 @@ test "a day's work keeps the rules in any kiln" (
 
 // A command for one of two ids, which may come while the worker is stopped, and a pause after it.
 data Chore { stop: Stop?, is_other_id: Bool, action: Action, pause: Tenths }
+
 type Action = add_thin | add_thick | withdraw
-
-fn add_command(id: Str, pot: RealPot) -> Text {
-  "add w {id} --weight-kg {pot.kg} --floor-cm2 {pot.cm2} --wall-mm {pot.wall_mm}"
-}
-
-fn is_waiting(id: Str) -> Bool {
-  ["ready", "too damp", "to be checked"].any(label => listed_as(label).has(id))
-}
-
-// The plant is only told of a pot if add accepts it, and fails the test if it's fired as another.
-fn add_and_check(id: Str, pot: RealPot) {
-  (was_waiting, had_entered) = (is_waiting(id), Peers.entered.has(id))
-  ended = run_command(add_command(id, pot))
-  if not Peers.pots.has(id) {
-    expect ended == CommandResult {}
-    Peers.pots[id] = pot
-  } else if Peers.pots[id] != pot or had_entered {
-    expect ended.exit_code == 1 and ended.stderr.contains("already")
-  } else if was_waiting and is_waiting(id) {
-    expect ended == CommandResult {}
-  }
-}
-
-fn expect_push_has_won(id: Str, ended: CommandResult) {
-  expect ended == refusal("pot {id} is on a car") or ended == refusal("pot {id} is fired")
-  expect ordered_pots().has(id) or Peers.entered.has(id)
-}
-
-// A pot that's in the plant is withdrawn, unless a push has won.
-fn withdraw_and_check(id: Str) {
-  ended = run_command("withdraw w {id}")
-  if not Peers.pots.has(id) {
-    expect ended == refusal("pot {id} is not waiting")
-  } else if ended.exit_code == 0 {
-    Peers.take_away(id)
-  } else {
-    expect_push_has_won(id, ended)
-  }
-}
-
-// A pot that's in the plant is rushed, unless a push has won or its ticket is unread.
-fn rush_and_check(id: Str) {
-  is_unread = read_file("w/inbox/{id}.json") is not none
-  ended = run_command("rush w {id}")
-  if ended.exit_code == 0 {
-    expect story_of(id).count(line => line == "rushed") == 1
-  } else if ended == refusal("pot {id} is not waiting") {
-    expect is_unread or not Peers.pots.has(id)
-  } else {
-    expect_push_has_won(id, ended)
-  }
-}
 
 fn do_chores(chores: [Chore]) {
   with_works(() => {
@@ -1142,26 +975,6 @@ test "add sees an id that the worker is taking in just then" with scenarios {
   })
 }
 
-// Returns what the next program to write the journal has to log about a torn line.
-fn torn_line_note() -> Text {
-  journal = read_file("w/journal") else ""
-  torn = journal.cut_last('\n').1 else journal
-  if torn.is_empty() { return "" }
-  "dropping the journal's last {torn.size} bytes, which can't be read\n"
-}
-
-fn expect_withdrawn(id: Str, stderr: Str = "") {
-  began = Clock.monotonic()
-  expect run_command("withdraw w {id}") == CommandResult { stdout: "withdrawn: {id}\n", stderr }
-  expect Clock.monotonic() - began < 5s and not is_waiting(id)
-  Peers.take_away(id)
-}
-
-// Returns a pot's history without its times.
-fn story_of(id: Str) -> List<Text> {
-  run_command("history w {id}").stdout.lines().map(line => "{line.cut(' ').1 else line}")
-}
-
 test "withdraw refuses a pot that isn't waiting, and changes nothing" with scenarios {
   with_works(() => {
     expect run_command("withdraw w a") == refusal("pot a is not waiting")
@@ -1176,21 +989,6 @@ test "withdraw refuses a pot that isn't waiting, and changes nothing" with scena
     expect read_file("w/journal") == before
     expect id == "z" or read_file("w/inbox/{id}.json") is not none
   })
-}
-
-// What the worker may be doing when a command comes.
-type Mood = feeding | draining | stopped | meter_hangs
-
-fn put_in_mood(mood: Mood, worker: HostProcess) {
-  match mood {
-    :feeding => {}
-    :draining => { expect run_command("drain w").exit_code == 0 }
-    :stopped => worker.signal(:kill)
-    :meter_hangs => {
-      set_peer("meter", :stall)
-      deliver("e")
-    }
-  }
 }
 
 test "a withdrawal leaves the other pots and the train's stay alone" with scenarios {
@@ -1449,11 +1247,6 @@ test "withdraw and rush give up in time if the worker is frozen in its turn" wit
   })
 }
 
-fn add_holds(holds: Str) {
-  settings = read_file("w/kiln.json") else panic("the kiln has its settings")
-  write_file("w/kiln.json", with_holds(settings, holds))
-}
-
 test "a wrong list of holds stops add and run" with scenarios {
   with_works(() => {
     build(RealKiln { walls_mm: [15, 25, 40], zones: [RealZone { positions: 1, needs: [1s; 3] }] })
@@ -1673,15 +1466,8 @@ test "plan fails if the journal is missing, empty or damaged" with scenarios {
   })
 }
 
-type ShortHold = Int where 0 <= it <= 8
 type PotNumber = Int where 0 <= it <= 5
 type Rushes = List<PotNumber> where it.size <= 3
-
-// Builds the kiln, with a hold for each of its bands.
-fn build_with_holds(kiln: RealKiln, holds: [ShortHold; 3]) {
-  build(kiln)
-  add_holds("{holds[..kiln.walls_mm.size]}")
-}
 
 test "if nothing else happens, the worker orders just the cars that plan printed" (
   layout: DrawnKiln,
@@ -1766,12 +1552,6 @@ test "status and history show which pots are rushed" with scenarios {
       """
     expect story_of("b") == story_of("a") + ["rushed"]
   })
-}
-
-fn expect_rushed(id: Str, stderr: Str = "") {
-  began = Clock.monotonic()
-  expect run_command("rush w {id}") == CommandResult { stdout: "rushed: {id}\n", stderr }
-  expect Clock.monotonic() - began < 5s
 }
 
 test "a rushed pot goes in ahead of its hold, and starts no campaign" with scenarios {
