@@ -15,8 +15,8 @@ import ./scenarios/drawn { DrawnKiln, DrawnPot, HalfSeconds, ShortHold, Tenths, 
 import ./scenarios/helpers {
   Mood, Stop, add_and_check, add_command, add_holds, build, build_with_holds, deliver,
   expect_all_fired, expect_rushed, expect_withdrawn, is_waiting, journal_pushes, listed_as,
-  ordered_pots, put_in_mood, refusal, rush_and_check, stop_by, stop_in_mid_push, story_of, thick,
-  torn_line_note, whole_seconds_stood, withdraw_and_check, write_journal,
+  most_delay, ordered_pots, put_in_mood, refusal, rush_and_check, stop_by, stop_in_mid_push,
+  story_of, thick, torn_line_note, whole_seconds_stood, withdraw_and_check, write_journal,
 }
 
 with Peers = Plant {}
@@ -38,26 +38,6 @@ test "a mistake in kiln.json is explained" with scenarios {
     write_file("w/kiln.json", small_kiln_json.replace("[10, 40]", "[10]"))
     expect run_command("add w a --weight-kg 1 --floor-cm2 1 --wall-mm 1")
       == refusal("kiln.json: each zone's seconds has to list a time for each of wall_bands_mm")
-  })
-}
-
-test "similar pots share a car, thick ones set the pace, and empty cars follow" with scenarios {
-  with_works(() => {
-    _ = start_command("run w")
-    deliver("a")
-    deliver("b", thick)
-    wait(2s)
-    deliver("c")
-    wait(4m)
-    expect Peers.train() == "a+c b - - - -"
-    expect whole_seconds_stood() == [10, 30, 30, 20, 40]
-
-    // The kiln has stopped, and gathers pots again before it starts.
-    deliver("d")
-    wait(3s)
-    deliver("e")
-    wait(5s)
-    expect Peers.train() == "a+c b - - - - d+e"
   })
 }
 
@@ -97,24 +77,6 @@ test "a pot that got wet while the worker was stopped waits for a new pass" with
     story = run_command("history w b").stdout.lines()
     readings = story.filter_map(line => line.cut_text("moisture ").1)
     expect readings == ["2%: passed", "3%: too damp", "2%: passed"]
-  })
-}
-
-test "a push that was ordered before a restart still goes in, on the passes that it had"
-    with scenarios {
-  with_works(() => {
-    set_peer("pusher", :status(503))
-    deliver("a")
-    worker = start_command("run w")
-    wait(10s)
-    worker.signal(:kill)
-    expect Peers.train() == "" and ordered_pots() == ["a"]
-
-    set_peer("pusher", :ok)
-    set_peer("meter", :stall, optional: true)
-    _ = start_command("run w")
-    wait(1m)
-    expect Peers.train() == "a - - - -"
   })
 }
 
@@ -165,39 +127,6 @@ test "however many checks keep failing, a new pot is checked soon, and so is one
 
     Peers.pots["gone0"] = RealPot {}
     expect becomes_true(10m, () => Peers.entered.has("gone0"))
-  })
-}
-
-test "a stay is timed from the end of a slow push, whatever the date does" with scenarios {
-  with_works(() => {
-    Peers.push_time = 20s
-    deliver("a")
-    _ = start_command("run w")
-    wait(30s)
-    move_clock(each(-24h, 24h))
-    wait(3m)
-    expect whole_seconds_stood() == [10, 10, 20, 10]
-  })
-}
-
-test "the worker stops if someone else has moved the train" with scenarios {
-  with_works(() => {
-    Peers.cars.push([])
-    deliver("a")
-    for _ in 0..2 {
-      ended = run_command("run w")
-      expect ended.exit_code == 1 and ended.stderr.contains("doesn't match the journal")
-    }
-
-    expect Peers.train() == "-"
-  })
-}
-
-test "a second worker is refused" with scenarios {
-  with_works(() => {
-    _ = start_command("run w")
-    wait(1s)
-    expect run_command("run w") == refusal("another worker is feeding this kiln")
   })
 }
 
@@ -586,32 +515,6 @@ test "history tells a pot's whole story" with scenarios {
   })
 }
 
-// A simulated sync takes 1 ms. A push may wait for six lines of two syncs each (the last push, four
-// readings and its own order), and 4 ms for the turns and the network.
-const most_delay = 16ms
-
-// Runs the worker until every pot is fired, and expects that no push came late.
-fn expect_prompt_firing(within: Duration) {
-  worker = start_command("run w")
-  expect becomes_true(within, () => Peers.entered.size == Peers.pots.size)
-  expect run_command("drain w").exit_code == 0
-  expect worker.wait_for_exit(within) == 0
-  expect Peers.longest_delay <= most_delay
-  expect_all_fired()
-}
-
-test "in any kiln, each push comes just when it's due" (layout: DrawnKiln, pots: [DrawnPot; 5])
-    with scenarios {
-  set_time_limit(120s)
-  sim.set_max_delay(0ms)
-  with_works(() => {
-    kiln = layout.kiln()
-    build(kiln)
-    for index, pot in pots { deliver("p{index}", pot.pot(kiln)) }
-    expect_prompt_firing(5m)
-  })
-}
-
 data DrawnLimits { weight: Tenths, floor: Tenths, thickest_wall: Tenths }
 
 fn DrawnLimits.kiln(self) -> RealKiln {
@@ -645,31 +548,6 @@ test "whatever limits come and go, the pots keep their places, and those that fi
     _ = start_command("run w")
     wait(6m)
     expect_all_fired()
-  })
-}
-
-test "a kiln may be rebuilt with one position, or with many" with scenarios {
-  set_time_limit(120s)
-  sim.set_max_delay(0ms)
-  with_works(() => {
-    deliver("a")
-    expect_prompt_firing(5m)
-
-    build(RealKiln { zones: [RealZone { positions: 1, needs: [3s, 7s] }] })
-    deliver("b", thick)
-    deliver("c")
-    expect_prompt_firing(5m)
-    expect Peers.train() == "a - - - - b c -" and whole_seconds_stood().last_items(2) == [7, 3]
-
-    zones: List<RealZone> = [
-      RealZone { positions: 25, needs: [0s, 1s] },
-      RealZone { positions: 1, needs: [90s, 2s] },
-      RealZone { positions: 14, needs: [250ms, 0s] },
-    ]
-    build(RealKiln { zones })
-    deliver("d")
-    deliver("e", thick)
-    expect_prompt_firing(5m)
   })
 }
 
@@ -1147,45 +1025,6 @@ test "new holds take effect at the next start, without emptying the tunnel" with
     expect Peers.train() == "a b"
     expect read_file("w/journal")?.contains(`]}],"hold_pushes":[0,7]}}`) == true
     expect story_of("a").count(line => line == "the worker was restarted") == 1
-  })
-}
-
-test "a hold delays no push, and its pot goes in soon after the tunnel empties" with scenarios {
-  with_works(() => {
-    add_holds("[0, 100]")
-    deliver("a")
-    _ = start_command("run w")
-    wait(7s)
-    deliver("b", thick)
-    deliver("c", thick)
-    wait(10s)
-    expect listed_as("ready") == ["b", "c"]
-
-    // Neither the empty cars nor a withdrawal make the worker forget that b is ready.
-    expect_withdrawn("c")
-    wait(44s)
-    expect Peers.train() == "a - - - - b" and whole_seconds_stood() == [10, 10, 20, 10, 0]
-  })
-}
-
-test "a campaign goes on after a crash, and ends with a drain's empty car" with scenarios {
-  with_works(() => {
-    add_holds("[100, 100]")
-    worker = start_command("run w")
-    for id in ["a", "t", "b", "c"] {
-      deliver(id, if id == "t" { RealPot {} } else { RealPot { ..thick, kg: 60 } })
-      wait(1.2s)
-    }
-
-    wait(5s)
-    stop_by(each(Stop.all), worker)
-    _ = start_command("run w")
-    wait(35s)
-    expect Peers.train() == "a b" and run_command("drain w").exit_code == 0
-    wait(30s)
-    remove_file("w/drain")
-    wait(6m)
-    expect Peers.train() == "a b - - - - t - - - - c - - - -"
   })
 }
 

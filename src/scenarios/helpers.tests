@@ -209,3 +209,7 @@ pub fn expect_all_fired() {
     }
   }
 }
+
+// A simulated sync takes 1 ms. A push may wait for six lines of two syncs each (the last push, four
+// readings and its own order), and 4 ms for the turns and the network.
+pub const most_delay = 16ms
