@@ -58,6 +58,9 @@ pub fn RealKiln.settings(self) -> Text {
     """
 }
 
+// How long the train stood beyond its pots' needs, before the push with this number.
+pub data Delay { push: Int, length: Duration, ended_at: Moment }
+
 pub shared type Plant {
   pub kiln: RealKiln = RealKiln {},
   pub pots: Map<Text, RealPot> = Map(),
@@ -67,11 +70,10 @@ pub shared type Plant {
   pub entered: Set<Text> = Set(),
   pub withdrawals: Map<Text, Int> = Map(),
   pub moves: Map<Text, Int> = Map(),  // how many positions each pot has left
-  pub cars: List<List<Text>> = [],  // every car that has gone in, oldest first
+  pub cars: List<List<Text>> = [],    // every car that has gone in, oldest first
   pub inside: List<List<Text>> = [],  // those that haven't come out, from the entrance
-  pub stays: List<Duration> = [],  // how long the train stood between pushes
-  pub longest_delay: Duration = 0s,  // the most that a train with pots stood beyond their needs
-  pub delays: Map<Int, Duration> = Map(),  // the same for each push, by its number
+  pub stays: List<Duration> = [],     // how long the train stood between pushes
+  pub delays: List<Delay> = [],       // one for each push that moved a pot
   pub push_time: Duration = 0s,
   pub search_time: Duration = 0s,  // how long the meter takes to say that a pot is missing
   pub searched_for: Set<Text> = Set(),
@@ -141,8 +143,7 @@ fn Plant.push(edit self, take car: List<Text>) {
 
   if needs.max() is some(longest) {
     expect stood >= longest
-    @longest_delay = max(@longest_delay, stood - longest)
-    @delays[@cars.size + 1] = stood - longest
+    @delays.push(Delay { push: @cars.size + 1, length: stood - longest, ended_at: Clock.now() })
   }
 
   expect not (car.is_empty() and @is_empty())  // A tunnel with no pots rests.

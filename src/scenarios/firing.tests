@@ -7,7 +7,7 @@ import ../main { with_works }
 import ../plant { Plant, RealKiln, RealPot, RealZone }
 import ./drawn { DrawnKiln, DrawnPot }
 import ./helpers {
-  Stop, add_holds, build, deliver, expect_all_fired, expect_withdrawn, listed_as, most_delay,
+  Stop, add_holds, build, deliver, expect_all_fired, expect_prompt, expect_withdrawn, listed_as,
   ordered_pots, refusal, stop_by, thick, whole_seconds_stood,
 }
 
@@ -129,7 +129,7 @@ fn expect_prompt_firing(within: Duration) {
   expect becomes_true(within, () => Peers.entered.size == Peers.pots.size)
   expect run_command("drain w").exit_code == 0
   expect worker.wait_for_exit(within) == 0
-  expect Peers.longest_delay <= most_delay
+  for delay in Peers.delays { expect_prompt(delay) }
   expect_all_fired()
 }
 

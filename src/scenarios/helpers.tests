@@ -1,10 +1,11 @@
 // What the scenarios share. Each works on the kiln in the folder w, and on the fake plant.
 import json
+import time
 import server/scenarios {
   CommandResult, HostProcess, Peers, power_loss, read_file, run_command, set_peer, write_file,
 }
 import ../journals { PotSizes, arrived, checked, dry, journal_text, ordered, push_of, started }
-import ../plant { Plant, RealKiln, RealPot }
+import ../plant { Delay, Plant, RealKiln, RealPot }
 import ../samples { short_kiln_json, with_holds }
 import ./drawn { ShortHold }
 
@@ -210,6 +211,20 @@ pub fn expect_all_fired() {
   }
 }
 
-// A simulated sync takes 1 ms. A push may wait for six lines of two syncs each (the last push, four
-// readings and its own order), and 4 ms for the turns and the network.
-pub const most_delay = 16ms
+// A push has to come within 10 ms of being due. It gets more only for the second syncs of the
+// journal's lines that fell within its delay.
+pub fn expect_prompt(delay: Delay) {
+  due = delay.ended_at - delay.length
+  second_syncs = second_sync_ends().count(end => due < end <= delay.ended_at)
+  expect delay.length <= 10ms + sync_time * second_syncs
+}
+
+const sync_time = 2ms  // The simulated disk takes 1 ms to write what's added, and 1 ms to sync it.
+
+// A line is dated just before its two syncs.
+fn second_sync_ends() -> List<Moment> {
+  (read_file("w/journal") else "").lines().map(line => {
+    date = line.split('"').get(3) else panic("a line begins with its date")
+    (time.parse(date) else panic("the date is valid")) + sync_time * 2
+  })
+}

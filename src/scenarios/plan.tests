@@ -12,7 +12,7 @@ import ../plant { Plant, RealPot }
 import ../samples { three_band_kiln_json }
 import ./drawn { DrawnKiln, DrawnPot, HalfSeconds, ShortHold }
 import ./helpers {
-  build_with_holds, deliver, journal_pushes, listed_as, most_delay, refusal, rush_and_check,
+  build_with_holds, deliver, expect_prompt, journal_pushes, listed_as, refusal, rush_and_check,
 }
 
 with Peers = Plant {}
@@ -218,8 +218,12 @@ test "if nothing else happens, the worker orders just the cars that plan printed
     expect is_draining or Peers.entered == Peers.passed
 
     // A stay that began before the tickets were all in may be longer by the writing of a batch.
-    expect Peers.delays.all(
-      (number, delay) => delay <= if number - 1 <= stays_begun { 250ms } else { most_delay }
-    )
+    for delay in Peers.delays {
+      if delay.push - 1 <= stays_begun {
+        expect delay.length <= 250ms
+      } else {
+        expect_prompt(delay)
+      }
+    }
   })
 }
