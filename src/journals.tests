@@ -12,10 +12,10 @@ pub const thin_walled = PotSizes("10", 10000, 10)
 pub const middling = PotSizes("20", 2500, 20)
 pub const thick_walled = PotSizes("80", 6400, 35)
 
-pub fn journal_text(events: [Text]) -> Text {
+pub fn journal_text(events: [Text], at: Str = "08:00:00") -> Text {
   var text = ""
   for event in events {
-    entry = "\{\"at\":\"2027-01-04T08:00:00Z\",\"event\":{event}}"
+    entry = "\{\"at\":\"2027-01-04T{at}Z\",\"event\":{event}}"
     text.add("{crc.crc32(0, entry).hex(8)} {entry}\n")
   }
 
