@@ -54,6 +54,16 @@ test "a pot that got wet while the worker was stopped waits for a new pass" with
   })
 }
 
+test "four pots are checked at a time" with scenarios {
+  with_works(() => {
+    for id in "a b c d e".words() { deliver(id) }
+    set_peer("meter", :slow(10s))
+    worker = start_command("run w")
+    wait(15s)
+    expect worker.stderr().count(" is dry") == 4
+  })
+}
+
 test "a meter that hangs doesn't hold up the train" with scenarios {
   with_works(() => {
     deliver("a")
@@ -66,6 +76,29 @@ test "a meter that hangs doesn't hold up the train" with scenarios {
     set_peer("meter", :ok)
     wait(5m)
     expect Peers.entered.has("b")
+  })
+}
+
+test "pots that the meter can't find don't shut out the others" with scenarios {
+  with_works(() => {
+    for id in "v w x y z".words() { deliver(id) }
+    Peers.pots.clear()
+    wait(1s)
+    deliver("a")
+    worker = start_command("run w")
+    wait(15s)
+    expect worker.stderr().count(" is dry") == 1
+  })
+}
+
+test "a meter that's down is called only four times in each pause, after each pot's first try"
+    with scenarios {
+  with_works(() => {
+    for id in "a b c d e f g h i j k l".words() { deliver(id) }
+    Peers.pots.clear()
+    worker = start_command("run w")
+    wait(15s)
+    expect worker.stderr().count("couldn't be checked") == 12 + 4 + 4
   })
 }
 
@@ -101,6 +134,23 @@ test "however many checks keep failing, a new pot is checked soon, and so is one
 
     Peers.pots["gone0"] = RealPot {}
     expect becomes_true(10m, () => Peers.entered.has("gone0"))
+  })
+}
+
+test "a check that's no longer wanted doesn't reach the meter, or hold up the next" with scenarios {
+  with_works(() => {
+    // The first four keep the meter busy while the others are withdrawn.
+    line = "w x y z gone1 a gone2 gone3 gone4 gone5 b"
+    write_journal(started(short_kiln_json(400)) + arrived(line, PotSizes("10", 100, 10)))
+    for id in line.words() { Peers.pots[id] = RealPot {} }
+    Peers.check_time = 10s
+    _ = start_command("run w")
+    wait(1s)
+    for number in 1..=5 { expect_withdrawn("gone{number}") }
+    wait(10s)
+    expect Peers.asked_for.sorted() == ["a", "b", "w", "x", "y", "z"]
+    wait(10s)
+    expect Peers.passed.size == 6 and Peers.searched_for.is_empty()
   })
 }
 
