@@ -4,7 +4,7 @@ import clock
 import error
 import system
 import tasks
-import ./crew { Crew, News, Verdict }
+import ./crew { Crew, News }
 import ./folder { Folder }
 import ./intake { Intake }
 import ./journal { Journal }
@@ -22,8 +22,6 @@ const longest_wait = 1s    // Nothing announces a new ticket or a drain, so the 
 // A round takes only this many tickets and answers, so that a flood of them can't delay a push.
 const batch_size = 100
 
-data Recheck { check: Check, due: MonotonicTime }
-
 // These times come from the steady clock, so that a change of date can't cut a stay short. That
 // clock doesn't outlast a restart, so after one the train's stay begins again.
 unique type Worker {
@@ -32,7 +30,6 @@ unique type Worker {
   standing_since: MonotonicTime,
   ready_since: MonotonicTime? = none,  // the first pass since the dry pots last ran out
   meter_line: MeterLine = MeterLine(),
-  rechecks: Deque<Recheck> = Deque(),
   is_asking_pusher: Bool = false,
   latest_push: Push? = none,  // what the pusher said, if that was in the latest news
 }
@@ -123,8 +120,8 @@ fn Worker.feed_round(edit self) {
   }
 
   for id in @intake.admit(edit @journal, batch_size) { @request_first_check(id) }
-  @request_rechecks()
-  @await_news(if @intake.has_backlog() { shortest_wait } else { @patience() })
+  @meter_line.release_rechecks(Clock.monotonic())
+  @await_news(if @intake.has_backlog() { shortest_wait } else { wait_until(@next_push()) })
 }
 
 fn Worker.drain_round(edit self) {
@@ -132,7 +129,7 @@ fn Worker.drain_round(edit self) {
   claim if succeeds { Journal.record never failed }
 
   if @is_push_due() { @order_push([]) }
-  @await_news(@patience())
+  @await_news(wait_until(@next_push()))
 }
 
 fn Worker.ask_pusher_round(edit self) {
@@ -157,19 +154,23 @@ fn out_of_step(latest: Int) -> error.Error {
 fn Worker.await_news(edit self, patience: Duration) {
   claim if succeeds { Journal.record never failed }
 
+  @begin_checks()
+  wait = min(patience, wait_until(@meter_line.next_retry()))
   var heard = List<News>()
-  withdrawn = @journal.let_others_in(() => heard = crew.news(patience, batch_size))
+  withdrawn = @journal.let_others_in(() => heard = crew.news(wait, batch_size))
   for id in withdrawn { Log.line("pot {id} is withdrawn") }
   if not withdrawn.is_empty() and not @journal.works.has_ready_pot() { @ready_since = none }
 
   @latest_push = none
-  for news in heard { @hear(news) }
+  for news in heard {
+    @hear(news)
+    @begin_checks()  // The meter can be at work while the rest is written down.
+  }
 }
 
-// Returns how long the loop may wait for news before it has something else to do.
-fn Worker.patience(self) -> Duration {
-  due = @next_push() else return longest_wait
-  (due - Clock.monotonic()).clamp(shortest_wait, longest_wait)
+// Returns how long the loop may wait for news, if it has something else to do at `due`.
+fn wait_until(due: MonotonicTime?) -> Duration {
+  ((due else return longest_wait) - Clock.monotonic()).clamp(shortest_wait, longest_wait)
 }
 
 fn Worker.is_push_due(self) -> Bool { @next_push() is some(due) and due <= Clock.monotonic() }
@@ -210,23 +211,22 @@ fn Worker.request_first_check(edit self, id: PotId) {
     Log.line("pot {id} waits for settings that fit it: {misfit.text}")
   } else {
     @meter_line.add_first_check(works.check_for(id))
-    crew.request_turn()
   }
 }
 
-fn Worker.request_rechecks(edit self) {
-  while @rechecks.first() is some(next) and next.due <= Clock.monotonic() {
-    @meter_line.add_recheck(next.check)
-    crew.request_turn()
-    _ = @rechecks.pop_front()
+fn Worker.begin_checks(edit self) {
+  while @meter_line.begin_call(@journal.works, Clock.monotonic()) is some(check) {
+    crew.request_check(check)
   }
 }
 
 fn Worker.hear(edit self, news: News) {
   match news {
-    :turn_is_free => crew.give_pick(@meter_line.take_next(@journal.works))
-    :about_to_retry(check) => crew.give_verdict(check, @verdict_on_retry(check))
-    :measured(check, percent) => if @journal.works.wants(check) { @record_reading(check, percent) }
+    :measured(check, percent) => {
+      @meter_line.end_call(check)
+      if @journal.works.wants(check) { @record_reading(check, percent) }
+    }
+    :check_failed(check, failed_at) => @meter_line.end_failed_call(check, failed_at)
     :pushed(confirmed_at) => @record_push(confirmed_at)
     :out_of_step(latest) => fail out_of_step(latest)
     :latest_push(latest) => {
@@ -234,11 +234,6 @@ fn Worker.hear(edit self, news: News) {
       @latest_push = latest
     }
   }
-}
-
-fn Worker.verdict_on_retry(self, check: Check) -> Verdict {
-  if not @journal.works.wants(check) { return :give_up }
-  if @meter_line.first_rushed(@journal.works) is none { :go_ahead } else { :give_way }
 }
 
 fn Worker.record_push(edit self, confirmed_at: MonotonicTime) {
@@ -258,6 +253,6 @@ fn Worker.record_reading(edit self, check: Check, moisture_percent: Percent) {
     if @ready_since is none { @ready_since = Clock.monotonic() }
   } else {
     Log.line("pot {check.pot} is too damp, at {moisture_percent}%")
-    @rechecks.push_back(Recheck { check, due: Clock.monotonic() + kiln.recheck_seconds })
+    @meter_line.add_recheck(check, Clock.monotonic() + kiln.recheck_seconds)
   }
 }
