@@ -99,29 +99,15 @@ fn work_pusher(pusher: Pusher) {
 }
 
 fn ask_for_latest(pusher: Pusher) {
-  loop {
-    latest = pusher.latest() catch e {
-      if tasks.is_canceled() { return }
-      Log.line("the pusher hasn't named its latest push yet: {e}")
-      if tasks.sleep(pause_after_failure) is not :woke { return }
-      continue
-    }
-
-    _ = queue.put(answers, :latest_push(latest))
-    return
-  }
+  complaint: LogLine = "the pusher hasn't named its latest push yet"
+  latest = keep_trying(complaint, () => pusher.latest()) else return
+  _ = queue.put(answers, :latest_push(latest))
 }
 
 // An order is never given up, since a call that failed may still have moved the train.
 fn see_through(pusher: Pusher, order: Order) {
-  loop {
-    progress = pusher.send(order) catch e {
-      if tasks.is_canceled() { return }
-      Log.line("push {order.number} isn't confirmed yet: {e}")
-      if tasks.sleep(pause_after_failure) is not :woke { return }
-      continue
-    }
-
+  complaint: LogLine = "push {order.number} isn't confirmed yet"
+  while keep_trying(complaint, () => pusher.send(order)) is some(progress) {
     match progress {
       :finished => _ = queue.put(answers, :pushed(Clock.monotonic()))
       :out_of_step(latest) => _ = queue.put(answers, :out_of_step(latest))
@@ -129,5 +115,17 @@ fn see_through(pusher: Pusher, order: Order) {
     }
 
     return
+  }
+}
+
+// Repeats a call until it succeeds, and logs each failure. Returns none if the worker is stopping.
+fn keep_trying<T: Owned, E: Shown>(complaint: LogLine, call: fn() -> T fails E) -> T? {
+  loop {
+    return call() catch e {
+      if tasks.is_canceled() { return none }
+      Log.line("{complaint}: {e}")
+      if tasks.sleep(pause_after_failure) is not :woke { return none }
+      continue
+    }
   }
 }
