@@ -1,4 +1,4 @@
-// Lemmas for the claims in works.stet.
+// Lemmas for the claims in works/next_car.stet.
 part of works
 
 proof fn readings_match(works: Works, ids: [PotId], load: [CheckedPot]) {

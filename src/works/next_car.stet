@@ -1,0 +1,274 @@
+// Which pots go on the next car, by their rushes, campaigns, holds and age.
+part of works
+
+// Returns the pots that should go on the next car.
+pub fn Works.next_load(self) -> List<PotId> {
+  // Once the train has had its time, a push of these pots is never refused.
+  claim @is_fit_to_load(result)
+
+  // The leader is never passed over, and without one the car is empty.
+  claim if @leader() is some(leader) { result.first() == leader.id } else { result.is_empty() }
+
+  // No campaign, hold or older pot keeps a ready rushed pot from leading.
+  claim @is_led_by_rush(result) == @has_ready_rush()
+
+  // With no holds and no ready rushed pot, the car has the dry pot that has waited longest.
+  claim if @tunnel.kiln.hold_pushes is none
+      and not @has_ready_rush()
+      and @waiting.values().first_where(each => @is_ready(each)) is some(oldest) {
+    result.has(oldest.pot.id)
+  }
+
+  // Holding strands no pot. While one is ready and due, or the tunnel is empty, the car has a pot.
+  claim every _, each in @waiting {
+    if @is_ready(each) and (@has_waited(each) or @tunnel.is_empty()) { not result.is_empty() }
+  }
+
+  // Nor does a campaign start for a later arrival: the car is led by a rushed pot, which starts
+  // none, or it carries on a campaign, or it has a pot as old.
+  claim every _, due in @waiting {
+    if @is_ready(due) and @has_waited(due) and not @is_led_by_rush(result) {
+      any id, each in @waiting {
+        result.has(id) and (@is_in_campaign(each) or each.arrival <= due.arrival)
+      }
+    }
+  }
+
+  // So fill's claims hold here too: the car has one band, and all of it that fits.
+  claim if @leader() is some(leader) {
+    result == cars.fill(@tunnel.kiln, @offer_for(leader)).load.map(item => item.pot.id)
+  }
+
+  leader = @leader() else return []
+  car = cars.fill(@tunnel.kiln, @offer_for(leader))
+  ids = car.ids()
+  proof readings_match(self, ids, car.load)
+  proof safe_load_is_fit(self, ids, car.load)
+  ids
+}
+
+// Returns the pot that decides the next car's band.
+fn Works.leader(self) -> Pot? {
+  claim result == (@first_rushed() else @usual_leader())
+
+  // No pot of its band is ready and ahead of it, so it's the first onto the car.
+  claim if result is some(pot) { @first_like(pot) == pot }
+
+  if @first_rushed() is some(pot) { return pot }
+
+  pot = try @usual_leader()
+  proof oldest_is_first(self, pot)
+  pot
+}
+
+// Returns the leader of a car for which no rushed pot is ready.
+fn Works.usual_leader(self) -> Pot? {
+  spec line = @waiting.values()
+  spec in_campaign = line.first_where(each => @is_ready(each) and @is_in_campaign(each))
+  spec due = line.first_where(each => @is_ready(each) and @has_waited(each))
+  spec oldest = line.first_where(each => @is_ready(each))
+  claim result == (in_campaign else due else if @tunnel.is_empty() { oldest } else { none })?.pot
+
+  // It carries on a campaign, or arrived no later than any ready pot that's due.
+  claim every _, other in @waiting {
+    if @is_ready(other) and @has_waited(other) {
+      result is some(pot)
+        and @waiting.get(pot.id) is some(each)
+        and (@is_in_campaign(each) or each.arrival <= other.arrival)
+    }
+  }
+
+  // No older pot of its band is ready.
+  claim if result is some(pot) {
+    line.first_where(each => @is_ready_like(each, pot))?.pot == pot
+  }
+
+  if @oldest_ready(each => @is_in_campaign(each)) is some(pot) { return pot }
+  if @oldest_ready(each => @is_due(each)) is some(pot) { return pot }
+  if @tunnel.is_empty() { @oldest_ready(_ => true) } else { none }
+}
+
+// A rushed pot that isn't ready keeps its rush, and holds up no other.
+fn Works.first_rushed(self) -> Pot? {
+  claim result
+    == @rushed.keys().first_where(id => @is_ready(@waiting[id])).map(id => @waiting[id].pot)
+  claim (result is not none) == @has_ready_rush()
+  claim if result is some(pot) { @first_rushed_like(pot) == pot }
+
+  for id in @rushed {
+    if @may_go_in(@waiting[id]) { return @waiting[id].pot }
+  }
+
+  none
+}
+
+fn Works.is_due(self, waiting: WaitingPot) -> Bool {
+  @tunnel.kiln.band(waiting.pot) is some(band)
+    and @tunnel.orders() - waiting.earlier_orders >= @tunnel.kiln.hold(band)
+}
+
+fn Works.is_in_campaign(self, waiting: WaitingPot) -> Bool {
+  @campaign is some(campaign)
+    and waiting.arrival < campaign.arrivals
+    and @tunnel.kiln.band(waiting.pot) == campaign.band
+}
+
+// Returns the campaign that runs once these pots are ordered in. The journal has no line for it.
+fn Works.campaign_after(self, ids: [PotId]) -> Campaign? {
+  // A rushed car changes nothing, and a campaign that has a pot on the car goes on. A new one has
+  // all of its band's waiting pots.
+  claim if @is_led_by_rush(ids) or @carries_on_campaign(ids) {
+    result == @campaign
+  } else {
+    every _, each in @waiting {
+      Works { ..self, campaign: result }.is_in_campaign(each) == @starts_campaign_for(ids, each.pot)
+    }
+  }
+
+  if ids.first() is some(leader) and @rushed.has(leader) { return @campaign }
+  if ids.any(id => @waiting.get(id) is some(each) and @is_in_campaign(each)) { return @campaign }
+
+  first = try @waiting.get(try ids.first())
+  band = try @tunnel.kiln.band(first.pot)
+  if @tunnel.kiln.hold(band) > 0 { Campaign { band, arrivals: @arrivals } } else { none }
+}
+
+// Returns the pots of the leader's band that have passed: the rushed, and then the rest by age.
+fn Works.offer_for(self, leader: Pot) -> List<CheckedPot> {
+  claim @is_offer_like(result, leader)
+  claim every id, each in @waiting {
+    not @is_ready_like(each, leader) or result.any(item => item.pot.id == id)
+  }
+
+  claim result.first_where(item => cars.is_ready(@tunnel.kiln, item))?.pot == @first_like(leader)
+
+  rushed = @rushed_offer(leader)
+  others = @unrushed_offer(leader)
+  proof find_join(rushed, others, item => cars.is_ready(@tunnel.kiln, item))
+  rushed + others
+}
+
+fn Works.rushed_offer(self, leader: Pot) -> List<CheckedPot> {
+  claim @is_offer_like(result, leader) and every item in result { @rushed.has(item.pot.id) }
+  claim every id in @rushed {
+    not @is_ready_like(@waiting[id], leader) or result.any(item => item.pot.id == id)
+  }
+
+  claim result.first_where(item => cars.is_ready(@tunnel.kiln, item))?.pot
+    == @first_rushed_like(leader)
+
+  band = @tunnel.kiln.band(leader)
+  var offer = List<CheckedPot>()
+  for at in 0..@rushed.size {
+    invariant @is_offer_like(offer, leader)
+    invariant every item in offer { @rushed.keys()[..at].has(item.pot.id) }
+    invariant every id in @rushed.keys()[..at] {
+      not @is_ready_like(@waiting[id], leader) or offer.any(item => item.pot.id == id)
+    }
+
+    invariant offer.first_where(item => cars.is_ready(@tunnel.kiln, item))?.pot.id
+      == @rushed.keys()[..at].first_where(id => @is_ready_like(@waiting[id], leader))
+
+    if @passed_in(band, @waiting[@rushed.key_at(at)]) is some(item) { offer.push(item) }
+  }
+
+  offer
+}
+
+fn Works.unrushed_offer(self, leader: Pot) -> List<CheckedPot> {
+  claim @is_offer_like(result, leader) and every item in result { not @rushed.has(item.pot.id) }
+  claim every id, each in @waiting {
+    @rushed.has(id) or not @is_ready_like(each, leader) or result.any(item => item.pot.id == id)
+  }
+
+  claim result.first_where(item => cars.is_ready(@tunnel.kiln, item))?.pot
+    == @oldest_unrushed_like(leader)
+
+  band = @tunnel.kiln.band(leader)
+  var offer = List<CheckedPot>()
+  for at in 0..@waiting.size {
+    invariant @is_offer_like(offer, leader)
+    invariant every item in offer {
+      @waiting.keys()[..at].has(item.pot.id) and not @rushed.has(item.pot.id)
+    }
+
+    invariant every id in @waiting.keys()[..at] {
+      @rushed.has(id)
+        or not @is_ready_like(@waiting[id], leader)
+        or offer.any(item => item.pot.id == id)
+    }
+
+    invariant offer.first_where(item => cars.is_ready(@tunnel.kiln, item))?.pot
+      == @waiting.values()[..at]
+        .first_where(each => @is_ready_like(each, leader) and not @rushed.has(each.pot.id))?.pot
+
+    if @passed_in(band, @waiting.value_at(at)) is some(item) and not @rushed.has(item.pot.id) {
+      offer.push(item)
+    }
+  }
+
+  offer
+}
+
+// Returns the pot with its reading, if that's a pass and the pot is of this band.
+fn Works.passed_in(self, band: Size?, waiting: WaitingPot) -> CheckedPot? {
+  claim (result is some(item) and cars.is_ready(@tunnel.kiln, item))
+    == (@is_ready(waiting) and @tunnel.kiln.band(waiting.pot) == band)
+
+  moisture = try waiting.moisture
+  if not @tunnel.kiln.passes(moisture) or @tunnel.kiln.band(waiting.pot) != band { return none }
+  CheckedPot { pot: waiting.pot, moisture }
+}
+
+// Whether its band's hold of pushes have been ordered since the pot arrived.
+spec fn Works.has_waited(self, waiting: WaitingPot) -> Bool {
+  @tunnel.kiln.hold_pushes is not some(holds)
+    or (@tunnel.kiln.band(waiting.pot) is some(band)
+      and waiting.earlier_orders + holds[band]
+        <= @tunnel.pushes + Int(@tunnel.entering is not none))
+}
+
+spec fn Works.has_ready_rush(self) -> Bool {
+  any id in @rushed { @is_ready(@waiting[id]) }
+}
+
+spec fn Works.is_led_by_rush(self, ids: [PotId]) -> Bool { ids.size > 0 and @rushed.has(ids[0]) }
+
+// Whether these are different waiting pots of the leader's band, each with its reading.
+spec fn Works.is_offer_like(self, offer: [CheckedPot], leader: Pot) -> Bool {
+  offer.all_distinct(item => item.pot.id) and every item in offer {
+    @holds(item) and @tunnel.kiln.band(item.pot) == @tunnel.kiln.band(leader)
+  }
+}
+
+// Returns the ready pot of the leader's band that has the first right to a car.
+spec fn Works.first_like(self, leader: Pot) -> Pot? {
+  @first_rushed_like(leader) else @oldest_unrushed_like(leader)
+}
+
+spec fn Works.first_rushed_like(self, leader: Pot) -> Pot? {
+  @waiting[try @rushed.keys().first_where(id => @is_ready_like(@waiting[id], leader))].pot
+}
+
+spec fn Works.oldest_unrushed_like(self, leader: Pot) -> Pot? {
+  @waiting.values()
+    .first_where(each => @is_ready_like(each, leader) and not @rushed.has(each.pot.id))?.pot
+}
+
+spec fn Works.carries_on_campaign(self, ids: [PotId]) -> Bool {
+  any id, each in @waiting { ids.has(id) and @is_in_campaign(each) }
+}
+
+// Whether a car with these pots is of this pot's band, and that has a hold.
+spec fn Works.starts_campaign_for(self, ids: [PotId], pot: Pot) -> Bool {
+  ids.first() is some(id)
+    and @waiting.get(id) is some(first)
+    and @tunnel.kiln.band(first.pot) is some(band)
+    and @tunnel.kiln.band(pot) == band
+    and @tunnel.kiln.hold_pushes is some(holds)
+    and holds[band] > 0
+}
+
+spec fn Works.is_ready_like(self, waiting: WaitingPot, leader: Pot) -> Bool {
+  @is_ready(waiting) and @tunnel.kiln.band(waiting.pot) == @tunnel.kiln.band(leader)
+}
