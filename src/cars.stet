@@ -28,8 +28,8 @@ spec fn is_drawn_from(load: [CheckedPot], offered: [CheckedPot]) -> Bool {
 // Goes through the pots in order, and takes each one that's dry and still fits.
 pub fn fill(kiln: Kiln, offered: [CheckedPot]) -> Car {
   claim is_safe(kiln, result.load)
-  claim result.is_empty() == not offered.any(item => is_ready(kiln, item))
-  claim if offered.first_where(item => is_ready(kiln, item)) is some(first) {
+  claim result.is_empty() == not offered.any(item => is_safe(kiln, [item]))
+  claim if offered.first_where(item => is_safe(kiln, [item])) is some(first) {
     result.load.first() == first
   }
 
@@ -53,17 +53,17 @@ pub fn fill(kiln: Kiln, offered: [CheckedPot]) -> Car {
       == kiln.car_weight_kg.units - load.sum(each => each.pot.weight_kg.units)
     invariant floor_left == kiln.car_floor_cm2 - load.sum(each => each.pot.floor_cm2)
     invariant is_drawn_from(load, offered[..at])
-    invariant load.first() == offered[..at].first_where(each => is_ready(kiln, each))
+    invariant load.first() == offered[..at].first_where(each => is_safe(kiln, [each]))
     invariant every seen in offered[..at] {
       load.has(seen)
-        or not is_ready(kiln, seen)
+        or not is_safe(kiln, [seen])
         or seen.pot.weight_kg > weight_left
         or seen.pot.floor_cm2 > floor_left
     }
 
     pot = item.pot
     has_room = pot.weight_kg <= weight_left and pot.floor_cm2 <= floor_left
-    if has_room and is_ready(kiln, item) {
+    if has_room and is_ready(kiln, pot, item.moisture) {
       weight_left -= pot.weight_kg
       floor_left -= pot.floor_cm2
       load.push(item)
@@ -73,8 +73,9 @@ pub fn fill(kiln: Kiln, offered: [CheckedPot]) -> Car {
   Car { load }
 }
 
-pub fn is_ready(kiln: Kiln, item: CheckedPot) -> Bool {
-  claim result == is_safe(kiln, [item])
+// Whether a pot with this reading, or with none yet, may go into the kiln.
+pub fn is_ready(kiln: Kiln, pot: Pot, reading: Percent?) -> Bool {
+  claim result == (reading is some(moisture) and is_safe(kiln, [CheckedPot { pot, moisture }]))
 
-  kiln.passes(item.moisture) and kiln.misfit(item.pot) is none
+  reading is some(moisture) and kiln.passes(moisture) and kiln.misfit(pot) is none
 }

@@ -1,6 +1,7 @@
 // What the journal says, for people. These take no lock, so they work beside a running worker.
 import io
 import time { format_duration }
+import ./cars
 import ./journal { Entry }
 import ./plan { Push }
 import ./pots { Pot, PotId }
@@ -24,20 +25,23 @@ pub fn status(works: Works) -> List<Text> {
     lines.push("{place(tunnel, position)}: {listed(car.ids(), "empty")}{need}")
   }
 
-  var dry = List<PotId>(), damp = List<PotId>(), unchecked = List<PotId>()
+  var ready = List<PotId>(), damp = List<PotId>(), unchecked = List<PotId>()
   var misfits = List<PotId>()
   for id, waiting in works.waiting {
-    match waiting.moisture {
-      _ if tunnel.kiln.misfit(waiting.pot) is not none => misfits.push(id)
-      some(moisture) if tunnel.kiln.passes(moisture) => dry.push(id)
-      some(_) => damp.push(id)
-      none => unchecked.push(id)
+    if cars.is_ready(tunnel.kiln, waiting.pot, waiting.moisture) {
+      ready.push(id)
+    } else if tunnel.kiln.misfit(waiting.pot) is not none {
+      misfits.push(id)
+    } else if waiting.moisture is none {
+      unchecked.push(id)
+    } else {
+      damp.push(id)
     }
   }
 
   on_cars = tunnel.train.sum(car => car.load.size) + (tunnel.entering?.load.size else 0)
   if not works.rushed.is_empty() { lines.push("rushed: {works.rushed.keys().join(" ")}") }
-  lines.push("ready: {listed(dry, "none")}")
+  lines.push("ready: {listed(ready, "none")}")
   lines.push("too damp: {listed(damp, "none")}")
   lines.push("to be checked: {listed(unchecked, "none")}")
   if not misfits.is_empty() { lines.push("doesn't fit: {misfits.join(" ")}") }
@@ -49,8 +53,8 @@ pub fn plan(pushes: [Push]) -> List<Text> {
   if pushes.is_empty() { return ["nothing to push"] }
 
   pushes.map(push => {
-    cars = "in {listed(push.entering, "none")}; out {listed(push.leaving, "none")}"
-    "push {push.number} after {format_duration(push.after)}: {cars}"
+    loads = "in {listed(push.entering, "none")}; out {listed(push.leaving, "none")}"
+    "push {push.number} after {format_duration(push.after)}: {loads}"
   })
 }
 

@@ -76,17 +76,10 @@ fn Works.oldest_ready(self, is_wanted: fn(WaitingPot) -> Bool) -> Pot? {
   claim result == @waiting.values().first_where(each => @is_ready(each) and is_wanted(each))?.pot
 
   for _, each in @waiting {
-    if @may_go_in(each) and is_wanted(each) { return each.pot }
+    if cars.is_ready(@tunnel.kiln, each.pot, each.moisture) and is_wanted(each) { return each.pot }
   }
 
   none
-}
-
-fn Works.may_go_in(self, waiting: WaitingPot) -> Bool {
-  claim result == @is_ready(waiting)
-
-  kiln = @tunnel.kiln
-  waiting.moisture is some(moisture) and kiln.passes(moisture) and kiln.misfit(waiting.pot) is none
 }
 
 spec fn Works.is_ready(self, waiting: WaitingPot) -> Bool {

@@ -96,7 +96,8 @@ fn Works.first_rushed(self) -> Pot? {
   claim if result is some(pot) { @first_rushed_like(pot) == pot }
 
   for id in @rushed {
-    if @may_go_in(@waiting[id]) { return @waiting[id].pot }
+    each = @waiting[id]
+    if cars.is_ready(@tunnel.kiln, each.pot, each.moisture) { return each.pot }
   }
 
   none
@@ -133,18 +134,18 @@ fn Works.campaign_after(self, ids: [PotId]) -> Campaign? {
   if @tunnel.kiln.hold(band) > 0 { Campaign { band, arrivals: @arrivals } } else { none }
 }
 
-// Returns the pots of the leader's band that have passed: the rushed, and then the rest by age.
+// Returns the ready pots of the leader's band: the rushed, and then the rest by age.
 fn Works.offer_for(self, leader: Pot) -> List<CheckedPot> {
   claim @is_offer_like(result, leader)
   claim every id, each in @waiting {
     not @is_ready_like(each, leader) or result.any(item => item.pot.id == id)
   }
 
-  claim result.first_where(item => cars.is_ready(@tunnel.kiln, item))?.pot == @first_like(leader)
+  claim result.first_where(item => cars.is_safe(@tunnel.kiln, [item]))?.pot == @first_like(leader)
 
   rushed = @rushed_offer(leader)
   others = @unrushed_offer(leader)
-  proof find_join(rushed, others, item => cars.is_ready(@tunnel.kiln, item))
+  proof find_join(rushed, others, item => cars.is_safe(@tunnel.kiln, [item]))
   rushed + others
 }
 
@@ -154,7 +155,7 @@ fn Works.rushed_offer(self, leader: Pot) -> List<CheckedPot> {
     not @is_ready_like(@waiting[id], leader) or result.any(item => item.pot.id == id)
   }
 
-  claim result.first_where(item => cars.is_ready(@tunnel.kiln, item))?.pot
+  claim result.first_where(item => cars.is_safe(@tunnel.kiln, [item]))?.pot
     == @first_rushed_like(leader)
 
   band = @tunnel.kiln.band(leader)
@@ -166,10 +167,10 @@ fn Works.rushed_offer(self, leader: Pot) -> List<CheckedPot> {
       not @is_ready_like(@waiting[id], leader) or offer.any(item => item.pot.id == id)
     }
 
-    invariant offer.first_where(item => cars.is_ready(@tunnel.kiln, item))?.pot.id
+    invariant offer.first_where(item => cars.is_safe(@tunnel.kiln, [item]))?.pot.id
       == @rushed.keys()[..at].first_where(id => @is_ready_like(@waiting[id], leader))
 
-    if @passed_in(band, @waiting[@rushed.key_at(at)]) is some(item) { offer.push(item) }
+    if @ready_in(band, @waiting[@rushed.key_at(at)]) is some(item) { offer.push(item) }
   }
 
   offer
@@ -181,7 +182,7 @@ fn Works.unrushed_offer(self, leader: Pot) -> List<CheckedPot> {
     @rushed.has(id) or not @is_ready_like(each, leader) or result.any(item => item.pot.id == id)
   }
 
-  claim result.first_where(item => cars.is_ready(@tunnel.kiln, item))?.pot
+  claim result.first_where(item => cars.is_safe(@tunnel.kiln, [item]))?.pot
     == @oldest_unrushed_like(leader)
 
   band = @tunnel.kiln.band(leader)
@@ -198,11 +199,11 @@ fn Works.unrushed_offer(self, leader: Pot) -> List<CheckedPot> {
         or offer.any(item => item.pot.id == id)
     }
 
-    invariant offer.first_where(item => cars.is_ready(@tunnel.kiln, item))?.pot
+    invariant offer.first_where(item => cars.is_safe(@tunnel.kiln, [item]))?.pot
       == @waiting.values()[..at]
         .first_where(each => @is_ready_like(each, leader) and not @rushed.has(each.pot.id))?.pot
 
-    if @passed_in(band, @waiting.value_at(at)) is some(item) and not @rushed.has(item.pot.id) {
+    if @ready_in(band, @waiting.value_at(at)) is some(item) and not @rushed.has(item.pot.id) {
       offer.push(item)
     }
   }
@@ -210,14 +211,15 @@ fn Works.unrushed_offer(self, leader: Pot) -> List<CheckedPot> {
   offer
 }
 
-// Returns the pot with its reading, if that's a pass and the pot is of this band.
-fn Works.passed_in(self, band: Size?, waiting: WaitingPot) -> CheckedPot? {
-  claim (result is some(item) and cars.is_ready(@tunnel.kiln, item))
+// Returns the pot with its reading, if it's ready and of this band.
+fn Works.ready_in(self, band: Size?, waiting: WaitingPot) -> CheckedPot? {
+  claim (result is some(item) and cars.is_safe(@tunnel.kiln, [item]))
     == (@is_ready(waiting) and @tunnel.kiln.band(waiting.pot) == band)
 
-  moisture = try waiting.moisture
-  if not @tunnel.kiln.passes(moisture) or @tunnel.kiln.band(waiting.pot) != band { return none }
-  CheckedPot { pot: waiting.pot, moisture }
+  kiln = @tunnel.kiln
+  if not cars.is_ready(kiln, waiting.pot, waiting.moisture) { return none }
+  if kiln.band(waiting.pot) != band { return none }
+  CheckedPot { pot: waiting.pot, moisture: try waiting.moisture }
 }
 
 // Whether its band's hold of pushes have been ordered since the pot arrived.
