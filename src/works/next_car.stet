@@ -83,7 +83,10 @@ fn Works.usual_leader(self) -> Pot? {
     line.first_where(each => @is_ready_like(each, pot))?.pot == pot
   }
 
-  if @oldest_ready(each => @is_in_campaign(each)) is some(pot) { return pot }
+  if @campaign is not none and @oldest_ready(each => @is_in_campaign(each)) is some(pot) {
+    return pot
+  }
+
   if @oldest_ready(each => @is_due(each)) is some(pot) { return pot }
   if @tunnel.is_empty() { @oldest_ready(_ => true) } else { none }
 }
@@ -143,83 +146,36 @@ fn Works.offer_for(self, leader: Pot) -> List<CheckedPot> {
 
   claim result.first_where(item => cars.is_safe(@tunnel.kiln, [item]))?.pot == @first_like(leader)
 
-  rushed = @rushed_offer(leader)
-  others = @unrushed_offer(leader)
-  proof find_join(rushed, others, item => cars.is_safe(@tunnel.kiln, [item]))
-  rushed + others
-}
-
-fn Works.rushed_offer(self, leader: Pot) -> List<CheckedPot> {
-  claim @is_offer_like(result, leader) and every item in result { @rushed.has(item.pot.id) }
-  claim every id in @rushed {
-    not @is_ready_like(@waiting[id], leader) or result.any(item => item.pot.id == id)
-  }
-
-  claim result.first_where(item => cars.is_safe(@tunnel.kiln, [item]))?.pot
-    == @first_rushed_like(leader)
-
   band = @tunnel.kiln.band(leader)
   var offer = List<CheckedPot>()
   for at in 0..@rushed.size {
-    invariant @is_offer_like(offer, leader)
-    invariant every item in offer { @rushed.keys()[..at].has(item.pot.id) }
-    invariant every id in @rushed.keys()[..at] {
-      not @is_ready_like(@waiting[id], leader) or offer.any(item => item.pot.id == id)
-    }
+    invariant identical(offer, @offer_from(@rushed_line()[..at], leader))
 
-    invariant offer.first_where(item => cars.is_safe(@tunnel.kiln, [item]))?.pot.id
-      == @rushed.keys()[..at].first_where(id => @is_ready_like(@waiting[id], leader))
-
-    if @ready_in(band, @waiting[@rushed.key_at(at)]) is some(item) { offer.push(item) }
+    each = @waiting[@rushed.key_at(at)]
+    if @is_offered_to(band, each) { offer.push(each.checked()) }
   }
 
-  offer
-}
-
-fn Works.unrushed_offer(self, leader: Pot) -> List<CheckedPot> {
-  claim @is_offer_like(result, leader) and every item in result { not @rushed.has(item.pot.id) }
-  claim every id, each in @waiting {
-    @rushed.has(id) or not @is_ready_like(each, leader) or result.any(item => item.pot.id == id)
-  }
-
-  claim result.first_where(item => cars.is_safe(@tunnel.kiln, [item]))?.pot
-    == @oldest_unrushed_like(leader)
-
-  band = @tunnel.kiln.band(leader)
-  var offer = List<CheckedPot>()
+  spec rushed = offer
   for at in 0..@waiting.size {
-    invariant @is_offer_like(offer, leader)
-    invariant every item in offer {
-      @waiting.keys()[..at].has(item.pot.id) and not @rushed.has(item.pot.id)
-    }
+    invariant identical(offer, rushed + @offer_from(@unrushed(@waiting.values()[..at]), leader))
 
-    invariant every id in @waiting.keys()[..at] {
-      @rushed.has(id)
-        or not @is_ready_like(@waiting[id], leader)
-        or offer.any(item => item.pot.id == id)
-    }
-
-    invariant offer.first_where(item => cars.is_safe(@tunnel.kiln, [item]))?.pot
-      == @waiting.values()[..at]
-        .first_where(each => @is_ready_like(each, leader) and not @rushed.has(each.pot.id))?.pot
-
-    if @ready_in(band, @waiting.value_at(at)) is some(item) and not @rushed.has(item.pot.id) {
-      offer.push(item)
-    }
+    each = @waiting.value_at(at)
+    if @is_offered_to(band, each) and not @rushed.has(each.pot.id) { offer.push(each.checked()) }
   }
 
+  proof offer_is_whole(self, leader, offer)
   offer
 }
 
-// Returns the pot with its reading, if it's ready and of this band.
-fn Works.ready_in(self, band: Size?, waiting: WaitingPot) -> CheckedPot? {
-  claim (result is some(item) and cars.is_safe(@tunnel.kiln, [item]))
-    == (@is_ready(waiting) and @tunnel.kiln.band(waiting.pot) == band)
+fn Works.is_offered_to(self, band: Size?, waiting: WaitingPot) -> Bool {
+  claim result == (@is_ready(waiting) and @tunnel.kiln.band(waiting.pot) == band)
 
   kiln = @tunnel.kiln
-  if not cars.is_ready(kiln, waiting.pot, waiting.moisture) { return none }
-  if kiln.band(waiting.pot) != band { return none }
-  CheckedPot { pot: waiting.pot, moisture: try waiting.moisture }
+  kiln.band(waiting.pot) == band and cars.is_ready(kiln, waiting.pot, waiting.moisture)
+}
+
+fn WaitingPot.checked(self) -> CheckedPot {
+  CheckedPot { pot: @pot, moisture: @moisture else panic("a ready pot has a reading") }
 }
 
 // Whether its band's hold of pushes have been ordered since the pot arrived.
@@ -235,6 +191,20 @@ spec fn Works.has_ready_rush(self) -> Bool {
 }
 
 spec fn Works.is_led_by_rush(self, ids: [PotId]) -> Bool { ids.size > 0 and @rushed.has(ids[0]) }
+
+spec fn Works.rushed_line(self) -> [WaitingPot] { @rushed.keys().map(id => @waiting[id]) }
+
+spec fn Works.unrushed(self, line: [WaitingPot]) -> [WaitingPot] {
+  line.filter(each => not @rushed.has(each.pot.id))
+}
+
+// Returns those of these pots that are ready and of the leader's band, each with its reading.
+spec fn Works.offer_from(self, line: [WaitingPot], leader: Pot) -> [CheckedPot] {
+  line.filter_map(each => {
+    if not @is_ready_like(each, leader) { return none }
+    CheckedPot { pot: each.pot, moisture: try each.moisture }
+  })
+}
 
 // Whether these are different waiting pots of the leader's band, each with its reading.
 spec fn Works.is_offer_like(self, offer: [CheckedPot], leader: Pot) -> Bool {
