@@ -94,16 +94,17 @@ spec fn Works.is_fit_to_load(self, ids: [PotId]) -> Bool {
     and cars.is_safe(@tunnel.kiln, @with_readings(ids))
 }
 
-// Whether this pot is waiting, and this is the reading that's held for it.
-spec fn Works.holds(self, item: CheckedPot) -> Bool {
+// Whether this pot is waiting, and this is its latest reading.
+spec fn Works.is_waiting_as(self, item: CheckedPot) -> Bool {
   @waiting.get(item.pot.id) is some(waiting)
     and waiting.pot == item.pot
     and waiting.moisture == item.moisture
 }
 
-// Whether the load is just these waiting pots, each with the reading that's held for it.
+// Whether the load is just these waiting pots, each with its latest reading.
 spec fn Works.is_load_of(self, ids: [PotId], load: [CheckedPot]) -> Bool {
-  load.size == ids.size and every at, item in load { item.pot.id == ids[at] and @holds(item) }
+  load.size == ids.size
+    and every at, item in load { item.pot.id == ids[at] and @is_waiting_as(item) }
 }
 
 // Returns those of these pots that are waiting and have a reading.

@@ -7,8 +7,6 @@ fn reading(pot: PotId, moisture_percent: Percent) -> Event {
 
 fn order(pots: List<PotId>) -> Event { :push_ordered(PushOrdered { pots, stood_seconds: 1h }) }
 
-fn turn_away(pot: PotId, reason: Misfit) -> Event { :turned_away(TurnedAway { pot, reason }) }
-
 // Pots a and c are dry, b is damp, and d hasn't been checked.
 fn sample() -> Works {
   var works = Works(small_kiln())
@@ -37,24 +35,6 @@ test "a pot is only fired once" {
   works.apply(:pushed)
   expect works.apply(order(["a"])) fails Mismatch(:not_waiting)
   expect works.apply(:arrived(thin("a"))) fails Mismatch(:id_in_use)
-}
-
-test "a pot that was turned away may come again, and needs a new check" {
-  var works = sample()
-  for event in [:arrived(thin("e", 101)), reading("e", 1.0), turn_away("e", :too_heavy)] {
-    works.apply(event)
-  }
-
-  works.apply(:arrived(thin("e")))
-  expect works.next_load() == ["a", "c"]
-}
-
-test "only a waiting pot that can't be fired is turned away, and for the true reason" {
-  var works = sample()
-  works.apply(:arrived(thin("e", 101)))
-  expect works.apply(turn_away("a", each(Misfit.all))) fails Mismatch(:wrong_reason)
-  expect works.apply(turn_away("e", :too_wide)) fails Mismatch(:wrong_reason)
-  expect works.apply(turn_away("z", :too_heavy)) fails Mismatch(:not_waiting)
 }
 
 test "a new start forgets the checks of waiting pots, and keeps the tunnel" {
@@ -231,7 +211,7 @@ test "a rush ends when its pot leaves the line, and the others keep their order"
   var works = sample()
   works.apply(:arrived(thin("e", 101)))
   works.rush(["e", "b", "a", "d", "c"])
-  works.apply(turn_away("e", :too_heavy))
+  works.apply(old_turning_away("e", :too_heavy))
   works.apply(:withdrawn(Withdrawn { pot: "b" }))
   works.apply(order(["a"]))
   works.take_in([thin("b"), thin("e")])
@@ -278,6 +258,29 @@ test "a rushed car doesn't end a campaign, whichever band it has" {
   works.take_in([vat("d"), thin("u", 100)])
   works.rush(["u", "d"])
   expect works.push(5) == "u d b c t"
+}
+
+// No pot is turned away today, but old journals have this event and still have to be read.
+fn old_turning_away(pot: PotId, reason: Misfit) -> Event {
+  :turned_away(TurnedAway { pot, reason })
+}
+
+test "a pot that an old journal turned away may come again, and needs a new check" {
+  var works = sample()
+  for event in [:arrived(thin("e", 101)), reading("e", 1.0), old_turning_away("e", :too_heavy)] {
+    works.apply(event)
+  }
+
+  works.apply(:arrived(thin("e")))
+  expect works.next_load() == ["a", "c"]
+}
+
+test "an old journal is only believed if the pot that it turned away didn't fit, and says why" {
+  var works = sample()
+  works.apply(:arrived(thin("e", 101)))
+  expect works.apply(old_turning_away("a", each(Misfit.all))) fails Mismatch(:wrong_reason)
+  expect works.apply(old_turning_away("e", :too_wide)) fails Mismatch(:wrong_reason)
+  expect works.apply(old_turning_away("z", :too_heavy)) fails Mismatch(:not_waiting)
 }
 
 // Runs README.md's month, in which a pot arrives every 144 seconds and every 50th is thick. Returns

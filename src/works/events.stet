@@ -5,7 +5,7 @@ part of works
 pub type Event =
   | started(Kiln)
   | arrived(Pot)
-  | turned_away(TurnedAway)  // only in old journals
+  | turned_away(TurnedAway)  // Only old journals have this. Today a pot that doesn't fit waits.
   | checked(Reading)
   | push_ordered(PushOrdered)
   | pushed
@@ -44,7 +44,8 @@ pub fn Works.apply(edit self, event: Event) {
   claim if succeeds and event is :arrived(pot) { @waiting.get(pot.id)?.pot == pot }
   claim if succeeds and event is :withdrawn(withdrawn) { not @knows(withdrawn.pot) }
 
-  // A pot keeps waiting until it's on the entering car, unless it's withdrawn or a misfit.
+  // A pot keeps waiting until it's on the entering car or withdrawn. The last case is only for
+  // reading old journals, since `Journal.record` never turns a pot away.
   claim every id, was in old @waiting {
     @waiting.get(id)?.pot == was.pot
       or (@tunnel.entering is some(car) and car.load.any(item => item.pot == was.pot))

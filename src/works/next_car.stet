@@ -209,7 +209,7 @@ spec fn Works.offer_from(self, line: [WaitingPot], leader: Pot) -> [CheckedPot] 
 // Whether these are different waiting pots of the leader's band, each with its reading.
 spec fn Works.is_offer_like(self, offer: [CheckedPot], leader: Pot) -> Bool {
   offer.all_distinct(item => item.pot.id) and every item in offer {
-    @holds(item) and @tunnel.kiln.band(item.pot) == @tunnel.kiln.band(leader)
+    @is_waiting_as(item) and @tunnel.kiln.band(item.pot) == @tunnel.kiln.band(leader)
   }
 }
 
