@@ -27,7 +27,8 @@ pub unique type Journal {
 
 // Opens the journal for the worker, and begins its turn. `kiln` is only used if the journal is new.
 pub fn Journal.open(folder: Folder, kiln: Kiln) -> Journal {
-  claim if succeeds { io.File.sync returned _ }
+  // The worker acts on no line that a power cut could still take away.
+  claim if succeeds { has_secured_what_it_read() }
 
   worker_lock = io.lock(folder.worker_lock(), 0s) catch io.Error { reason: :busy, .. } {
     fail error.other("another worker is feeding this kiln")

@@ -1,9 +1,8 @@
 // The commands that change the waiting line. Each looks and acts in one turn at the journal, so its
 // answer is true whatever the worker is doing.
 import error
-import io
 import ./folder { Folder, ticket_name }
-import ./journal { Journal }
+import ./journal { Journal, has_secured_what_it_read }
 import ./pots { Pot, PotId }
 import ./works { Rushed, Withdrawn, Works }
 
@@ -53,7 +52,10 @@ pub fn withdraw(folder: Folder, id: PotId) {
 // Puts a waiting pot ahead of the unrushed ones, and does nothing if it's rushed already.
 pub fn rush(folder: Folder, id: PotId) {
   claim before Journal.record(_, event) { event is :rushed(rushed) and rushed.pot == id }
-  claim if succeeds { io.File.sync returned _ and Journal.record never failed }
+
+  // No crash forgets a rush that exited 0, whether this call recorded it or found it in the
+  // journal.
+  claim if succeeds { has_secured_what_it_read() and Journal.record never failed }
 
   var turn = journal.visit(folder, patience)
   :journal(journal) = edit turn else fail not_waiting(id)

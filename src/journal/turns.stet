@@ -33,7 +33,7 @@ fn begin_turn(
 
 // Nearly all of the reading comes between two short turns, so that a long journal holds nobody up.
 fn read_and_begin_turn(folder: Folder, patience: Duration) -> (io.Appender, Replayed) {
-  claim if succeeds { io.File.sync returned _ }
+  claim if succeeds { has_secured_what_it_read() }
 
   (first_gate, glance) = begin_turn(folder, none, patience)
   _ = take first_gate
@@ -45,7 +45,7 @@ fn read_and_begin_turn(folder: Folder, patience: Duration) -> (io.Appender, Repl
   (gate, turn) = begin_turn(folder, bookmark, patience)
   if turn.change is :other { replayed = Replayed {} }
   replayed.read_on(turn.file, turn.size, (_, _) => {})
-  (secure_last_line(folder, gate, turn, replayed.place, patience), replayed)
+  (secure(folder, gate, turn, :last_newline(replayed.place.end), patience), replayed)
 }
 
 // Ends the worker's turn, calls `wait`, and begins the next. Takes in the withdrawals and rushes
@@ -53,15 +53,28 @@ fn read_and_begin_turn(folder: Folder, patience: Duration) -> (io.Appender, Repl
 pub fn Journal.let_others_in(edit self, wait: fn()) -> List<PotId> {
   claim before Works.apply(_, event) { event is :withdrawn(_) | :rushed(_) }
 
-  last_turn = @turn.take() else panic("the worker has its turn")
-  modified = last_turn.file.stat().modified
-  bookmark = last_turn.into_bookmark()
+  (bookmark, last_seen) = @end_turn()
   wait()
 
   (gate, turn) = begin_turn(@folder, bookmark, forever)
+  withdrawn = @take_in_commands(turn)
+  doubt = last_seen.doubt(turn.file, @place)
+  @turn = secure(@folder, gate, turn, doubt, forever)
+  @drop_torn_end()
+  withdrawn
+}
+
+fn Journal.end_turn(edit self) -> (io.Bookmark?, LastSeen) {
+  turn = @turn.take() else panic("the worker has its turn")
+  last_seen = LastSeen { place: @place, modified: turn.file.stat().modified }
+  (turn.into_bookmark(), last_seen)
+}
+
+// Replays the lines that have been added since the worker's last turn, and returns the pots that
+// were withdrawn. It fails if the file has changed in a way that no command would change it.
+fn Journal.take_in_commands(edit self, turn: io.Appender) -> List<PotId> {
   if turn.change is :other { fail turn.file.error(:changed) }
 
-  known = @place
   var ids = List<PotId>()
   @place.read_on(turn.file, turn.size, entry => {
     if entry.event is not :withdrawn(_) | :rushed(_) { fail turn.file.error(:changed) }
@@ -70,14 +83,5 @@ pub fn Journal.let_others_in(edit self, wait: fn()) -> List<PotId> {
     true
   })
 
-  if @place != known {
-    @turn = secure_last_line(@folder, gate, turn, @place, forever)
-  } else {
-    // A command may have dropped a torn line, and been killed before it synced that.
-    if turn.file.stat().modified != modified { turn.file.sync() }
-    @turn = turn
-  }
-
-  @drop_torn_end()
   ids
 }
