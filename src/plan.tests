@@ -89,7 +89,7 @@ type Step =
   | change_hold(Band, ShortHold)
 
 // The works and the model side by side. A push stays under way until the next is ordered.
-data Trial { works: Works, model: Model, orders: List<Push> = [] }
+data Trial { works: Works, model: Model, orders: List<PlannedPush> = [] }
 
 fn Trial.new(positions: Positions, holds: List<Hold>) -> Trial {
   Trial {
@@ -141,7 +141,7 @@ fn Trial.push(edit self, is_draining: Bool) {
   (entering, leaving) = @model.push(is_draining)
   expect pots == entering
   @works.apply(:push_ordered(PushOrdered { pots, stood_seconds: 3s }))
-  @orders.push(Push { number: @orders.size + 1, after: 0s, entering, leaving })
+  @orders.push(PlannedPush { number: @orders.size + 1, after: 0s, entering, leaving })
 }
 
 fn Trial.expect_plan(self, is_draining: Bool) {
@@ -150,7 +150,7 @@ fn Trial.expect_plan(self, is_draining: Bool) {
     after += model.stay()
     number += 1
     (entering, leaving) = model.push(is_draining)
-    expected.push(Push { number, after, entering, leaving })
+    expected.push(PlannedPush { number, after, entering, leaving })
   }
 
   expect pushes(@works, is_draining) == expected

@@ -3,7 +3,7 @@ import io
 import time { format_duration }
 import ./cars
 import ./journal { Entry }
-import ./plan { Push }
+import ./plan { PlannedPush }
 import ./pots { Pot, PotId }
 import ./tunnel { Tunnel }
 import ./works { Works }
@@ -49,7 +49,7 @@ pub fn status(works: Works) -> List<Text> {
   lines
 }
 
-pub fn plan(pushes: [Push]) -> List<Text> {
+pub fn plan(pushes: [PlannedPush]) -> List<Text> {
   if pushes.is_empty() { return ["nothing to push"] }
 
   pushes.map(push => {
