@@ -22,6 +22,9 @@ const longest_wait = 1s    // Nothing announces a new ticket or a drain, so the 
 // A round takes only this many tickets and answers, so that a flood of them can't delay a push.
 const batch_size = 100
 
+// What the worker has from the pusher about its latest push, which it needs to end a drain.
+type LatestPush = unknown | asked_for | just_heard(Push)
+
 // These times come from the steady clock, so that a change of date can't cut a stay short. That
 // clock doesn't outlast a restart, so after one the train's stay begins again.
 unique type Worker {
@@ -30,8 +33,7 @@ unique type Worker {
   standing_since: MonotonicTime,
   ready_since: MonotonicTime? = none,  // the first pass since the dry pots last ran out
   meter_line: MeterLine = MeterLine(),
-  is_asking_pusher: Bool = false,
-  latest_push: Push? = none,  // what the pusher said, if that was in the latest news
+  latest_push: LatestPush = :unknown,
 }
 
 // Feeds the kiln, and returns once it has been drained.
@@ -55,7 +57,7 @@ fn Worker.work(edit self, folder: Folder, kiln: Kiln) {
   // The journal may have been cut short or replaced, so a drain needs the pusher's word too.
   claim before Folder.clear_drain_request(_) { last Worker.agrees_with returned true }
   claim if succeeds {
-    @latest_push is some(latest)
+    @latest_push is :just_heard(latest)
       and latest.number == @journal.works.tunnel.pushes
       and latest.pots.is_empty()
   }
@@ -77,17 +79,29 @@ fn Worker.work(edit self, folder: Folder, kiln: Kiln) {
   // No failed write is passed over, since the journal in memory may then be ahead of the file.
   claim if succeeds { Journal.record never failed }
 
+  @record_start(kiln)
+  if kiln != @journal.works.tunnel.kiln { @change_settings(kiln) }
+  latest = @feed_until_drained(folder)
+  @end_drain(folder, latest)
+}
+
+// Records the start, and takes up a push that the last run left under way.
+fn Worker.record_start(edit self, kiln: Kiln) {
   // New holds take effect with this line, since a second one would read as a second restart.
   in_force = @journal.works.tunnel.kiln
   @journal.record(:started(if kiln.fires_like(in_force) { kiln } else { in_force }))
   @send_open_order()
+}
 
-  if kiln != @journal.works.tunnel.kiln {
-    Log.line("kiln.json has changed, and takes effect once the tunnel is empty")
-    while not @journal.works.tunnel.is_empty() { @drain_round() }
-    @journal.record(:started(kiln))
-  }
+// The pots in the tunnel finish under the settings that they went in with.
+fn Worker.change_settings(edit self, kiln: Kiln) {
+  Log.line("kiln.json has changed, and takes effect once the tunnel is empty")
+  while not @journal.works.tunnel.is_empty() { @drain_round() }
+  @journal.record(:started(kiln))
+}
 
+// Returns the pusher's latest push, once a drain has emptied the tunnel.
+fn Worker.feed_until_drained(edit self, folder: Folder) -> Push {
   Log.line("feeding the kiln")
   for id in @journal.works.waiting.keys() { @request_first_check(id) }
 
@@ -96,14 +110,16 @@ fn Worker.work(edit self, folder: Folder, kiln: Kiln) {
       @feed_round()
     } else if not @journal.works.tunnel.is_empty() {
       @drain_round()
-    } else if @latest_push is some(latest) {
-      if not @agrees_with(latest) { fail out_of_step(latest.number) }
-      break
+    } else if @latest_push is :just_heard(latest) {
+      return latest
     } else {
       @ask_pusher_round()
     }
   }
+}
 
+fn Worker.end_drain(self, folder: Folder, latest: Push) {
+  if not @agrees_with(latest) { fail out_of_step(latest.number) }
   folder.clear_drain_request()
   Log.line("the tunnel is drained")
 }
@@ -135,8 +151,8 @@ fn Worker.drain_round(edit self) {
 fn Worker.ask_pusher_round(edit self) {
   claim if succeeds { Journal.record never failed }
 
-  if not @is_asking_pusher { crew.request_latest_push() }
-  @is_asking_pusher = true
+  if @latest_push is not :asked_for { crew.request_latest_push() }
+  @latest_push = :asked_for
   @await_news(longest_wait)
 }
 
@@ -161,7 +177,10 @@ fn Worker.await_news(edit self, patience: Duration) {
   for id in withdrawn { Log.line("pot {id} is withdrawn") }
   if not withdrawn.is_empty() and not @journal.works.has_ready_pot() { @ready_since = none }
 
-  @latest_push = none
+  // An answer that wasn't used at once was for a drain that has been called off. The train may move
+  // before the next, so that one has to ask again.
+  if @latest_push is :just_heard(_) { @latest_push = :unknown }
+
   for news in heard {
     @hear(news)
     @begin_checks()  // The meter can be at work while the rest is written down.
@@ -229,10 +248,7 @@ fn Worker.hear(edit self, news: News) {
     :check_failed(check, failed_at) => @meter_line.end_failed_call(check, failed_at)
     :pushed(confirmed_at) => @record_push(confirmed_at)
     :out_of_step(latest) => fail out_of_step(latest)
-    :latest_push(latest) => {
-      @is_asking_pusher = false
-      @latest_push = latest
-    }
+    :latest_push(latest) => @latest_push = :just_heard(latest)
   }
 }
 
