@@ -2,9 +2,11 @@
 import sim
 import server/scenarios {
   Peers, becomes_true, move_clock, remove_file, run_command, set_peer, start_command, wait,
+  write_file,
 }
 import ../main { with_works }
 import ../plant { Plant, RealKiln, RealPot, RealZone }
+import ../samples { short_kiln_json }
 import ./drawn { DrawnKiln, DrawnPot }
 import ./helpers {
   Stop, add_holds, build, deliver, expect_all_fired, expect_prompt, expect_withdrawn, listed_as,
@@ -99,6 +101,44 @@ test "a hold delays no push, and its pot goes in soon after the tunnel empties" 
     expect_withdrawn("c")
     wait(44s)
     expect Peers.train() == "a - - - - b" and whole_seconds_stood() == [10, 10, 20, 10, 0]
+  })
+}
+
+// Pot a goes in after a gathering of ten minutes, and needs just two more to come out.
+fn begin_a_long_gathering() {
+  Peers.kiln = RealKiln { zones: [RealZone { positions: 2, needs: [60s, 120s] }] }
+  write_file("w/kiln.json", short_kiln_json(400))
+  add_holds("[0, 100]")
+  deliver("a")
+  _ = start_command("run w")
+}
+
+test "a pot only gathers anew if a push has come due with no pot ready" with scenarios {
+  with_works(() => {
+    begin_a_long_gathering()
+    is_before_next_push = each(true, false)
+    wait(if is_before_next_push { 610s } else { 670s })
+    deliver("b", thick)
+    wait(3m)
+    expect Peers.train() == if is_before_next_push { "a - - b" } else { "a - -" }
+    wait(8m)
+    expect Peers.entered.has("b")
+  })
+}
+
+test "a pot that passed during a drain goes in at once if that's called off" with scenarios {
+  with_works(() => {
+    begin_a_long_gathering()
+    wait(590s)
+    Peers.push_time = 20s
+    Peers.check_time = 2m
+    deliver("b")
+    wait(20s)
+    expect run_command("drain w").exit_code == 0
+    expect becomes_true(5m, () => Peers.cars.size == 3)
+    remove_file("w/drain")
+    wait(25s)
+    expect Peers.train() == "a - - b"
   })
 }
 
