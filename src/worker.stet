@@ -31,7 +31,7 @@ unique type Worker {
   journal: Journal,
   intake: Intake,
   standing_since: MonotonicTime,
-  ready_since: MonotonicTime? = none,  // the first pass since the dry pots last ran out
+  gathering_since: MonotonicTime? = none,  // the first pass since the last gathering ended
   meter_line: MeterLine = MeterLine(),
   latest_push: LatestPush = :unknown,
 }
@@ -128,11 +128,8 @@ fn Worker.feed_round(edit self) {
   claim if succeeds { Journal.record never failed }
 
   if @is_push_due() {
-    pots = @journal.works.next_load()
-    if not @journal.works.has_ready_pot() { @ready_since = none }
-
-    // A drain that was called off can leave `ready_since` set, with no pot left to fire.
-    if not pots.is_empty() or not @journal.works.tunnel.is_empty() { @order_push(pots) }
+    @review_gathering()
+    if @journal.works.has_pots_to_fire() { @order_push(@journal.works.next_load()) }
   }
 
   for id in @intake.admit(edit @journal, batch_size) { @request_first_check(id) }
@@ -175,7 +172,7 @@ fn Worker.await_news(edit self, patience: Duration) {
   var heard = List<News>()
   withdrawn = @journal.let_others_in(() => heard = crew.news(wait, batch_size))
   for id in withdrawn { Log.line("pot {id} is withdrawn") }
-  if not withdrawn.is_empty() and not @journal.works.has_ready_pot() { @ready_since = none }
+  if not withdrawn.is_empty() { @review_gathering() }
 
   // An answer that wasn't used at once was for a drain that has been called off. The train may move
   // before the next, so that one has to ask again.
@@ -198,8 +195,14 @@ fn Worker.is_push_due(self) -> Bool { @next_push() is some(due) and due <= Clock
 fn Worker.next_push(self) -> MonotonicTime? {
   tunnel = @journal.works.tunnel
   if tunnel.entering is not none { return none }
-  if tunnel.is_empty() { return (try @ready_since) + tunnel.kiln.gather_seconds }
+  if tunnel.is_empty() { return (try @gathering_since) + tunnel.kiln.gather_seconds }
   @standing_since + tunnel.pace()
+}
+
+// A gathering ends when the worker finds no pot ready. It looks when a car could be loaded and
+// after a withdrawal, and not in each round, since that may mean going through the whole line.
+fn Worker.review_gathering(edit self) {
+  if not @journal.works.has_ready_pot() { @gathering_since = none }
 }
 
 fn Worker.order_push(edit self, take pots: List<PotId>) {
@@ -266,7 +269,7 @@ fn Worker.record_reading(edit self, check: Check, moisture_percent: Percent) {
   kiln = @journal.works.tunnel.kiln
   if kiln.passes(moisture_percent) {
     Log.line("pot {check.pot} is dry, at {moisture_percent}%")
-    if @ready_since is none { @ready_since = Clock.monotonic() }
+    if @gathering_since is none { @gathering_since = Clock.monotonic() }
   } else {
     Log.line("pot {check.pot} is too damp, at {moisture_percent}%")
     @meter_line.add_recheck(check, Clock.monotonic() + kiln.recheck_seconds)

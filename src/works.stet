@@ -72,6 +72,9 @@ pub fn Works.has_ready_pot(self) -> Bool {
   @oldest_ready(_ => true) is not none
 }
 
+// With none in the tunnel and none ready, the kiln rests.
+pub fn Works.has_pots_to_fire(self) -> Bool { not @tunnel.is_empty() or @has_ready_pot() }
+
 fn Works.oldest_ready(self, is_wanted: fn(WaitingPot) -> Bool) -> Pot? {
   claim result == @waiting.values().first_where(each => @is_ready(each) and is_wanted(each))?.pot
 
