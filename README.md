@@ -1,36 +1,94 @@
 # Tunnel Kiln Feeder
 
-A worker that feeds a tunnel kiln. It takes in pots from the drying room, has their moisture checked four at a time, loads similar ones onto a car, and pushes it in once every car in the tunnel has had its time. If no pot is ready, or all are held for a campaign, it pushes an empty car, and if the tunnel has no pots it rests. It keeps each pot's firing history, and carries on after a crash or a power cut.
+This program feeds a tunnel kiln at a pottery. The kiln holds a train of cars, one at each of its positions, and pushing a car in moves every other car a place forward, through the heating and cooling zones. The program takes in pots from the drying room, has their moisture checked, loads similar ones onto a car, and decides when to push it in. It keeps each pot's firing history, and carries on after a crash or a power cut.
+
+## How it works
+The *worker* is the command `run`, which keeps going until you stop it. It talks to two devices over HTTP: the *meter* measures a pot's moisture, and the *pusher* loads a car and pushes it in. It writes all that happens in a file called the *journal*. These words are used throughout:
+
+- A *ticket* is a small file that announces a pot. The pot has *arrived* once the worker has read its ticket, and it's then *waiting* until it's on a car.
+- A waiting pot is *ready* if it fits on a car by itself, and has passed a moisture check since the worker last started. The meter checks four pots at a time, and a damp pot is checked again later.
+- A *band* is a range of wall thicknesses. A car carries pots of one band, and each band needs its own time in each zone.
+- A *stay* is the time for which the train stands still between two pushes. It lasts until every pot in the tunnel has had its time where it stands, so the most delicate load sets the pace.
+- A push is *ordered* when the worker has chosen its pots and written that in the journal. It's *confirmed* when the pusher says that it has finished.
+- A *drain* empties the tunnel, and then stops the worker.
+
+When a stay is over, the worker pushes in a car of ready pots, or an empty car if it has none to load. If the tunnel has no pots and none is ready, the kiln rests.
 
 ## Try it
-Build it with `stet build`, which writes tmp/main. This runs a kiln that takes seconds, with stand-ins for its devices:
+You need Stet and Python 3. Run these commands in one shell, from the top of the project. They fire three pots in a kiln that takes seconds, with stand-ins for the two devices.
 
 ```sh
-mkdir tmp/works && cp demo/kiln.json tmp/works
+stet build
+rm -rf tmp/works && mkdir tmp/works && cp demo/kiln.json tmp/works
 python3 demo/devices.py 8470 & devices=$!
 export METER_URL=http://127.0.0.1:8470 PUSHER_URL=http://127.0.0.1:8470
-sleep 1
-tmp/main run tmp/works & worker=$!
 
 tmp/main add tmp/works basil-1 --weight-kg 4.5 --floor-cm2 900 --wall-mm 10
 tmp/main add tmp/works basil-2 --weight-kg 4.5 --floor-cm2 900 --wall-mm 10
 tmp/main add tmp/works damp-urn --weight-kg 80 --floor-cm2 6400 --wall-mm 35
-sleep 6
-tmp/main status tmp/works
-tmp/main plan tmp/works
 
-tmp/main drain tmp/works
-wait $worker
-tmp/main history tmp/works damp-urn
-kill $devices
+sleep 1
+tmp/main run tmp/works 2> tmp/works/log & worker=$!
+sleep 1
+tmp/main status tmp/works
 ```
 
-`add` refuses an id that's waiting, on a car or fired, but lets an exact repeat of a waiting pot pass. `withdraw FOLDER POT` takes out a pot that isn't on a car yet, whether or not the worker is running, and frees its id. So to correct a pot, withdraw it and add it again. It then goes to the back of the line, and is checked anew.
+`status` shows what's at each position, and which pots are waiting. The kiln is still waiting for more pots to join the first two, and the urn has failed its first check:
 
-`drain` has the worker push empty cars until the last pot is out. It then asks the pusher for its latest push, and exits with 0 if that's the journal's last. If not, it exits with 1 and keeps the request. Any other stop, such as Ctrl-C, leaves the train standing until the worker is started again. A command that fails exits with 1, or with 2 for a wrong command line.
+```
+position 1, preheat: empty
+position 2, preheat: empty
+position 3, firing: empty
+position 4, cooling: empty
+position 5, cooling: empty
+ready: basil-1 basil-2
+too damp: damp-urn
+to be checked: none
+fired: 0
+```
+
+Once a car is inside, its line names its pots and the time that they need there, as in `position 3, firing: basil-1 basil-2 (needs 1s)`. Now wait for the pots to come out, stop the worker, and ask what happened to the urn:
+
+```sh
+until tmp/main status tmp/works | grep -q 'fired: 3'; do sleep 1; done
+tmp/main drain tmp/works
+wait $worker
+kill $devices
+tmp/main history tmp/works damp-urn
+```
+
+`history` has a line for each thing that happened to the pot. Your times will differ, and the car's number may too.
+
+```
+2027-01-09T02:49:42Z arrived: 80 kg, 6400 cm2, wall 35 mm
+2027-01-09T02:49:42Z moisture 4.5%: too damp
+2027-01-09T02:49:44Z moisture 1.2%: passed
+2027-01-09T02:49:44Z assigned to car 2
+2027-01-09T02:49:44Z position 1, preheat: needs 1.5s
+2027-01-09T02:49:46Z   released after 1.501s
+2027-01-09T02:49:46Z position 2, preheat: needs 1.5s
+2027-01-09T02:49:47Z   released after 1.501s
+2027-01-09T02:49:48Z position 3, firing: needs 1s
+2027-01-09T02:49:49Z   released after 1.002s
+2027-01-09T02:49:49Z position 4, cooling: needs 1s
+2027-01-09T02:49:50Z   released after 1.001s
+2027-01-09T02:49:50Z position 5, cooling: needs 1s
+2027-01-09T02:49:51Z   released after 1.002s
+2027-01-09T02:49:51Z fired
+```
+
+## The commands
+Each command takes the kiln's folder. One that fails exits with 1, or with 2 for a wrong command line.
+
+- `run FOLDER` feeds the kiln, with the devices at `METER_URL` and `PUSHER_URL`. If it's stopped by anything but a drain, such as Ctrl-C, the train stands until it's started again.
+- `add FOLDER POT --weight-kg KG --floor-cm2 CM2 --wall-mm MM` leaves a ticket. It refuses an id that's waiting, on a car or fired, but lets an exact repeat of a waiting pot pass.
+- `withdraw FOLDER POT` takes out a pot that isn't on a car yet, and frees its id. So to correct a pot, withdraw it and add it again. It then goes to the back of the line, and is checked anew.
+- `rush FOLDER POT` [puts a waiting pot on the next car](#rushing-a-pot). Like `withdraw`, it answers within five seconds, whether the worker is feeding, draining or stopped.
+- `drain FOLDER` has the worker push empty cars until the last pot is out. The worker then asks the pusher for its latest push, and exits with 0 if that's the journal's last. If not, it exits with 1 and keeps the request.
+- `status FOLDER`, `history FOLDER POT` and [`plan FOLDER`](#the-plan) read the journal, and need no worker.
 
 ## The kiln's folder
-You write `kiln.json`, as in [demo/kiln.json](demo/kiln.json). The worker keeps its record in `journal`, and locks `worker.lock` to keep a second worker out.
+You write `kiln.json`, as in [demo/kiln.json](demo/kiln.json). The worker keeps `journal` beside it, and locks `worker.lock` to keep a second worker out.
 
 | Setting | Meaning |
 |-|-|
@@ -38,7 +96,7 @@ You write `kiln.json`, as in [demo/kiln.json](demo/kiln.json). The worker keeps 
 | `max_moisture_percent` | The highest reading that passes |
 | `recheck_seconds` | How long a damp pot dries before its next check |
 | `gather_seconds` | How long an empty kiln waits for more pots to join the first dry one |
-| `wall_bands_mm` | The thickest wall of each band, thinnest first. A car carries pots of one band |
+| `wall_bands_mm` | The thickest wall of each band, thinnest first |
 | `zones` | From entrance to exit: each has a `name`, 1 to 1,000 `positions`, and the `seconds` that each band needs at each of those positions |
 | `hold_pushes` | How many pushes each band's pots wait for a campaign, as in `[0, 100, 200]`. Left out, all are 0 |
 
@@ -53,7 +111,7 @@ The drying room can run `add`, or write a ticket under another name and rename i
 ```
 
 ## Holds and campaigns
-A thick car slows the train for its whole trip, and several in a row cost little more than one. A hold keeps a band's pots back so that they go in together. A pot is *due* once its band's hold of pushes have been ordered since it arrived. Unless a [rushed pot](#rushing-a-pot) is ready, the next car is led by the first of these that exists:
+A thick car slows the train for its whole trip, and several in a row cost little more than one. A *hold* keeps a band's pots back so that they go in together. A pot is *due* once its band's hold of pushes have been ordered since it arrived. Unless a [rushed pot](#rushing-a-pot) is ready, the next car is led by the first of these that exists:
 1. the oldest ready pot of the running campaign;
 2. the oldest ready pot that's due;
 3. if the tunnel has no pots, the oldest ready pot.
@@ -77,7 +135,7 @@ Here is a month of 18,000 pots that arrive evenly, with every 50th thick and fiv
 Up to 200, the hold costs thick pots nothing here, since it shortens the line that they stand in. Beyond that they pay for it. In a kiln that keeps up without holds, there's no line to shorten, so expect a hold to make them later.
 
 ## Rushing a pot
-`rush FOLDER POT` puts a waiting pot on the next car that's ordered, ahead of any campaign, hold or older pot. It works whether or not the worker is running, and refuses a pot that's on a car, fired or not waiting, as one whose ticket is still unread is. Run `plan` afterwards to see when the pot comes out.
+`rush FOLDER POT` puts a waiting pot on the next car that's ordered, ahead of any campaign, hold or older pot. It refuses a pot that's on a car, fired or not waiting. A pot whose ticket is still unread isn't waiting yet. Run `plan` afterwards to see when the pot comes out.
 
 The ready pot that was rushed first leads the car. The other rushed pots of its band follow in the order of their rushes, and then the car is filled as usual. Rushed pots of another band, or with no room, go on the following cars in the same way. Such a car neither starts nor ends a campaign, and counts towards holds like any other. The other pots keep their order, but wait for as long as you keep rushing pots past them.
 
@@ -114,19 +172,23 @@ Like `status`, it goes by the journal's settings and readings, and needs no work
 - **`plan` reads the whole journal too,** and looks through the line for each push. With 5,000 pots ready and a car for each, it took 0.4 to 1.6 s, and 2.5 s with all of them rushed. Behind another 5,000 that were rushed but damp, it took 4 to 5 s.
 
 ## What's proved, and what's tested
+What's *proved* holds for every input, and `stet prove` checks it. What's *tested* held in the cases that `stet test --scripts` tried.
+
 The worker keeps a picture of the tunnel and the waiting pots. Only an *event* changes it, which is a line of the journal, such as an arrival, a reading or a push. Most proofs are about that picture. That the real tunnel matches it is only tested, and it may not match if the journal has been cut short or replaced.
 
-**Proved of the tunnel,** for any settings and any pots:
+In short, it's proved that in this picture the train never moves too soon, no pot goes in without a pass, and no car is overloaded. Measuring time, talking to the devices and recovering from a crash are only tested. The rest of this section has the details.
+
+**This is proved of the tunnel,** for any settings and any pots:
 - *The tunnel* has all of each zone's positions, in the order of the zones. Apart from the holds, its settings only change while it's empty.
-- *The wait* between pushes is the shortest that gives every pot its band's time in the zone where it stands. Measuring how long the train has stood is only tested.
-- *A push* can be ordered exactly when the train has stood for that wait, no other push is under way, and its pots are different waiting pots that have passed and fit on one car. The car and its order then have just those pots. They aren't checked again when the car goes in.
+- *The stay* that the worker asks for is the shortest that gives every pot its band's time in the zone where it stands. Measuring how long the train has stood is only tested.
+- *A push* can be ordered exactly when the train has stood for that stay, no other push is under way, and its pots are different waiting pots that have passed and fit on one car. The car and its order then have just those pots. They aren't checked again when the car goes in.
 - *Every car* in the tunnel, or ordered into it, is within its weight and floor space.
 - *A pot is only loaded* if its own latest reading is a pass, recorded since it arrived and since the worker last started. That the reading was also asked for after the pot arrived is only tested. No pot is loaded twice.
 - *The train* only moves when a push is confirmed. Then every car moves one place, and only the last comes out.
 - *An order* keeps its number and its pots until it's confirmed. Numbers go up by one, even through new settings. So sending an order again is safe, as long as the pusher ignores a number that it has seen.
 - *A drain* stops the loading: a car with pots is only ordered if the worker found no drain request when it last looked. The worker only clears the request, or ends as a success, when its picture of the tunnel is empty and the answer that it holds from the pusher names the journal's last push. It asks with the number 0. Looking for the request, and that the answer is the pusher's and is fresh, are only tested.
 
-**Proved of the waiting line:**
+**This is proved of the waiting line:**
 - *A waiting pot keeps its place* until it's on a car or withdrawn, whatever the settings are or become. The worker never turns a pot away, and never withdraws or rushes one itself. A pot isn't waiting until the worker has read its ticket, and that every good ticket is taken in is only tested.
 - *A withdrawal* is only recorded for a waiting pot. It frees the id, and no push can take that pot unless it arrives again. The tunnel and the other pots' places and readings stay as they were. That `withdraw` records the right pot, and finds and removes its tickets, is only tested.
 - *A rush* is only recorded for a waiting pot that isn't rushed yet. It goes behind the earlier rushes, and lasts just as long as its pot is waiting. Every pot keeps its place, its reading and its count towards its hold. `rush` records nothing but the rush of the pot that you name. That it does record it is only tested.
@@ -137,7 +199,7 @@ The worker keeps a picture of the tunnel and the waiting pots. Only an *event* c
 
 That the worker really orders this next car, and the cars of the plan, is only tested. During a drain, or while it empties the tunnel for new settings, it orders empty cars instead.
 
-**Proved of the journal:**
+**This is proved of the journal:**
 - A run records its start before it feeds or drains the kiln.
 - An event is written and synced before the worker or the command goes on, and each part of its line is synced before the next is added. Neither the worker, `withdraw` nor `rush` succeeds after such a write fails.
 - A new order is recorded before it's sent.
@@ -145,13 +207,13 @@ That the worker really orders this next car, and the cars of the plan, is only t
 
 What the lines hold, and reading them back, are only tested. So **nothing is proved to outlast a crash or a restart.** It's tested that no pot is lost, no rush is forgotten, no withdrawn pot comes back and no push is repeated, even on a disk that keeps failing, apart from the cases under [Limits](#limits).
 
-**Checked at run time:** before an event is written, the program checks that it's allowed, and stops if it isn't, as for a push that's too soon, is overloaded or has a pot with no pass. It isn't proved that the worker never makes such an event. The same check runs on each line that's read back, along with its checksum. It doesn't cover which pots go first.
+**The rules are also checked as the program runs.** Before an event is written, the program checks that it's allowed, and stops if it isn't, as for a push that's too soon, is overloaded or has a pot with no pass. It isn't proved that the worker never makes such an event. The same check runs on each line that's read back, along with its checksum. It doesn't cover which pots go first.
 
-**Only tested,** besides those:
-- that each push comes when it's due, that every pot is fired in the end, and that a drain finishes;
-- reading kiln.json and the tickets, which give the proofs all their limits and sizes;
-- the calls to the meter and the pusher, and whose turn it is at the meter;
-- that the commands and the worker take turns;
-- what the commands print, their refusals and the exit codes.
+**These are only tested,** besides what's named above:
+- Each push comes when it's due, every pot is fired in the end, and a drain finishes.
+- kiln.json and the tickets are read correctly. They give the proofs all their limits and sizes.
+- The meter and the pusher get the right calls, and the pots take their turns at the meter in the right order.
+- The commands and the worker take turns at the journal.
+- The commands print, refuse and exit as this page says.
 
-The tests run the whole program against a fake plant that enforces the spec's rules by itself. They use generated kilns of up to 12 positions and three bands, and one of 40 positions, with kills, power cuts, disk faults, journals that are cut short, lost answers, jumps of the date, withdrawals, rushes, limits that change, pots that the meter can't find, and pots that get wet while the worker is stopped. The choice of cars and the plan are also compared with a slow model of the rules, under generated holds and rushes.
+The tests in [src/scenarios](src/scenarios) run the whole program against a fake plant that enforces the spec's rules by itself. They use generated kilns of up to 12 positions and three bands, and one of 40 positions, with kills, power cuts, disk faults, journals that are cut short, lost answers, jumps of the date, withdrawals, rushes, limits that change, pots that the meter can't find, and pots that get wet while the worker is stopped. The choice of cars and the plan are also compared with a slow model of the rules, under generated holds and rushes.
