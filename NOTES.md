@@ -30,7 +30,6 @@ These are the ones that neither SPEC.md nor README.md gives.
 - A campaign has its band's waiting pots whether they're ready or not. Later arrivals may fill its cars, but don't join it.
 - A drain outlasts a restart, and the next run takes up the pots and tickets that it leaves. Removing the file `drain` calls it off. That works, as the commands do, even while the worker waits for the pusher's last answer.
 - If the pusher and the journal disagree, the worker's error says "doesn't match the journal".
-- There's no command to mend a mismatch with the pusher. Empty the tunnel by hand, move the journal to another folder, where `history` can still read it, and set the pusher's count to 0. Then add again the pots that `status` lists as waiting there, since the new journal doesn't have them.
 
 ### The devices
 - A damp pot is checked again for as long as it takes. A failed call to a device is tried again after 5 seconds, without end. While checks keep failing, they take turns, at most four every 5 seconds, and other pots don't wait in their line.

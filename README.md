@@ -162,6 +162,16 @@ Like `status`, it goes by the journal's settings and readings, and needs no work
 
 **The pusher** gets `PUT /push` with `{"number": 12, "pots": ["urn-7"]}`. If that's the number after the last that it began, it loads those pots and pushes the car in. For any other number it must do nothing, since orders are repeated until they're confirmed. It always answers with its latest *finished* push, in the same form, which at first is `{"number": 0, "pots": []}`. If that's neither the order nor the number before it, the worker stops with an error. To end a drain, the worker sends `{"number": 0, "pots": []}`, which never comes next, just to hear that answer.
 
+## Mending a mismatch with the pusher
+If the worker stops because the pusher's latest push "doesn't match the journal", it no longer knows what's in the tunnel. No command mends that, so begin a new journal:
+
+1. Leave the worker stopped, and empty the tunnel by hand. Note which pots you find in it.
+2. Move `journal` to another folder, where `status` and `history` can still read it. If there's a file `drain` beside kiln.json, remove it.
+3. Set the pusher's count to 0, so that it answers `{"number": 0, "pots": []}`.
+4. Run `status` on that other folder, and `add` again each pot that it lists as ready, too damp, to be checked or not fitting, unless the pot has in fact been in the kiln. Its `history` has its sizes. A pot that kiln.json doesn't fit needs a ticket of your own, since `add` refuses it.
+5. If `status` says that a push is under way, that car was ordered but may never have gone in. Its pots aren't listed as waiting, so add those again too, unless they did go in.
+6. Start the worker. Holds are counted anew, and a pot that was rushed has to be rushed again.
+
 ## Limits
 - **A pass lasts until a restart, and an ordered push is never taken back.** So the pots of a push that was ordered before a stop go in with no new check, however long the stop was, even after a drain or a lower limit in kiln.json.
 - **The pusher only names finished pushes.** So a drain can't notice a push that the journal has lost while that's still moving.

@@ -1,7 +1,7 @@
 // Crashes, failing disks and damaged journals, and whole days of work in which anything may happen.
 import server/scenarios {
-  Peers, main_host, move_clock, power_loss, read_file, run_command, set_peer, start_command, wait,
-  write_file,
+  CommandResult, Peers, main_host, move_clock, power_loss, read_file, remove_file, run_command,
+  set_peer, start_command, wait, write_file,
 }
 import ../journals { PotSizes, arrived, journal_text, rushed, started, withdrawn }
 import ../main { with_works }
@@ -51,6 +51,27 @@ test "no arrival or order is lost to a disk that fails twice running, a restart 
     power_loss()
     _ = start_command("run w")
     wait(30s)
+    expect_all_fired()
+  })
+}
+
+test "README.md's steps mend a mismatch, and fire the pots of a car that never went in"
+    with scenarios {
+  with_works(() => {
+    Peers.cars = [[], []]
+    deliver("urn", thick)
+    deliver("jar")
+    expect run_command("run w").stderr.contains("doesn't match the journal")
+
+    write_file("old/journal", read_file("w/journal") else panic("the worker has run"))
+    remove_file("w/journal")
+    Peers.cars = []
+    status = run_command("status old").stdout
+    expect status.starts_with("push 1 is under way: urn\n") and status.contains("ready: jar\n")
+
+    for id, pot in Peers.pots { expect run_command(add_command(id, pot)) == CommandResult {} }
+    _ = start_command("run w")
+    wait(5m)
     expect_all_fired()
   })
 }
