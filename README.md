@@ -173,13 +173,33 @@ If the worker stops because the pusher's latest push "doesn't match the journal"
 6. Start the worker. Holds are counted anew, and a pot that was rushed has to be rushed again.
 
 ## Limits
+### The train
 - **A pass lasts until a restart, and an ordered push is never taken back.** So the pots of a push that was ordered before a stop go in with no new check, however long the stop was, even after a drain or a lower limit in kiln.json.
-- **The pusher only names finished pushes.** So a drain can't notice a push that the journal has lost while that's still moving.
 - **The train mustn't be pushed by hand.** The worker can take an empty car that was pushed under the next number for its own, and the history then shows a stay that the pots didn't get.
-- **A damaged last line of the journal is dropped,** since it looks just like a write that a power cut tore, and the log says how many bytes went. What it recorded is forgotten, even a pot's arrival, its withdrawal or its rush. **This can hide several lines,** if the damage took their newlines too, as when the end is zeroed. But if the damaged end holds a whole entry with its right checksum, and more than one other byte, the worker and every command that reads the journal exit with 1, say `damaged` and change nothing.
+- **A mistyped stay holds until the tunnel is empty.** The pots inside keep the times that they went in with, whether you correct kiln.json, restart or drain, and no new pot goes in meanwhile.
+- **A blocked log stops the train.** After Ctrl-S in the worker's terminal, or once a pipe that nobody reads is full, the pots stay in the fire and `rush` and `withdraw` fail with "busy".
+
+### The devices
+- **A jammed pusher isn't logged.** If it keeps answering with the push before, the worker keeps asking, and `status` only says that the push is under way.
+- **A very slow answer is never heard.** The worker gives up on the pusher after about 10 s, and on the meter after five minutes, and asks again. If the pusher always takes longer, its push is never confirmed, and the train stands.
+- **The pusher only names finished pushes.** So a drain can't notice a push that the journal has lost while that's still moving.
+- **Four hung checks hold up all the others,** for up to those five minutes.
+- **A check that's under way at a withdrawal is sent again if its connection drops.** The reading is ignored, and the pot stays out.
+
+### The journal
+- **A damaged last line is dropped,** since it looks just like a write that a power cut tore, and the log says how many bytes went. What it recorded is forgotten, even a pot's arrival, its withdrawal or its rush. If that line was an order which the pusher has carried out, `status` lists its pots as ready, and `withdraw` can exit 0 for a pot that's in the kiln.
+- **That can hide several lines,** if the damage took their newlines too, as when the end is zeroed. But if the damaged end holds a whole entry with its right checksum, and more than one other byte, the worker and every command that reads the journal exit with 1, say `damaged` and change nothing.
+- **A line that's deleted from the journal may go unnoticed.** Without its `withdrawn` line, for example, a pot is waiting again.
 - **A failing disk stops the worker or the command with an error,** and what it was recording may or may not count. A line counts once it has its newline, which is written after the rest is synced, so each takes two syncs. Whoever next goes by that line writes the newline again first. That can't save a line whose sync failed under an earlier version of this program.
-- **`add`, `withdraw` and `rush` read the whole journal,** so the five seconds in which the last two answer only hold up to some size. `withdraw` took 2 s after a million pots, and 3 s after 7,000 pushes with up to 30,000 pots waiting. `rush` took 1.5 s after a million pots.
-- **`plan` reads the whole journal too,** and looks through the line for each push. With 5,000 pots ready and a car for each, it took 0.4 to 1.6 s, and 2.5 s with all of them rushed. Behind another 5,000 that were rushed but damp, it took 4 to 5 s.
+
+### The commands
+- **`add`, `withdraw` and `rush` read the whole journal,** so the five seconds in which the last two answer only hold up to some size. They took 2 s after a million pots with few waiting, but 10 s with 75,600 of 216,000 pots waiting.
+- **With 200 rushes at once, some fail** with "busy", and their pots aren't rushed. With 50 at once, none did.
+- **`plan` reads the whole journal too,** and looks through the line for each push. With 5,000 pots ready and a car for each, it took up to 2.5 s. Behind another 5,000 that were rushed but damp, it took up to 10 s with the longest ids. With 75,000 ready, it took from 15 s to a minute.
+- **`add` doesn't look into tickets with other names.** If an unread `inbox/monday.json` has the same id, `add` succeeds, but the earlier ticket's sizes win.
+- **An id that begins with `-` needs `--` before it,** as in `withdraw FOLDER -- -h`. Without that, this command prints the help, exits 0 and withdraws nothing.
+- **A repeated option takes its last value,** with no warning.
+- **A link that leads out of the kiln's folder is refused,** whether it's kiln.json, the inbox or the journal. The folder itself may be a link.
 
 ## What's proved, and what's tested
 What's *proved* holds for every input, and `stet prove` checks it. What's *tested* held in the cases that `stet test --scripts` tried.
@@ -227,3 +247,10 @@ What the lines hold, and reading them back, are only tested. So **nothing is pro
 - The commands print, refuse and exit as this page says.
 
 The tests in [src/scenarios](src/scenarios) run the whole program against a fake plant that enforces the spec's rules by itself. They use generated kilns of up to 12 positions and three bands, and one of 40 positions, with kills, power cuts, disk faults, journals that are cut short, lost answers, jumps of the date, withdrawals, rushes, limits that change, pots that the meter can't find, and pots that get wet while the worker is stopped. The choice of cars and the plan are also compared with a slow model of the rules, under generated holds and rushes.
+
+## Where the code is
+- [src/main.stet](src/main.stet) has the commands, and [src/worker.stet](src/worker.stet) the loop that makes every decision.
+- [src/works.stet](src/works.stet) is the worker's picture. Its events and the choice of the next car are in [src/works](src/works).
+- [src/meter_line.stet](src/meter_line.stet) decides whose turn it is at the meter, and [src/crew.stet](src/crew.stet) waits on the devices.
+- [src/journal.stet](src/journal.stet) records events. Taking turns, syncing and reading back are in [src/journal](src/journal).
+- [NOTES.md](NOTES.md) has the rules that must always hold, and the small ones that this page leaves out.
