@@ -193,7 +193,7 @@ If the worker stops because the pusher's latest push "doesn't match the journal"
 - **A failing disk stops the worker or the command with an error,** and what it was recording may or may not count. A line counts once it has its newline, which is written after the rest is synced, so each takes two syncs. Whoever next goes by that line writes the newline again first. That can't save a line whose sync failed under an earlier version of this program.
 
 ### The commands
-- **`add`, `withdraw` and `rush` read the whole journal,** so the five seconds in which the last two answer only hold up to some size. They took 2 s after a million pots with few waiting, but 10 s with 75,600 of 216,000 pots waiting.
+- **`add`, `withdraw` and `rush` read the whole journal,** so the five seconds in which the last two answer only hold up to some size. They took up to 2 s after a million pots with few waiting, but 10 s with 75,600 of 216,000 pots waiting.
 - **With 200 rushes at once, some fail** with "busy", and their pots aren't rushed. With 50 at once, none did.
 - **`plan` reads the whole journal too,** and looks through the line for each push. With 5,000 pots ready and a car for each, it took up to 2.5 s. Behind another 5,000 that were rushed but damp, it took up to 10 s with the longest ids. With 75,000 ready, it took from 15 s to a minute.
 - **`add` doesn't look into tickets with other names.** If an unread `inbox/monday.json` has the same id, `add` succeeds, but the earlier ticket's sizes win.
